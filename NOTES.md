@@ -1,0 +1,19 @@
+# Notes
+
+## Open questions about the spec
+- **Do edges that stay parallel on paper get ticks?** They do. Their vanishing point is taken to be
+  off the sheet, infinitely far away.
+- **What if the horizon misses the picture,** as in a steep view? It isn't drawn, and the caption
+  says that it's out of view.
+- **What are a wall's grid lines multiples from?** From the block's own corner and base, so that they
+  measure the building. The floor's are from the level's origin.
+- **What if the camera is inside a block?** The scene is refused. Blocks are solid, and not rooms.
+
+## Rules that must always hold
+1. Nothing behind the camera is ever drawn.
+2. A vanishing point that falls off the sheet is replaced by ticks, and each tick's number appears
+   exactly twice.
+3. A ruler laid between two ticks with the same number points at their vanishing point.
+4. Grid lines, however much they're thinned, fall on whole multiples of the original spacing.
+5. Blocks and figures are drawn at their true size for the camera, and the horizon at eye level.
+6. A mistake in my scene is reported, and never costs me the scene file or my last good sheet.
