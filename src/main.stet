@@ -1,0 +1,56 @@
+// underlay SCENE [--out FILE]
+import cli
+import io
+import system
+import ./scene_file
+import ./svg
+
+// Draws a measured perspective grid for a scene, as an SVG sheet to sketch over.
+data Options {
+  scene: cli.FileOrDash,  // the scene file, or - for standard input
+  out: cli.File?,         // save the sheet here instead of printing it
+}
+
+Options is cli.Cli { scene as "SCENE", out as "-o --out FILE" }
+
+type Failure = bad_scene(Text) | cannot_start(Text) | write_failed(Text)
+
+fn read_scene(options: Options) -> List<u8> {
+  if options.scene.path() is some(input) and options.out is some(out) {
+    if io.is_same_file(input, out.path()) { fail Failure.cannot_start("--out is the scene file") }
+  }
+
+  io.reader_or_stdin(options.scene.path()).read_all()
+}
+
+fn run(options: Options) {
+  bytes = read_scene(options) catch io.Error(e) { fail Failure.cannot_start("{e}") }
+  text = bytes.utf8() else fail Failure.bad_scene("the scene isn't UTF-8 text")
+  scene = scene_file.parse(text) catch e {
+    fail Failure.bad_scene(
+      if e.line is some(line) { "line {line}: {e.message}" } else { e.message }
+    )
+  }
+
+  sheet = svg.render(scene)
+  io.save_or_print(options.out?.path(), add => add(sheet)) catch e {
+    fail Failure.write_failed("{e}")
+  }
+}
+
+fn report(exit_code: u8, message: Str) -> u8 {
+  io.report(exit_code, "underlay: {system.unquoted_line(message)}")
+}
+
+fn main() -> u8 {
+  options = cli.read<Options>("underlay") catch e { return cli.report(e) }
+  run(options) catch failure {
+    return match failure {
+      :bad_scene(message) => report(1, message)
+      :cannot_start(message) => report(2, message)
+      :write_failed(message) => report(3, message)
+    }
+  }
+
+  0
+}

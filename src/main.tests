@@ -1,0 +1,40 @@
+// These tests run the real main on a simulated machine.
+import server/scenarios { CommandResult, check_all_or_nothing, read_file, run_command }
+
+const street = "title Fish & <chips>\ncamera at 0 0 1.6\n"
+
+fn with_tool(steps: fn()) {
+  files: List<(Str, [u8])> = [("street", street), ("bad", "\ncamera"), ("old.svg", "old")]
+  scenarios.run(main, autostart: false, files: files, steps)
+}
+
+test "a sheet is the same whether it's printed or saved, from a file or a pipe" with scenarios {
+  with_tool(() => {
+    sheet = run_command("street").stdout
+    expect sheet.starts_with(`<svg xmlns="http://www.w3.org/2000/svg" width="420.00mm"`)
+    expect sheet.contains(">Fish &amp; &lt;chips&gt;</text>")
+    expect run_command("-", input: street) == CommandResult { stdout: sheet }
+    expect run_command("street -o new.svg") == CommandResult {}
+    expect read_file("new.svg") == sheet
+  })
+}
+
+test "a mistake is reported, and costs neither the scene nor the last sheet" with scenarios {
+  with_tool(() => {
+    expect run_command("bad --out old.svg") == CommandResult {
+      exit_code: 1,
+      stderr: "underlay: line 2: expected `at X Y` or `at X Y Z`\n",
+    }
+
+    expect run_command("lost --out old.svg")
+      == CommandResult { exit_code: 2, stderr: "underlay: \"lost\": no such file or folder\n" }
+    expect run_command("street --out ./street")
+      == CommandResult { exit_code: 2, stderr: "underlay: --out is the scene file\n" }
+    expect run_command("street --out nowhere/new.svg").exit_code == 3
+    expect read_file("old.svg") == "old" and read_file("street") == street
+  })
+}
+
+test "whatever fails while saving, the sheet is the old one or the new one" with scenarios {
+  with_tool(() => check_all_or_nothing("street --out old.svg"))
+}

@@ -1,0 +1,29 @@
+// What the artist asks for. The level is measured in metres: x runs east, y north, and z up from
+// the ground. Angles are in degrees, and a turn is clockwise as seen from above.
+import vectors { Vec3, vec3 }
+import ./paper { Paper }
+
+// Within 1,000 km of the origin, floats are far finer than the gap that hidden lines are tested
+// with.
+pub type Coordinate = F64 where -1_000_000.0 <= it <= 1_000_000.0
+pub type Elevation = F64 where 0.0 <= it <= 1_000_000.0
+pub type Angle = F64 where -360.0 <= it <= 360.0
+pub type Tilt = F64 where -90.0 <= it <= 90.0
+
+// A focal length in millimetres, for film that's 36 mm along the picture's longer side.
+pub type Lens = F64 where 1.0 <= it <= 5_000.0
+
+pub data Place { x: Coordinate, y: Coordinate, z: Elevation }
+
+pub fn Place.vector(self) -> Vec3<F64> { vec3(@x, @y, @z) }
+
+// With no turn it looks north. It tilts upward, and rolls clockwise as seen from behind.
+pub data Camera {
+  at: Place,
+  turn: Angle = 0.0,
+  tilt: Tilt = 0.0,
+  roll: Angle = 0.0,
+  lens: Lens = 35.0,
+}
+
+pub data Scene { title: Text = "", paper: Paper = Paper {}, camera: Camera }

@@ -1,0 +1,118 @@
+// Reads a scene file. README.md describes the format.
+import ./paper { Format, Orientation, Paper }
+import ./scene { Angle, Camera, Coordinate, Elevation, Lens, Place, Scene, Tilt }
+
+// `line` is none if the mistake is about the whole file.
+pub data Mistake { line: Int?, message: Text }
+
+// A mistake whose line isn't known yet.
+data Complaint { message: Text }
+
+fn complaint(message: Str) -> Complaint { Complaint { message } }
+
+pub fn parse(text: Str) -> Scene {
+  var title = "", paper = Paper {}, camera: Camera? = none, seen = Set<Text>()
+  for index, line in text.lines() {
+    words = without_comment(line.words().list())
+    keyword = words.first() else continue
+    rest = words[1..]
+    {
+      if seen.has(keyword) { fail complaint("`{keyword}` is given twice") }
+      seen.add(keyword)
+      match keyword {
+        "title" => title = rest.join(" ")
+        "paper" => paper = read_paper(rest)
+        "camera" => camera = read_camera(rest)
+        else => fail complaint("expected title, paper or camera, but found `{keyword}`")
+      }
+    } catch e {
+      fail Mistake { line: index + 1, message: e.message }
+    }
+  }
+
+  no_camera = Mistake { line: none, message: "there's no camera. Add `camera at 0 0 1.6`, say" }
+  Scene { title, paper, camera: camera else fail no_camera }
+}
+
+// After the start of a line, only a # by itself begins a comment, so that a title can be "Shot #4".
+fn without_comment(take words: List<Str>) -> List<Str> {
+  if words.first() is some(first) and first.starts_with("#") { return [] }
+  words.truncate(words.find("#") else words.size)
+  words
+}
+
+fn read_paper(words: [Str]) -> Paper {
+  sizes = Format.all.map(format => format.name).join(", ")
+  usage = complaint("`paper` takes one of {sizes}, and then landscape or portrait if you like")
+  format = Format.from_name((words.first() else fail usage).lower_ascii()) else fail usage
+  match words[1..] {
+    [] => Paper { format }
+    [word] => Paper { format, orientation: Orientation.from_name(word) else fail usage }
+    else => fail usage
+  }
+}
+
+fn read_camera(words: [Str]) -> Camera {
+  fields = Fields(words, ["at", "turn", "tilt", "roll", "lens"])
+  at = fields.place()
+  if at.z < 0.01 {
+    fail complaint("a camera has to be at least 0.01 above the ground")
+  }
+
+  plain = Camera { at }
+  Camera {
+    at,
+    turn: fields.angle("turn"),
+    tilt: Tilt.of(fields.number("tilt") else plain.tilt)
+      else fail complaint("`tilt` has to be from -90 to 90"),
+    roll: fields.angle("roll"),
+    lens: Lens.of(fields.number("lens") else plain.lens)
+      else fail complaint("`lens` has to be from 1 to 5000"),
+  }
+}
+
+// The named numbers on a line, such as `at 0 0 1.6 lens 28`, in any order.
+type Fields { numbers: Map<Text, List<F64>> }
+
+fn Fields.new(words: [Str], names: [Str]) -> Fields {
+  var numbers = Map<Text, List<F64>>(), current: Str? = none
+  for word in words {
+    if names.has(word) {
+      if numbers.has(word) { fail complaint("`{word}` is given twice") }
+      numbers[word] = []
+      current = word
+    } else if current is some(name) and word.to_float() is some(number) {
+      numbers.get_or_insert(name, []).push(number)
+    } else {
+      or_number = if current is none { "" } else { "a number or " }
+      fail complaint("expected {or_number}one of {names.join(", ")}, but found `{word}`")
+    }
+  }
+
+  Fields { numbers }
+}
+
+fn Fields.number(self, name: Str) -> F64? {
+  [number] = try @numbers.get(name) else fail complaint("`{name}` takes one number")
+  number
+}
+
+fn Fields.angle(self, name: Str) -> Angle {
+  Angle.of(@number(name) else 0.0) else fail complaint("`{name}` has to be from -360 to 360")
+}
+
+// A place with no z is on the ground.
+fn Fields.place(self) -> Place {
+  (x, y, z) = match @numbers.get("at") {
+    some([east, north]) => (east, north, 0.0)
+    some([east, north, up]) => (east, north, up)
+    else => fail complaint("expected `at X Y` or `at X Y Z`")
+  }
+
+  too_far = complaint("X and Y have to be from -1000000 to 1000000")
+  Place {
+    x: Coordinate.of(x) else fail too_far,
+    y: Coordinate.of(y) else fail too_far,
+    z: Elevation.of(z) else fail complaint("Z has to be from 0, the ground, to 1000000"),
+  }
+}

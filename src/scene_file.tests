@@ -1,0 +1,38 @@
+fn mistake_in(text: Str) -> Text {
+  _ = parse(text) catch e { return "{e.line else 0}: {e.message}" }
+  "none"
+}
+
+test "reads a camera's fields in any order, past comments and Windows line ends" {
+  text = "\u{feff}#notes\r\ntitle Shot  #4 # draft\r\n\r\npaper A4 portrait\r\n"
+    + "camera lens 24 at 1 -2 1.5 roll 3 tilt -10 turn 45"
+  expect parse(text) == Scene {
+    title: "Shot #4",
+    paper: Paper { format: :a4, orientation: :portrait },
+    camera: Camera {
+      at: Place { x: 1.0, y: -2.0, z: 1.5 },
+      turn: 45.0,
+      tilt: -10.0,
+      roll: 3.0,
+      lens: 24.0,
+    },
+  }
+}
+
+test mistake_in {
+  ""                                   => "0: there's no camera. Add `camera at 0 0 1.6`, say"
+  "camera at 0 0 1\n\ncamera at 0 0 2" => "3: `camera` is given twice"
+  "camera lens 35"                     => "1: expected `at X Y` or `at X Y Z`"
+  "camera at 0 0"                      => "1: a camera has to be at least 0.01 above the ground"
+  "camera at 0 0 -1"                   => "1: Z has to be from 0, the ground, to 1000000"
+  "camera at 0 1e7 1"                  => "1: X and Y have to be from -1000000 to 1000000"
+  "camera at 0 0 1 tilt 91"            => "1: `tilt` has to be from -90 to 90"
+  "camera at 0 0 1 roll 361"           => "1: `roll` has to be from -360 to 360"
+  "camera at 0 0 1 lens 0"             => "1: `lens` has to be from 1 to 5000"
+  "camera at 0 0 1 lens"               => "1: `lens` takes one number"
+  "camera at 0 0 1 tilt 1 tilt 2"      => "1: `tilt` is given twice"
+  "camera 0 0 1"                       => "1: expected one of at, turn, tilt, roll, lens, but found `0`"
+  "camera at 0 0 nan"                  => "1: expected a number or one of at, turn, tilt, roll, lens, but found `nan`"
+  "paper a3 sideways"                  => "1: `paper` takes one of a4, a3, a2, letter, tabloid, and then landscape or portrait if you like"
+  "lamp at 0 0"                        => "1: expected title, paper or camera, but found `lamp`"
+}
