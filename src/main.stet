@@ -4,6 +4,7 @@ import io
 import system
 import ./scene_file
 import ./svg
+import ./underlay
 
 // Draws a measured perspective grid for a scene, as an SVG sheet to sketch over.
 data Options {
@@ -32,7 +33,7 @@ fn run(options: Options) {
     )
   }
 
-  sheet = svg.render(scene)
+  sheet = svg.render(scene, underlay.draw(scene))
   io.save_or_print(options.out?.path(), add => add(sheet)) catch e {
     fail Failure.write_failed("{e}")
   }

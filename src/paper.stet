@@ -1,11 +1,24 @@
 // The paper. Positions on it are in millimetres, right and down from its top left corner.
 import vectors { Vec2, vec2 }
+import ./span
 
 pub type Point = Vec2<F64>
 pub data Rect { low: Point, high: Point }
 
 pub fn Rect.size(self) -> Point { @high - @low }
 pub fn Rect.center(self) -> Point { (@low + @high) / 2.0 }
+
+// Returns where an endless line enters and leaves the rectangle, or none if it misses.
+pub fn Rect.crossing(self, through: Point, along: Point) -> (Point, Point)? {
+  var inside = span.endless
+  for axis in 0..2 {
+    (start, slope) = (through.component(axis), along.component(axis))
+    inside = try inside.where_positive(start - @low.component(axis), slope)
+    inside = try inside.where_positive(@high.component(axis) - start, -slope)
+  }
+
+  (through + along * inside.from, through + along * inside.to)
+}
 
 pub table Format | short_side: F64 | long_side: F64 {
   a4             | 210.0           | 297.0

@@ -2,13 +2,15 @@
 import markup
 import ./paper { Point, Rect }
 import ./scene { Scene }
+import ./underlay { Underlay }
 
 const ink = "#3c4654"
+const horizon_ink = "#e08a1e"
 
-pub fn render(scene: Scene) -> Text {
+pub fn render(scene: Scene, underlay: Underlay) -> Text {
   size = scene.paper.sheet().size()
   (width, height) = (mm(size.x), mm(size.y))
-  layers = [border(scene.paper.frame()), caption(scene)]
+  layers = [horizon(underlay.horizon), border(scene.paper.frame()), caption(scene, underlay)]
   page: Html = """
     <svg xmlns="http://www.w3.org/2000/svg" width="{width}mm" height="{height}mm" viewBox="0 0 {width} {height}" font-family="Helvetica, Arial, sans-serif" stroke-linecap="round">
     <rect width="{width}" height="{height}" fill="#fff"/>
@@ -19,6 +21,16 @@ pub fn render(scene: Scene) -> Text {
 }
 
 fn mm(length: F64) -> Text { length.to_fixed(2) }
+
+fn line_path(from: Point, to: Point) -> Text { "M{mm(from.x)} {mm(from.y)}L{mm(to.x)} {mm(to.y)}" }
+
+fn horizon(ends: (Point, Point)?) -> Html {
+  (from, to) = ends else return ""
+  """
+    <path id="horizon" d="{line_path(from, to)}" stroke="{horizon_ink}" stroke-width="0.3" stroke-dasharray="5 1.2 0.4 1.2"/>
+
+    """
+}
 
 fn border(frame: Rect) -> Html {
   size = frame.size()
@@ -34,14 +46,15 @@ fn text(words: Str, at: Point, size: F64, width: F64) -> Html {
   "<text x=\"{mm(at.x)}\" y=\"{mm(at.y)}\" font-size=\"{mm(fitted)}\">{words}</text>\n"
 }
 
-fn caption(scene: Scene) -> Html {
+fn caption(scene: Scene, underlay: Underlay) -> Html {
   frame = scene.paper.frame()
   camera = scene.camera
-  facts = [
+  var facts: List<Text> = [
     "Camera {camera.at.z} m up at ({camera.at.x}, {camera.at.y})",
     "turn {camera.turn}°, tilt {camera.tilt}°, roll {camera.roll}°",
     "{camera.lens} mm lens",
   ]
+  if underlay.horizon is none { facts.push("horizon out of view") }
   width = frame.size().x
   title = text(scene.title, Point { x: frame.low.x, y: frame.high.y + 13.5 }, 3.8, width)
   details = text(facts.join(" · "), Point { x: frame.low.x, y: frame.high.y + 18.0 }, 2.6, width)
