@@ -1,0 +1,23 @@
+import vectors { vec2 }
+import ./paper { Rect }
+import ./scene { Camera, Place }
+
+// Its focal length is 200 mm, and its centre is at (100, 50).
+fn test_view() -> View {
+  frame = Rect { low: vec2(0.0, 0.0), high: vec2(200.0, 100.0) }
+  View(Camera { at: Place { x: 0.0, y: 0.0, z: 1.0 }, lens: 36.0 }, frame)
+}
+
+fn is_at(spot: Spot, x: F64, y: F64) -> Bool { (spot.at - vec2(x, y)).length() < 1e-6 }
+
+test "twice as far is half as large" {
+  drawn = stroke(test_view(), vec3(1.0, 2.0, 10.0), vec3(1.0, 2.0, 20.0)) else panic("it's ahead")
+  expect is_at(drawn.from, 120.0, 90.0) and is_at(drawn.to, 110.0, 70.0)
+}
+
+test "a line that passes under the camera runs down the sheet, and doesn't flip into the sky" {
+  (ahead, behind) = (vec3(0.0, 1.0, 10.0), vec3(0.0, 1.0, -10.0))
+  expect stroke(test_view(), ahead, behind) is some(drawn) and is_at(drawn.to, 100.0, 200_050.0)
+  expect stroke(test_view(), behind, ahead) is some(back) and is_at(back.from, 100.0, 200_050.0)
+  expect stroke(test_view(), behind, behind * 2.0) is none
+}
