@@ -7,6 +7,7 @@ import ./paper { Paper }
 // with.
 pub type Coordinate = F64 where -1_000_000.0 <= it <= 1_000_000.0
 pub type Elevation = F64 where 0.0 <= it <= 1_000_000.0
+pub type Length = F64 where 0.001 <= it <= 1_000_000.0
 pub type Angle = F64 where -360.0 <= it <= 360.0
 pub type Tilt = F64 where -90.0 <= it <= 90.0
 
@@ -26,4 +27,4 @@ pub data Camera {
   lens: Lens = 35.0,
 }
 
-pub data Scene { title: Text = "", paper: Paper = Paper {}, camera: Camera }
+pub data Scene { title: Text = "", paper: Paper = Paper {}, camera: Camera, spacing: Length = 1.0 }

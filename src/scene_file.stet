@@ -1,6 +1,6 @@
 // Reads a scene file. README.md describes the format.
 import ./paper { Format, Orientation, Paper }
-import ./scene { Angle, Camera, Coordinate, Elevation, Lens, Place, Scene, Tilt }
+import ./scene { Angle, Camera, Coordinate, Elevation, Length, Lens, Place, Scene, Tilt }
 
 // `line` is none if the mistake is about the whole file.
 pub data Mistake { line: Int?, message: Text }
@@ -11,7 +11,11 @@ data Complaint { message: Text }
 fn complaint(message: Str) -> Complaint { Complaint { message } }
 
 pub fn parse(text: Str) -> Scene {
-  var title = "", paper = Paper {}, camera: Camera? = none, seen = Set<Text>()
+  var title = ""
+  var paper = Paper {}
+  var camera: Camera? = none
+  var spacing: Length = 1.0
+  var seen = Set<Text>()
   for index, line in text.lines() {
     words = without_comment(line.words().list())
     keyword = words.first() else continue
@@ -23,7 +27,8 @@ pub fn parse(text: Str) -> Scene {
         "title" => title = rest.join(" ")
         "paper" => paper = read_paper(rest)
         "camera" => camera = read_camera(rest)
-        else => fail complaint("expected title, paper or camera, but found `{keyword}`")
+        "grid" => spacing = read_spacing(rest)
+        else => fail complaint("expected title, paper, camera or grid, but found `{keyword}`")
       }
     } catch e {
       fail Mistake { line: index + 1, message: e.message }
@@ -31,7 +36,7 @@ pub fn parse(text: Str) -> Scene {
   }
 
   no_camera = Mistake { line: none, message: "there's no camera. Add `camera at 0 0 1.6`, say" }
-  Scene { title, paper, camera: camera else fail no_camera }
+  Scene { title, paper, camera: camera else fail no_camera, spacing }
 }
 
 // After the start of a line, only a # by itself begins a comment, so that a title can be "Shot #4".
@@ -50,6 +55,16 @@ fn read_paper(words: [Str]) -> Paper {
     [word] => Paper { format, orientation: Orientation.from_name(word) else fail usage }
     else => fail usage
   }
+}
+
+fn read_spacing(words: [Str]) -> Length {
+  usage = complaint("`grid` takes one number")
+  [word] = words else fail usage
+  length("grid", word.to_float() else fail usage)
+}
+
+fn length(name: Str, metres: F64) -> Length {
+  Length.of(metres) else fail complaint("`{name}` has to be from 0.001 to 1000000")
 }
 
 fn read_camera(words: [Str]) -> Camera {

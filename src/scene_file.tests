@@ -5,7 +5,7 @@ fn mistake_in(text: Str) -> Text {
 
 test "reads a camera's fields in any order, past comments and Windows line ends" {
   text = "\u{feff}#notes\r\ntitle Shot  #4 # draft\r\n\r\npaper A4 portrait\r\n"
-    + "camera lens 24 at 1 -2 1.5 roll 3 tilt -10 turn 45"
+    + "camera lens 24 at 1 -2 1.5 roll 3 tilt -10 turn 45\ngrid .5"
   expect parse(text) == Scene {
     title: "Shot #4",
     paper: Paper { format: :a4, orientation: :portrait },
@@ -16,6 +16,7 @@ test "reads a camera's fields in any order, past comments and Windows line ends"
       roll: 3.0,
       lens: 24.0,
     },
+    spacing: 0.5,
   }
 }
 
@@ -34,5 +35,7 @@ test mistake_in {
   "camera 0 0 1"                       => "1: expected one of at, turn, tilt, roll, lens, but found `0`"
   "camera at 0 0 nan"                  => "1: expected a number or one of at, turn, tilt, roll, lens, but found `nan`"
   "paper a3 sideways"                  => "1: `paper` takes one of a4, a3, a2, letter, tabloid, and then landscape or portrait if you like"
-  "lamp at 0 0"                        => "1: expected title, paper or camera, but found `lamp`"
+  "grid 0"                             => "1: `grid` has to be from 0.001 to 1000000"
+  "grid 1 m"                           => "1: `grid` takes one number"
+  "lamp at 0 0"                        => "1: expected title, paper, camera or grid, but found `lamp`"
 }

@@ -1,16 +1,31 @@
 // Writes a sheet as SVG, in millimetres, with a named group for each layer.
 import markup
+import ./grid { Weight }
 import ./paper { Point, Rect }
+import ./projection { Stroke }
 import ./scene { Scene }
-import ./underlay { Underlay }
+import ./underlay { GridStroke, Underlay }
 
 const ink = "#3c4654"
 const horizon_ink = "#e08a1e"
 
+data Pen { color: Text, width: F64 }
+
+table grid_pen(weight: Weight) -> Pen {
+  :fine   => Pen { color: "#b9d3e6", width: 0.12 }
+  :medium => Pen { color: "#94b8d4", width: 0.17 }
+  :heavy  => Pen { color: "#749fc2", width: 0.24 }
+}
+
 pub fn render(scene: Scene, underlay: Underlay) -> Text {
   size = scene.paper.sheet().size()
   (width, height) = (mm(size.x), mm(size.y))
-  layers = [horizon(underlay.horizon), border(scene.paper.frame()), caption(scene, underlay)]
+  layers = [
+    grid_layer("floor", underlay.floor),
+    horizon(underlay.horizon),
+    border(scene.paper.frame()),
+    caption(scene, underlay),
+  ]
   page: Html = """
     <svg xmlns="http://www.w3.org/2000/svg" width="{width}mm" height="{height}mm" viewBox="0 0 {width} {height}" font-family="Helvetica, Arial, sans-serif" stroke-linecap="round">
     <rect width="{width}" height="{height}" fill="#fff"/>
@@ -23,6 +38,20 @@ pub fn render(scene: Scene, underlay: Underlay) -> Text {
 fn mm(length: F64) -> Text { length.to_fixed(2) }
 
 fn line_path(from: Point, to: Point) -> Text { "M{mm(from.x)} {mm(from.y)}L{mm(to.x)} {mm(to.y)}" }
+
+fn layer(name: Str, parts: [Html]) -> Html { "<g id=\"{name}\">\n{parts}</g>\n" }
+
+fn path(strokes: [Stroke], pen: Pen) -> Html {
+  if strokes.is_empty() { return "" }
+  steps = strokes.map(stroke => line_path(stroke.from.at, stroke.to.at)).join("")
+  "<path d=\"{steps}\" stroke=\"{pen.color}\" stroke-width=\"{pen.width}\"/>\n"
+}
+
+fn grid_layer(name: Str, lines: [GridStroke]) -> Html {
+  layer(name, Weight.all.map(weight => {
+    path(lines.filter(line => line.weight == weight).map(line => line.stroke), grid_pen(weight))
+  }))
+}
 
 fn horizon(ends: (Point, Point)?) -> Html {
   (from, to) = ends else return ""
@@ -53,6 +82,7 @@ fn caption(scene: Scene, underlay: Underlay) -> Html {
     "Camera {camera.at.z} m up at ({camera.at.x}, {camera.at.y})",
     "turn {camera.turn}°, tilt {camera.tilt}°, roll {camera.roll}°",
     "{camera.lens} mm lens",
+    "grid {scene.spacing} m, heavier every {scene.spacing * 4.0} m and {scene.spacing * 16.0} m",
   ]
   if underlay.horizon is none { facts.push("horizon out of view") }
   width = frame.size().x

@@ -45,6 +45,9 @@ pub fn View.direction(self, in_level: Vector) -> Vector {
 
 pub fn View.point(self, in_level: Vector) -> Vector { @direction(in_level - @eye) }
 
+// The length of the ray to a corner of the frame, for each metre of depth.
+pub fn View.corner_ray(self) -> F64 { (@frame.size().length() / 2.0 / @focal_length).hypot(1.0) }
+
 // Returns the ends of the horizon, or none if it misses the frame.
 pub fn View.horizon(self) -> (Point, Point)? {
   zenith = @direction(up)
