@@ -1,4 +1,4 @@
-// Cuts lines by convex regions of space, such as all that the camera can see.
+// Cuts lines and polygons by convex regions of space, such as all that a block hides.
 import ./span { Span }
 import ./view { Vector }
 
@@ -7,8 +7,15 @@ pub data HalfSpace { normal: Vector, offset: F64 = 0.0 }
 
 pub fn HalfSpace.height(self, point: Vector) -> F64 { @normal.dot(point) + @offset }
 
+pub fn HalfSpace.opposite(self) -> HalfSpace { HalfSpace { normal: -@normal, offset: -@offset } }
+
 // The points that are in all of its sides.
 pub data Region { sides: List<HalfSpace> }
+
+// A quick test. If it's true, nothing that lies between the corners is in the region.
+pub fn Region.is_clear_of(self, corners: [Vector]) -> Bool {
+  @sides.any(side => corners.all(corner => side.height(corner) < 0.0))
+}
 
 // `along` has a length of 1, so that the span is in metres.
 pub data Line { through: Vector, along: Vector, span: Span }
@@ -23,4 +30,47 @@ pub fn Line.inside(self, region: Region) -> Line? {
   var part = self
   for side in region.sides { part = try part.cut(side) }
   part
+}
+
+// Adds the parts that aren't in the region to `parts`.
+pub fn Line.outside(self, region: Region, edit parts: List<Line>) {
+  gap = @inside(region)?.span else return parts.push(self)
+  for span in [Span { from: @span.from, to: gap.from }, Span { from: gap.to, to: @span.to }] {
+    if span.from < span.to { parts.push(Line { ..self, span }) }
+  }
+}
+
+// It's flat and convex. Its parts keep the order of its corners.
+pub data Polygon { corners: List<Vector> }
+
+fn Polygon.cut(self, side: HalfSpace) -> Polygon? {
+  var corners = List<Vector>(), previous = try @corners.last()
+  for corner in @corners {
+    (before, after) = (side.height(previous), side.height(corner))
+    if (before > 0.0) != (after > 0.0) {
+      corners.push(previous.mix(corner, before / (before - after)))
+    }
+
+    if after > 0.0 { corners.push(corner) }
+    previous = corner
+  }
+
+  if corners.is_empty() { none } else { Polygon { corners } }
+}
+
+pub fn Polygon.inside(self, region: Region) -> Polygon? {
+  if region.is_clear_of(@corners) { return none }
+  var part = self
+  for side in region.sides { part = try part.cut(side) }
+  part
+}
+
+// Adds the parts that aren't in the region to `parts`.
+pub fn Polygon.outside(take self, region: Region, edit parts: List<Polygon>) {
+  if @inside(region) is none { return parts.push(self) }
+  var rest = self
+  for side in region.sides {
+    if rest.cut(side.opposite()) is some(part) { parts.push(part) }
+    rest = rest.cut(side) else return
+  }
 }

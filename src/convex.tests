@@ -18,3 +18,32 @@ test "a line is cut to the part that's in a region" {
   expect ten_metres.inside(slab(2.0, 12.0))?.span == Span { from: 2.0, to: 10.0 }
   expect ten_metres.inside(slab(11.0, 12.0)) is none
 }
+
+test "a region takes a bite out of a line" {
+  var parts = List<Line>()
+  ten_metres.outside(slab(2.0, 3.0), edit parts)
+  ten_metres.outside(slab(-1.0, 11.0), edit parts)
+  ten_metres.outside(slab(11.0, 12.0), edit parts)
+  expect parts.map(part => (part.span.from, part.span.to)) == [(0.0, 2.0), (3.0, 10.0), (0.0, 10.0)]
+}
+
+fn area(polygon: Polygon) -> F64 {
+  corners = polygon.corners
+  var twice = 0.0
+  for i, corner in corners { twice += corner.cross(corners[(i + 1) % corners.size]).z }
+  twice / 2.0
+}
+
+test "the parts of a polygon inside and outside a region add up to it" (
+  planes: List<(i8, i8, i8)>,
+) {
+  sides = planes.map(((x, y, offset)) => {
+    HalfSpace { normal: vec3(F64(x), F64(y), 0.0), offset: F64(offset) }
+  })
+
+  triangle = Polygon { corners: [vec3(-2.0, -2.0, 0.0), vec3(4.0, -2.0, 0.0), vec3(0.0, 3.0, 0.0)] }
+  var parts = List<Polygon>()
+  triangle.outside(Region { sides }, edit parts)
+  if triangle.inside(Region { sides }) is some(part) { parts.push(part) }
+  expect parts.sum(part => area(part)).is_near(15.0, 1e-9)
+}

@@ -13,6 +13,19 @@ pub type Spot { pub readonly at: Point, pub readonly depth: F64 }
 
 pub data Stroke { from: Spot, to: Spot }
 
+// A convex patch of paper.
+pub data Shape { corners: List<Spot> }
+
+// Returns the area in square millimetres.
+pub fn Shape.area(self) -> F64 {
+  var twice = 0.0
+  for i, corner in @corners {
+    twice += corner.at.cross(@corners[(i + 1) % @corners.size].at)
+  }
+
+  twice.abs() / 2.0
+}
+
 fn project(view: View, point: Vector) -> Spot {
   proved require point.z >= nearest
   claim result.depth == point.z
@@ -46,4 +59,25 @@ pub fn stroke(view: View, from: Vector, to: Vector) -> Stroke? {
   }
 
   Stroke { from: project(view, start), to: project(view, end) }
+}
+
+// Draws the part of a convex polygon that's in front of the camera.
+pub fn shape(view: View, corners: [Vector]) -> Shape? {
+  claim if corners.all(corner => corner.z <= 0.0) { result is none }
+  claim if corners.any(corner => corner.z >= 0.001) { result is not none }
+
+  if not corners.any(corner => corner.z >= nearest) { return none }
+  var spots = List<Spot>(), previous = corners[corners.size - 1]
+  for corner in corners {
+    if corner.z >= nearest {
+      if previous.z < nearest { spots.push(project(view, at_lens(corner, previous))) }
+      spots.push(project(view, corner))
+    } else if previous.z >= nearest {
+      spots.push(project(view, at_lens(previous, corner)))
+    }
+
+    previous = corner
+  }
+
+  Shape { corners: spots }
 }

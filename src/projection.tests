@@ -21,3 +21,10 @@ test "a line that passes under the camera runs down the sheet, and doesn't flip 
   expect stroke(test_view(), behind, ahead) is some(back) and is_at(back.from, 100.0, 200_050.0)
   expect stroke(test_view(), behind, behind * 2.0) is none
 }
+
+test "a polygon loses the corner that's behind the camera" {
+  corners = [vec3(-1.0, 1.0, 10.0), vec3(1.0, 1.0, 10.0), vec3(0.0, 1.0, -10.0)]
+  drawn = shape(test_view(), corners) else panic("most of it is ahead")
+  expect drawn.corners.map(spot => spot.depth) == [0.001, 10.0, 10.0, 0.001]
+  expect drawn.corners.all(spot => spot.at.y >= 70.0)
+}

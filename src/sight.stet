@@ -1,15 +1,17 @@
 // Decides which parts of things the camera sees, and draws those.
 import vectors { vec3 }
-import ./convex { HalfSpace, Line, Region }
-import ./projection { Stroke }
-import ./view { View }
+import ./convex { HalfSpace, Line, Polygon, Region }
+import ./projection { Shape, Stroke }
+import ./view { Vector, View }
 
 // Shorter strokes would print as specks. This is in millimetres of paper.
 const shortest_stroke = 0.1
 
-pub type Sight { pub readonly view: View, field: Region }
+pub type Sight { pub readonly view: View, field: Region, shadows: List<Region> }
 
-pub fn Sight.new(view: View) -> Sight {
+// A shadow is the space that something hides from the camera. It's quickest if the nearest are
+// first.
+pub fn Sight.new(view: View, take shadows: List<Region> = []) -> Sight {
   spread = view.frame.size() / (2.0 * view.focal_length)
   normals = [
     vec3(1.0, 0.0, spread.x),
@@ -17,11 +19,42 @@ pub fn Sight.new(view: View) -> Sight {
     vec3(0.0, 1.0, spread.y),
     vec3(0.0, -1.0, spread.y),
   ]
-  Sight { view, field: Region { sides: normals.map(normal => HalfSpace { normal }) } }
+  Sight { view, field: Region { sides: normals.map(normal => HalfSpace { normal }) }, shadows }
+}
+
+// Returns a sight that's the same for anything between these corners, and quicker to ask.
+pub fn Sight.narrowed_to(self, corners: [Vector]) -> Sight {
+  shadows: List<Region> = if @field.is_clear_of(corners) {
+    [Region { sides: [] }]  // This hides everything.
+  } else {
+    @shadows.filter(shadow => not shadow.is_clear_of(corners))
+  }
+
+  Sight { view: @view, field: @field, shadows }
 }
 
 pub fn Sight.strokes(self, line: Line) -> List<Stroke> {
-  part = line.inside(@field) else return []
-  drawn = projection.stroke(@view, part.at(part.span.from), part.at(part.span.to)) else return []
-  if (drawn.to.at - drawn.from.at).length() >= shortest_stroke { [drawn] } else { [] }
+  var parts: List<Line> = [line.inside(@field) else return []]
+  for shadow in @shadows {
+    var rest = List<Line>()
+    for part in parts { part.outside(shadow, edit rest) }
+    if rest.is_empty() { return [] }
+    parts = rest
+  }
+
+  parts
+    .filter_map(part => projection.stroke(@view, part.at(part.span.from), part.at(part.span.to)))
+    .filter(drawn => (drawn.to.at - drawn.from.at).length() >= shortest_stroke)
+}
+
+pub fn Sight.shapes(self, polygon: Polygon) -> List<Shape> {
+  var parts: List<Polygon> = [polygon.inside(@field) else return []]
+  for shadow in @shadows {
+    var rest = List<Polygon>()
+    for part in take parts { part.outside(shadow, edit rest) }
+    if rest.is_empty() { return [] }
+    parts = rest
+  }
+
+  parts.filter_map(part => projection.shape(@view, part.corners))
 }
