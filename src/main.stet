@@ -24,16 +24,20 @@ fn read_scene(options: Options) -> List<u8> {
   io.reader_or_stdin(options.scene.path()).read_all()
 }
 
+fn sheet_for(text: Str) -> Text {
+  scene = scene_file.parse(text)
+  svg.render(scene, underlay.draw(scene))
+}
+
 fn run(options: Options) {
   bytes = read_scene(options) catch io.Error(e) { fail Failure.cannot_start("{e}") }
   text = bytes.utf8() else fail Failure.bad_scene("the scene isn't UTF-8 text")
-  scene = scene_file.parse(text) catch e {
+  sheet = sheet_for(text) catch e {
     fail Failure.bad_scene(
       if e.line is some(line) { "line {line}: {e.message}" } else { e.message }
     )
   }
 
-  sheet = svg.render(scene, underlay.draw(scene))
   io.save_or_print(options.out?.path(), add => add(sheet)) catch e {
     fail Failure.write_failed("{e}")
   }

@@ -27,4 +27,24 @@ pub data Camera {
   lens: Lens = 35.0,
 }
 
-pub data Scene { title: Text = "", paper: Paper = Paper {}, camera: Camera, spacing: Length = 1.0 }
+// A box. Before it's turned about `at`, that's its bottom south-west corner, its width runs east
+// and its depth north. `line` is its line in the scene file.
+pub data Block {
+  at: Place,
+  width: Length,
+  depth: Length,
+  height: Length,
+  turn: Angle = 0.0,
+  line: Int = 0,
+}
+
+pub data Scene {
+  title: Text = "",
+  paper: Paper = Paper {},
+  camera: Camera,
+  spacing: Length = 1.0,
+  blocks: List<Block> = [],
+}
+
+// Why a scene can't be drawn. `line` is none if it's about the whole scene.
+pub data Mistake { line: Int?, message: Text }

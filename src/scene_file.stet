@@ -1,9 +1,8 @@
 // Reads a scene file. README.md describes the format.
 import ./paper { Format, Orientation, Paper }
-import ./scene { Angle, Camera, Coordinate, Elevation, Length, Lens, Place, Scene, Tilt }
-
-// `line` is none if the mistake is about the whole file.
-pub data Mistake { line: Int?, message: Text }
+import ./scene {
+  Angle, Block, Camera, Coordinate, Elevation, Length, Lens, Mistake, Place, Scene, Tilt,
+}
 
 // A mistake whose line isn't known yet.
 data Complaint { message: Text }
@@ -15,20 +14,22 @@ pub fn parse(text: Str) -> Scene {
   var paper = Paper {}
   var camera: Camera? = none
   var spacing: Length = 1.0
-  var seen = Set<Text>()
+  var blocks = List<Block>(), seen = Set<Text>()
   for index, line in text.lines() {
     words = without_comment(line.words().list())
     keyword = words.first() else continue
     rest = words[1..]
     {
       if seen.has(keyword) { fail complaint("`{keyword}` is given twice") }
-      seen.add(keyword)
+      if keyword != "block" { seen.add(keyword) }
       match keyword {
         "title" => title = rest.join(" ")
         "paper" => paper = read_paper(rest)
         "camera" => camera = read_camera(rest)
         "grid" => spacing = read_spacing(rest)
-        else => fail complaint("expected title, paper, camera or grid, but found `{keyword}`")
+        "block" => blocks.push(read_block(rest, index + 1))
+        else =>
+          fail complaint("expected title, paper, camera, grid or block, but found `{keyword}`")
       }
     } catch e {
       fail Mistake { line: index + 1, message: e.message }
@@ -36,7 +37,7 @@ pub fn parse(text: Str) -> Scene {
   }
 
   no_camera = Mistake { line: none, message: "there's no camera. Add `camera at 0 0 1.6`, say" }
-  Scene { title, paper, camera: camera else fail no_camera, spacing }
+  Scene { title, paper, camera: camera else fail no_camera, spacing, blocks }
 }
 
 // After the start of a line, only a # by itself begins a comment, so that a title can be "Shot #4".
@@ -83,6 +84,20 @@ fn read_camera(words: [Str]) -> Camera {
     roll: fields.angle("roll"),
     lens: Lens.of(fields.number("lens") else plain.lens)
       else fail complaint("`lens` has to be from 1 to 5000"),
+  }
+}
+
+fn read_block(words: [Str], line: Int) -> Block {
+  fields = Fields(words, ["at", "size", "turn"])
+  some([width, depth, height]) =
+    fields.numbers.get("size") else fail complaint("expected `size WIDTH DEPTH HEIGHT`")
+  Block {
+    at: fields.place(),
+    width: length("size", width),
+    depth: length("size", depth),
+    height: length("size", height),
+    turn: fields.angle("turn"),
+    line,
   }
 }
 

@@ -37,5 +37,7 @@ test mistake_in {
   "paper a3 sideways"                  => "1: `paper` takes one of a4, a3, a2, letter, tabloid, and then landscape or portrait if you like"
   "grid 0"                             => "1: `grid` has to be from 0.001 to 1000000"
   "grid 1 m"                           => "1: `grid` takes one number"
-  "lamp at 0 0"                        => "1: expected title, paper, camera or grid, but found `lamp`"
+  "block at 0 0 size 1 2"              => "1: expected `size WIDTH DEPTH HEIGHT`"
+  "block at 0 0 size 1 -2 3"           => "1: `size` has to be from 0.001 to 1000000"
+  "lamp at 0 0"                        => "1: expected title, paper, camera, grid or block, but found `lamp`"
 }

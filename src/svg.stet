@@ -1,10 +1,11 @@
 // Writes a sheet as SVG, in millimetres, with a named group for each layer.
 import markup
+import ./direction { Direction }
 import ./grid { Weight }
 import ./paper { Point, Rect }
-import ./projection { Stroke }
+import ./projection { Shape, Stroke }
 import ./scene { Scene }
-import ./underlay { GridStroke, Underlay }
+import ./underlay { EdgeStroke, GridStroke, Patch, Underlay }
 
 const ink = "#3c4654"
 const horizon_ink = "#e08a1e"
@@ -12,16 +13,26 @@ const horizon_ink = "#e08a1e"
 data Pen { color: Text, width: F64 }
 
 table grid_pen(weight: Weight) -> Pen {
-  :fine   => Pen { color: "#b9d3e6", width: 0.12 }
-  :medium => Pen { color: "#94b8d4", width: 0.17 }
+  :fine   => Pen { color: "#a9c7de", width: 0.13 }
+  :medium => Pen { color: "#8bb1d0", width: 0.18 }
   :heavy  => Pen { color: "#749fc2", width: 0.24 }
+}
+
+// Two walls that meet at a corner always get different tints.
+table tint(facing: Direction) -> Text {
+  :upright                 => "#f7f9fb"
+  :level(45_000..=134_999) => "#e2e9f0"
+  :level(_)                => "#eff3f7"
 }
 
 pub fn render(scene: Scene, underlay: Underlay) -> Text {
   size = scene.paper.sheet().size()
   (width, height) = (mm(size.x), mm(size.y))
   layers = [
+    face_layer(underlay.faces),
     grid_layer("floor", underlay.floor),
+    grid_layer("walls", underlay.walls),
+    edge_layer(underlay.edges),
     horizon(underlay.horizon),
     border(scene.paper.frame()),
     caption(scene, underlay),
@@ -45,6 +56,25 @@ fn path(strokes: [Stroke], pen: Pen) -> Html {
   if strokes.is_empty() { return "" }
   steps = strokes.map(stroke => line_path(stroke.from.at, stroke.to.at)).join("")
   "<path d=\"{steps}\" stroke=\"{pen.color}\" stroke-width=\"{pen.width}\"/>\n"
+}
+
+// Shapes that touch have to be in one path, or a seam would show between them.
+fn filled(shapes: [Shape], color: Str) -> Html {
+  outlines = shapes.map(shape => {
+    "M{shape.corners.map(spot => "{mm(spot.at.x)} {mm(spot.at.y)}").join("L")}Z"
+  })
+
+  "<path d=\"{outlines.join("")}\" fill=\"{color}\"/>\n"
+}
+
+fn face_layer(faces: [Patch]) -> Html {
+  layer("faces", faces
+    .group_by(face => tint(face.facing))
+    .map((color, patches) => { filled(patches.map(patch => patch.shape), color) }))
+}
+
+fn edge_layer(edges: [EdgeStroke]) -> Html {
+  layer("edges", [path(edges.map(edge => edge.stroke), Pen { color: ink, width: 0.3 })])
 }
 
 fn grid_layer(name: Str, lines: [GridStroke]) -> Html {

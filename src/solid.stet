@@ -1,0 +1,122 @@
+// A block in camera space: the faces and edges that it turns to the camera, and what it hides.
+import ./convex { HalfSpace, Line, Polygon, Region }
+import ./direction { Direction }
+import ./grid { Axis, Surface }
+import ./scene { Block }
+import ./span { Span }
+import ./view { Vector, View }
+
+// A face's plane has to pass this many metres from the eye, or the face is seen edge on.
+const edge_on = 1e-6
+
+// A shadow starts this far behind a face, so that it doesn't hide what's drawn on that face.
+const skin = 1e-5
+
+// A shadow is this much wider than its block, so that nothing shows between blocks that touch.
+const overlap = 1e-7
+
+pub type Solid { corner: Vector, axes: [Axis; 3], directions: [Direction; 3] }
+
+pub data Face { surface: Surface, outline: Polygon, facing: Direction }
+pub data Edge { line: Line, direction: Direction, is_outline: Bool }
+
+// One of the six sides: the start or the end of an axis.
+data Side { axis: Int, is_end: Bool }
+
+pub fn Solid.new(block: Block, camera: View) -> Solid {
+  (across, back) = (block.turn + 90.0, block.turn)
+  Solid {
+    corner: camera.point(block.at.vector()),
+    axes: [
+      axis_of(camera.direction(view.bearing(across)), block.width),
+      axis_of(camera.direction(view.bearing(back)), block.depth),
+      axis_of(camera.direction(view.up), block.height),
+    ],
+    directions: [direction.level(across), direction.level(back), :upright],
+  }
+}
+
+fn axis_of(along: Vector, length: F64) -> Axis {
+  Axis { direction: along, extent: Span { from: 0.0, to: length } }
+}
+
+// The step from the block's own corner to a side.
+fn Solid.step_to(self, side: Side) -> Vector {
+  @axes[side.axis].direction * (if side.is_end { @axes[side.axis].extent.to } else { 0.0 })
+}
+
+fn Solid.length_of(self, axis: Int) -> Vector { @step_to(Side { axis, is_end: true }) }
+
+pub fn Solid.center(self) -> Vector {
+  @corner + (@length_of(0) + @length_of(1) + @length_of(2)) / 2.0
+}
+
+// The half of space that's on the block's own side of a face.
+fn Solid.behind(self, side: Side) -> HalfSpace {
+  normal = @axes[side.axis].direction * (if side.is_end { -1.0 } else { 1.0 })
+  HalfSpace { normal, offset: -normal.dot(@corner + @step_to(side)) }
+}
+
+fn Solid.shows(self, side: Side) -> Bool { @behind(side).offset < -edge_on }
+
+fn sides_of(axis: Int) -> [Side; 2] { [Side { axis, is_end: false }, Side { axis, is_end: true }] }
+
+fn Solid.shown_sides(self) -> List<Side> {
+  [0, 1, 2].filter_map(axis => sides_of(axis).first_where(side => @shows(side)))
+}
+
+pub fn Solid.holds_camera(self) -> Bool { @shown_sides().is_empty() }
+
+// Seen from outside, the corners of every face go around the same way.
+pub fn Solid.faces(self) -> List<Face> {
+  @shown_sides().map(side => {
+    (first, second) = ((side.axis + 1) % 3, (side.axis + 2) % 3)
+    origin = @corner + @step_to(side)
+    (one, other) = (@length_of(first), @length_of(second))
+    var corners: List<Vector> = [origin, origin + one, origin + one + other, origin + other]
+    if not side.is_end { corners.reverse() }
+    Face {
+      surface: Surface { origin, first: @axes[first], second: @axes[second] },
+      outline: Polygon { corners },
+      facing: @directions[side.axis],
+    }
+  })
+}
+
+// Returns each edge of the faces that the camera sees, once.
+pub fn Solid.edges(self) -> List<Edge> {
+  var edges = List<Edge>()
+  for index, axis in @axes {
+    for one in sides_of((index + 1) % 3) {
+      for other in sides_of((index + 2) % 3) {
+        if not @shows(one) and not @shows(other) { continue }
+        through = @corner + @step_to(one) + @step_to(other)
+        edges.push(Edge {
+          line: Line { through, along: axis.direction, span: axis.extent },
+          direction: @directions[index],
+          is_outline: @shows(one) != @shows(other),
+        })
+      }
+    }
+  }
+
+  edges
+}
+
+// Returns all that's within the block's outline, and behind the faces that it shows.
+pub fn Solid.shadow(self) -> Region {
+  var sides = List<HalfSpace>()
+  for edge in @edges() {
+    if not edge.is_outline { continue }
+    normal = edge.line.through.cross(edge.line.along).normalize()
+      else panic("the eye isn't in line with an edge of a face that it sees")
+    sides.push(HalfSpace { normal: normal * normal.dot(@center()).sign(), offset: overlap })
+  }
+
+  for side in @shown_sides() {
+    face = @behind(side)
+    sides.push(HalfSpace { ..face, offset: face.offset - skin })
+  }
+
+  Region { sides }
+}

@@ -1,0 +1,35 @@
+import ./scene_file
+
+// With this lens, a metre that's 10 m away is 39 mm on the paper, whose centre is at (210, 142).
+fn drawn(lines: Str) -> Underlay { draw(scene_file.parse("camera at 0 0 2 lens 36\n{lines}")) }
+
+fn ends(stroke: Stroke) -> Text {
+  [stroke.from, stroke.to].map(spot => "{spot.at.x.round()},{spot.at.y.round()}").join(" ")
+}
+
+test "a wall is drawn at its true size, and ruled from its own corner" {
+  underlay = drawn("block at -0.5 10 size 3 5 4")
+  expect underlay.edges.map(edge => ends(edge.stroke)).sorted()
+    == ["191,220 191,64", "191,220 308,220", "191,64 308,64", "308,220 308,64"]
+  expect underlay.walls.map(wall => ends(wall.stroke)).sorted()
+    == ["191,103 308,103", "191,142 308,142", "191,181 308,181", "230,220 230,64", "269,220 269,64"]
+}
+
+test "a block that's behind another, inside it or behind the camera leaves no mark" {
+  wall = "block at -3 10 size 6 5 4\n"
+  other = each("at -1 20 size 2 2 2", "at -1 11 size 1 1 1", "at -1 -9 size 2 2 5")
+  expect drawn("{wall}block {other}") == drawn(wall)
+}
+
+test "nothing shows through the seam between two blocks" {
+  underlay = drawn("block at -99 10 size 99 5 9\nblock at 0 10 size 99 5 9")
+  expect not underlay.floor.is_empty()
+  expect underlay.floor.all(line => max(line.stroke.from.depth, line.stroke.to.depth) < 10.001)
+}
+
+test "a camera can't be inside a block, or on its wall" {
+  expect drawn("\nblock at -1 {each(-1, 0)} size 5 5 5") fails Mistake {
+    line: 3,
+    message: "the camera is inside this block",
+  }
+}
