@@ -26,7 +26,12 @@ fn read_scene(options: Options) -> List<u8> {
 
 fn sheet_for(text: Str) -> Text {
   scene = scene_file.parse(text)
-  svg.render(scene, underlay.draw(scene))
+  drawing = underlay.draw(scene)
+  for line in drawing.unseen_figures.map(figure => figure.line).sorted() {
+    io.print_error("underlay: line {line}: note: this figure is out of sight")
+  }
+
+  svg.render(scene, drawing)
 }
 
 fn run(options: Options) {

@@ -35,6 +35,15 @@ test "a mistake is reported, and costs neither the scene nor the last sheet" wit
   })
 }
 
+test "a figure that can't be seen gets a note, and the sheet is still made" with scenarios {
+  with_tool(() => {
+    expect run_command("-", input: "{street}figure at 0 -5") == CommandResult {
+      stdout: run_command("street").stdout,
+      stderr: "underlay: line 3: note: this figure is out of sight\n",
+    }
+  })
+}
+
 test "whatever fails while saving, the sheet is the old one or the new one" with scenarios {
   with_tool(() => check_all_or_nothing("street --out old.svg"))
 }

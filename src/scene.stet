@@ -38,12 +38,16 @@ pub data Block {
   line: Int = 0,
 }
 
+// Someone who stands with their feet at `at`.
+pub data Figure { at: Place, height: Length = 1.8, line: Int = 0 }
+
 pub data Scene {
   title: Text = "",
   paper: Paper = Paper {},
   camera: Camera,
   spacing: Length = 1.0,
   blocks: List<Block> = [],
+  figures: List<Figure> = [],
 }
 
 // Why a scene can't be drawn. `line` is none if it's about the whole scene.

@@ -1,7 +1,7 @@
 // Reads a scene file. README.md describes the format.
 import ./paper { Format, Orientation, Paper }
 import ./scene {
-  Angle, Block, Camera, Coordinate, Elevation, Length, Lens, Mistake, Place, Scene, Tilt,
+  Angle, Block, Camera, Coordinate, Elevation, Figure, Length, Lens, Mistake, Place, Scene, Tilt,
 }
 
 // A mistake whose line isn't known yet.
@@ -9,35 +9,46 @@ data Complaint { message: Text }
 
 fn complaint(message: Str) -> Complaint { Complaint { message } }
 
+// A scene as far as it has been read.
+data Draft {
+  title: Text = "",
+  paper: Paper = Paper {},
+  camera: Camera? = none,
+  spacing: Length = 1.0,
+  blocks: List<Block> = [],
+  figures: List<Figure> = [],
+  keywords: Set<Text> = Set(),
+}
+
 pub fn parse(text: Str) -> Scene {
-  var title = ""
-  var paper = Paper {}
-  var camera: Camera? = none
-  var spacing: Length = 1.0
-  var blocks = List<Block>(), seen = Set<Text>()
+  var draft = Draft {}
   for index, line in text.lines() {
     words = without_comment(line.words().list())
     keyword = words.first() else continue
-    rest = words[1..]
-    {
-      if seen.has(keyword) { fail complaint("`{keyword}` is given twice") }
-      if keyword != "block" { seen.add(keyword) }
-      match keyword {
-        "title" => title = rest.join(" ")
-        "paper" => paper = read_paper(rest)
-        "camera" => camera = read_camera(rest)
-        "grid" => spacing = read_spacing(rest)
-        "block" => blocks.push(read_block(rest, index + 1))
-        else =>
-          fail complaint("expected title, paper, camera, grid or block, but found `{keyword}`")
-      }
-    } catch e {
+    draft.add(keyword, words[1..], index + 1) catch e {
       fail Mistake { line: index + 1, message: e.message }
     }
   }
 
   no_camera = Mistake { line: none, message: "there's no camera. Add `camera at 0 0 1.6`, say" }
-  Scene { title, paper, camera: camera else fail no_camera, spacing, blocks }
+  Draft { title, paper, camera, spacing, blocks, figures, .. } = take draft
+  Scene { title, paper, camera: camera else fail no_camera, spacing, blocks, figures }
+}
+
+fn Draft.add(edit self, keyword: Str, words: [Str], line: Int) {
+  may_repeat = keyword is "block" | "figure"
+  if @keywords.has(keyword) and not may_repeat { fail complaint("`{keyword}` is given twice") }
+  @keywords.add(keyword)
+  match keyword {
+    "title" => @title = words.join(" ")
+    "paper" => @paper = read_paper(words)
+    "camera" => @camera = read_camera(words)
+    "grid" => @spacing = read_spacing(words)
+    "block" => @blocks.push(read_block(words, line))
+    "figure" => @figures.push(read_figure(words, line))
+    else =>
+      fail complaint("expected title, paper, camera, grid, block or figure, but found `{keyword}`")
+  }
 }
 
 // After the start of a line, only a # by itself begins a comment, so that a title can be "Shot #4".
@@ -99,6 +110,12 @@ fn read_block(words: [Str], line: Int) -> Block {
     turn: fields.angle("turn"),
     line,
   }
+}
+
+fn read_figure(words: [Str], line: Int) -> Figure {
+  fields = Fields(words, ["at", "height"])
+  plain = Figure { at: fields.place(), line }
+  Figure { ..plain, height: length("height", fields.number("height") else plain.height) }
 }
 
 // The named numbers on a line, such as `at 0 0 1.6 lens 28`, in any order.

@@ -39,5 +39,6 @@ test mistake_in {
   "grid 1 m"                           => "1: `grid` takes one number"
   "block at 0 0 size 1 2"              => "1: expected `size WIDTH DEPTH HEIGHT`"
   "block at 0 0 size 1 -2 3"           => "1: `size` has to be from 0.001 to 1000000"
-  "lamp at 0 0"                        => "1: expected title, paper, camera, grid or block, but found `lamp`"
+  "figure at 0 0 height 0"             => "1: `height` has to be from 0.001 to 1000000"
+  "lamp at 0 0"                        => "1: expected title, paper, camera, grid, block or figure, but found `lamp`"
 }

@@ -5,9 +5,13 @@ import ./grid { Weight }
 import ./paper { Point, Rect }
 import ./projection { Shape, Stroke }
 import ./scene { Scene }
-import ./underlay { EdgeStroke, GridStroke, Patch, Underlay }
+import ./underlay { EdgeStroke, GridStroke, Patch, Silhouette, Underlay }
 
 const ink = "#3c4654"
+
+// Figures take these in turn, so that those who overlap can be told apart.
+const figure_inks: List<Text> = ["#929ca9", "#aab2bc", "#7c8795"]
+
 const horizon_ink = "#e08a1e"
 
 data Pen { color: Text, width: F64 }
@@ -33,6 +37,7 @@ pub fn render(scene: Scene, underlay: Underlay) -> Text {
     grid_layer("floor", underlay.floor),
     grid_layer("walls", underlay.walls),
     edge_layer(underlay.edges),
+    figure_layer(underlay.figures),
     horizon(underlay.horizon),
     border(scene.paper.frame()),
     caption(scene, underlay),
@@ -77,6 +82,15 @@ fn edge_layer(edges: [EdgeStroke]) -> Html {
   layer("edges", [path(edges.map(edge => edge.stroke), Pen { color: ink, width: 0.3 })])
 }
 
+fn figure_layer(figures: [Silhouette]) -> Html {
+  var parts = List<Html>()
+  for index, figure in figures {
+    parts.push(filled(figure.shapes, figure_inks[index % figure_inks.size]))
+  }
+
+  layer("figures", parts)
+}
+
 fn grid_layer(name: Str, lines: [GridStroke]) -> Html {
   layer(name, Weight.all.map(weight => {
     path(lines.filter(line => line.weight == weight).map(line => line.stroke), grid_pen(weight))
@@ -114,6 +128,11 @@ fn caption(scene: Scene, underlay: Underlay) -> Html {
     "{camera.lens} mm lens",
     "grid {scene.spacing} m, heavier every {scene.spacing * 4.0} m and {scene.spacing * 16.0} m",
   ]
+  heights = underlay.figures.map(figure => figure.height)
+  if heights.min() is some(least) and heights.max() is some(most) {
+    facts.push(if least == most { "figures {most} m" } else { "figures {least} m to {most} m" })
+  }
+
   if underlay.horizon is none { facts.push("horizon out of view") }
   width = frame.size().x
   title = text(scene.title, Point { x: frame.low.x, y: frame.high.y + 13.5 }, 3.8, width)

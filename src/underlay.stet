@@ -1,9 +1,10 @@
 // Works out everything that goes on the sheet.
 import ./direction { Direction }
 import ./grid { Surface, Weight }
+import ./mannequin
 import ./paper { Point }
 import ./projection { Shape, Stroke }
-import ./scene { Length, Mistake, Scene }
+import ./scene { Figure, Length, Mistake, Place, Scene }
 import ./sight { Sight }
 import ./solid { Solid }
 import ./view { View }
@@ -12,12 +13,16 @@ pub data GridStroke { stroke: Stroke, weight: Weight }
 pub data EdgeStroke { stroke: Stroke, direction: Direction }
 pub data Patch { shape: Shape, facing: Direction }
 
+pub data Silhouette { shapes: List<Shape>, height: Length }
+
 pub data Underlay {
   horizon: (Point, Point)?,
   floor: List<GridStroke>,
   faces: List<Patch> = [],
   walls: List<GridStroke> = [],
   edges: List<EdgeStroke> = [],
+  figures: List<Silhouette> = [],  // the farthest first
+  unseen_figures: List<Figure> = [],
 }
 
 pub fn draw(scene: Scene) -> Underlay {
@@ -35,6 +40,10 @@ pub fn draw(scene: Scene) -> Underlay {
   }
 
   for solid in solids { underlay.add_block(sight, solid, scene.spacing) }
+  for figure in scene.figures.sorted_by(figure => -view.point(figure.at.vector()).length()) {
+    underlay.add_figure(sight, figure, scene.camera.at)
+  }
+
   underlay
 }
 
@@ -53,6 +62,14 @@ fn Underlay.add_block(edit self, whole_sight: Sight, solid: Solid, spacing: Leng
       @edges.push(EdgeStroke { stroke, direction: edge.direction })
     }
   }
+}
+
+fn Underlay.add_figure(edit self, whole_sight: Sight, figure: Figure, eye: Place) {
+  facets = mannequin.facets(figure, eye, whole_sight.view)
+  sight = whole_sight.narrowed_to(facets.flat_map(facet => facet.corners))
+  shapes = facets.flat_map(facet => sight.shapes(facet))
+  if shapes.is_empty() { return @unseen_figures.push(figure) }
+  @figures.push(Silhouette { shapes, height: figure.height })
 }
 
 fn rule(sight: Sight, surface: Surface, spacing: Length) -> List<GridStroke> {

@@ -33,3 +33,29 @@ test "a camera can't be inside a block, or on its wall" {
     message: "the camera is inside this block",
   }
 }
+
+// The highest and lowest points of the only figure, on the paper.
+fn top_and_bottom(underlay: Underlay) -> (F64, F64) {
+  [figure] = underlay.figures else panic("expected one figure")
+  heights = figure.shapes.flat_map(shape => shape.corners.map(spot => spot.at.y)).sorted_by(y => y)
+  (heights[0], heights[heights.size - 1])
+}
+
+test "a figure as tall as the camera touches the horizon, however far off it stands" {
+  distance = each(10.0, 25.0, 300.0)
+  (top, bottom) = top_and_bottom(drawn("figure at 0 {distance} height 2"))
+  expect top.is_near(142.0, 1e-6)
+
+  // Its toes are 9 cm nearer than the spot where it stands.
+  expect (bottom - top).is_near(390.0 * 2.0 / (distance - 0.09), 0.01)
+}
+
+test "a figure stands 1.8 m tall, and a low wall hides its legs" {
+  (top, bottom) = top_and_bottom(drawn("figure at 0 12\nblock at -5 9.9 size 10 0.1 1"))
+  expect top.is_near(142.0 + 390.0 * 0.2 / 12.0, 0.01) and bottom.is_near(142.0 + 39.0, 0.01)
+}
+
+test "a figure that's hidden, out of the frame or behind the camera is listed, and not drawn" {
+  underlay = drawn("block at -3 10 size 6 5 4\nfigure at {each("0 20", "50 10", "0 -10")}")
+  expect underlay.figures.is_empty() and underlay.unseen_figures.map(figure => figure.line) == [3]
+}
