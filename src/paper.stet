@@ -8,6 +8,14 @@ pub data Rect { low: Point, high: Point }
 pub fn Rect.size(self) -> Point { @high - @low }
 pub fn Rect.center(self) -> Point { (@low + @high) / 2.0 }
 
+pub fn Rect.shrunk(self, by: F64) -> Rect {
+  Rect { low: @low + vec2(by, by), high: @high - vec2(by, by) }
+}
+
+pub fn Rect.has(self, point: Point) -> Bool {
+  @low.x <= point.x <= @high.x and @low.y <= point.y <= @high.y
+}
+
 // Returns where an endless line enters and leaves the rectangle, or none if it misses.
 pub fn Rect.crossing(self, through: Point, along: Point) -> (Point, Point)? {
   var inside = span.endless

@@ -5,7 +5,7 @@ import ./grid { Weight }
 import ./paper { Point, Rect }
 import ./projection { Shape, Stroke }
 import ./scene { Scene }
-import ./underlay { EdgeStroke, GridStroke, Patch, Silhouette, Underlay }
+import ./underlay { GridStroke, Patch, Silhouette, Underlay }
 
 const ink = "#3c4654"
 
@@ -13,6 +13,17 @@ const ink = "#3c4654"
 const figure_inks: List<Text> = ["#929ca9", "#aab2bc", "#7c8795"]
 
 const horizon_ink = "#e08a1e"
+
+// Edges have the color of their vanishing point. Turned blocks take these in turn.
+const turned_inks: List<Text> = ["#8e5bb5", "#1f9a9a", "#a0742c", "#c75a9e", "#7f8f24", "#5a5f6b"]
+
+// `index` is the direction's place among the sheet's vanishing points.
+fn direction_ink(way: Direction, index: Int) -> Text {
+  if way == direction.east_west { return "#c4553f" }
+  if way == direction.north_south { return "#3c8c5a" }
+  if way == :upright { return "#3e68ad" }
+  turned_inks[(index + 3) % turned_inks.size]
+}
 
 data Pen { color: Text, width: F64 }
 
@@ -36,10 +47,11 @@ pub fn render(scene: Scene, underlay: Underlay) -> Text {
     face_layer(underlay.faces),
     grid_layer("floor", underlay.floor),
     grid_layer("walls", underlay.walls),
-    edge_layer(underlay.edges),
+    edge_layer(underlay),
     figure_layer(underlay.figures),
     horizon(underlay.horizon),
     border(scene.paper.frame()),
+    vanishing_layer(underlay),
     caption(scene, underlay),
   ]
   page: Html = """
@@ -78,8 +90,33 @@ fn face_layer(faces: [Patch]) -> Html {
     .map((color, patches) => { filled(patches.map(patch => patch.shape), color) }))
 }
 
-fn edge_layer(edges: [EdgeStroke]) -> Html {
-  layer("edges", [path(edges.map(edge => edge.stroke), Pen { color: ink, width: 0.3 })])
+fn edge_layer(underlay: Underlay) -> Html {
+  var parts = List<Html>()
+  for index, point in underlay.vanishing_points {
+    edges = underlay.edges.filter(edge => edge.direction == point.direction)
+    pen = Pen { color: direction_ink(point.direction, index), width: 0.32 }
+    parts.push(path(edges.map(edge => edge.stroke), pen))
+  }
+
+  layer("edges", parts)
+}
+
+fn vanishing_layer(underlay: Underlay) -> Html {
+  var parts = List<Html>()
+  for index, point in underlay.vanishing_points {
+    color = direction_ink(point.direction, index)
+    if point.location is :on_sheet(at) { parts.push(crosshair(at, color)) }
+  }
+
+  layer("vanishing-points", parts)
+}
+
+fn crosshair(at: Point, color: Str) -> Html {
+  (x, y) = (mm(at.x), mm(at.y))
+  """
+    <g fill="none" stroke="{color}" stroke-width="0.3"><circle cx="{x}" cy="{y}" r="1.5"/><path d="M{x} {y}m-3 0h6m-3-3v6"/></g>
+
+    """
 }
 
 fn figure_layer(figures: [Silhouette]) -> Html {

@@ -7,6 +7,7 @@ import ./projection { Shape, Stroke }
 import ./scene { Figure, Length, Mistake, Place, Scene }
 import ./sight { Sight }
 import ./solid { Solid }
+import ./vanishing { VanishingPoint }
 import ./view { View }
 
 pub data GridStroke { stroke: Stroke, weight: Weight }
@@ -23,6 +24,7 @@ pub data Underlay {
   edges: List<EdgeStroke> = [],
   figures: List<Silhouette> = [],  // the farthest first
   unseen_figures: List<Figure> = [],
+  vanishing_points: List<VanishingPoint> = [],
 }
 
 pub fn draw(scene: Scene) -> Underlay {
@@ -44,7 +46,16 @@ pub fn draw(scene: Scene) -> Underlay {
     underlay.add_figure(sight, figure, scene.camera.at)
   }
 
+  underlay.vanishing_points =
+    directions_of(underlay.edges).map(way => { vanishing.locate(way, view, scene.paper.sheet()) })
   underlay
+}
+
+// The level's own three directions come first, and then those of any turned blocks that are seen.
+fn directions_of(edges: [EdgeStroke]) -> List<Direction> {
+  var found = Set.of([direction.east_west, direction.north_south, Direction.upright])
+  for edge in edges { found.add(edge.direction) }
+  found.keys()
 }
 
 fn Underlay.add_block(edit self, whole_sight: Sight, solid: Solid, spacing: Length) {

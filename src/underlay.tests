@@ -59,3 +59,10 @@ test "a figure that's hidden, out of the frame or behind the camera is listed, a
   underlay = drawn("block at -3 10 size 6 5 4\nfigure at {each("0 20", "50 10", "0 -10")}")
   expect underlay.figures.is_empty() and underlay.unseen_figures.map(figure => figure.line) == [3]
 }
+
+test "a turned block adds two vanishing points, unless it shares them or is out of sight" {
+  blocks = [(-5, 20, 10.1), (4, 20, 100.1), (0, 30, 270.0), (0, -20, 45.0)]
+  lines = blocks.map(((x, y, turn)) => "block at {x} {y} size 1 1 1 turn {turn}")
+  added = drawn(lines.join("\n")).vanishing_points[3..].map(point => point.direction)
+  expect added == [:level(100_100), :level(10_100)]
+}
