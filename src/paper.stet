@@ -16,6 +16,13 @@ pub fn Rect.has(self, point: Point) -> Bool {
   @low.x <= point.x <= @high.x and @low.y <= point.y <= @high.y
 }
 
+pub fn Rect.overlaps(self, other: Rect) -> Bool {
+  @low.x < other.high.x
+    and other.low.x < @high.x
+    and @low.y < other.high.y
+    and other.low.y < @high.y
+}
+
 // Returns where an endless line enters and leaves the rectangle, or none if it misses.
 pub fn Rect.crossing(self, through: Point, along: Point) -> (Point, Point)? {
   var inside = span.endless
