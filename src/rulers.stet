@@ -6,6 +6,9 @@ import ./vanishing { Beyond }
 
 // These are in millimetres of paper. A label has room for three digits.
 const tick_length = 3.0
+const longest_tick = 9.0
+const least_rise = 1.3  // A tick that leaves at a slant is lengthened until it's this far out.
+const margin_width = 8.0
 const half_label = vec2(2.3, 1.4)
 const shortest_ruler = 40.0
 
@@ -85,13 +88,21 @@ fn Margin.free_end(self, through: Point, along: Point, lanes: Int) -> End? {
   for lane in 0..lanes {
     border = @frame.shrunk(F64(lane) * lane_width)
     (_, inner) = try border.crossing(through, along)
-    outer = inner + along * tick_length
-    end = End { inner, outer, label: outer + outward(border, inner) * (half_label + 0.3) }
-    footprint = end.footprint()
-    if not @taken.any(used => used.overlaps(footprint)) { return end }
+    away = outward(border, inner)
+    length = max(tick_length, least_rise / along.dot(away).abs())
+    outer = inner + along * length
+    end = End { inner, outer, label: outer + away * (half_label + 0.3) }
+    if length <= longest_tick and @has_room(end.footprint()) { return end }
   }
 
   none
+}
+
+fn Margin.has_room(self, footprint: Rect) -> Bool {
+  bounds = @frame.shrunk(-margin_width)
+  bounds.has(footprint.low)
+    and bounds.has(footprint.high)
+    and not @taken.any(used => used.overlaps(footprint))
 }
 
 // The way out through the side that a point is on.

@@ -5,6 +5,7 @@ import ./grid { Weight }
 import ./paper { Point, Rect }
 import ./projection { Shape, Stroke }
 import ./scene { Scene }
+import ./ticks { Tick }
 import ./underlay { GridStroke, Patch, Silhouette, Underlay }
 
 const ink = "#3c4654"
@@ -106,9 +107,20 @@ fn vanishing_layer(underlay: Underlay) -> Html {
   for index, point in underlay.vanishing_points {
     color = direction_ink(point.direction, index)
     if point.location is :on_sheet(at) { parts.push(crosshair(at, color)) }
+    for tick in underlay.ticks.all {
+      if tick.direction == point.direction { parts.push(tick_mark(tick, color)) }
+    }
   }
 
   layer("vanishing-points", parts)
+}
+
+fn tick_mark(tick: Tick, color: Str) -> Html {
+  (x, baseline) = (mm(tick.end.label.x), mm(tick.end.label.y + 0.95))
+  """
+    <g class="tick"><path d="{line_path(tick.end.inner, tick.end.outer)}" stroke="{color}" stroke-width="0.3"/><text x="{x}" y="{baseline}" font-size="2.6" text-anchor="middle" fill="{color}">{tick.number}</text></g>
+
+    """
 }
 
 fn crosshair(at: Point, color: Str) -> Html {

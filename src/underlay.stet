@@ -7,6 +7,7 @@ import ./projection { Shape, Stroke }
 import ./scene { Figure, Length, Mistake, Place, Scene }
 import ./sight { Sight }
 import ./solid { Solid }
+import ./ticks { Ticks }
 import ./vanishing { VanishingPoint }
 import ./view { View }
 
@@ -25,6 +26,7 @@ pub data Underlay {
   figures: List<Silhouette> = [],  // the farthest first
   unseen_figures: List<Figure> = [],
   vanishing_points: List<VanishingPoint> = [],
+  ticks: Ticks = Ticks.empty(),
 }
 
 pub fn draw(scene: Scene) -> Underlay {
@@ -48,6 +50,14 @@ pub fn draw(scene: Scene) -> Underlay {
 
   underlay.vanishing_points =
     directions_of(underlay.edges).map(way => { vanishing.locate(way, view, scene.paper.sheet()) })
+  underlay.ticks = ticks.place(underlay.vanishing_points, view.frame) catch _ {
+    advice = "Give more of the blocks the same turn, or use larger paper"
+    fail Mistake {
+      line: none,
+      message: "there's no room for every vanishing point's ticks. {advice}",
+    }
+  }
+
   underlay
 }
 
