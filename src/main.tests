@@ -12,7 +12,7 @@ test "a sheet is the same whether it's printed or saved, from a file or a pipe" 
   with_tool(() => {
     sheet = run_command("street").stdout
     expect sheet.starts_with(`<svg xmlns="http://www.w3.org/2000/svg" width="420.00mm"`)
-    expect sheet.contains(">Fish &amp; &lt;chips&gt;</text>")
+    expect sheet.contains(">Fish &amp; &lt;chips&gt;</tspan>")
     expect run_command("-", input: street) == CommandResult { stdout: sheet }
     expect run_command("street -o new.svg") == CommandResult {}
     expect read_file("new.svg") == sheet

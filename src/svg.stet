@@ -1,5 +1,6 @@
 // Writes a sheet as SVG, in millimetres, with a named group for each layer.
 import markup
+import ./caption
 import ./direction { Direction }
 import ./grid { Weight }
 import ./paper { Point, Rect }
@@ -53,7 +54,7 @@ pub fn render(scene: Scene, underlay: Underlay) -> Text {
     horizon(underlay.horizon),
     border(scene.paper.frame()),
     vanishing_layer(underlay),
-    caption(scene, underlay),
+    caption_layer(scene, underlay),
   ]
   page: Html = """
     <svg xmlns="http://www.w3.org/2000/svg" width="{width}mm" height="{height}mm" viewBox="0 0 {width} {height}" font-family="Helvetica, Arial, sans-serif" stroke-linecap="round">
@@ -162,29 +163,41 @@ fn border(frame: Rect) -> Html {
     """
 }
 
-// Shrinks the type if the words might not fit in `width`.
-fn text(words: Str, at: Point, size: F64, width: F64) -> Html {
-  fitted = min(size, width / (0.6 * F64(words.char_count())))
-  "<text x=\"{mm(at.x)}\" y=\"{mm(at.y)}\" font-size=\"{mm(fitted)}\">{words}</text>\n"
-}
+// A run of words in one color.
+data Phrase { words: Text, color: Text = ink }
 
-fn caption(scene: Scene, underlay: Underlay) -> Html {
-  frame = scene.paper.frame()
-  camera = scene.camera
-  var facts: List<Text> = [
-    "Camera {camera.at.z} m up at ({camera.at.x}, {camera.at.y})",
-    "turn {camera.turn}°, tilt {camera.tilt}°, roll {camera.roll}°",
-    "{camera.lens} mm lens",
-    "grid {scene.spacing} m, heavier every {scene.spacing * 4.0} m and {scene.spacing * 16.0} m",
-  ]
-  heights = underlay.figures.map(figure => figure.height)
-  if heights.min() is some(least) and heights.max() is some(most) {
-    facts.push(if least == most { "figures {most} m" } else { "figures {least} m to {most} m" })
+// The key lists this many vanishing points. Any others are known by their colors alone.
+const longest_key = 5
+
+fn caption_layer(scene: Scene, underlay: Underlay) -> Html {
+  var key = List<Phrase>()
+  for index, point in underlay.vanishing_points.first_items(longest_key) {
+    key.push(Phrase {
+      words: caption.key_entry(point),
+      color: direction_ink(point.direction, index),
+    })
   }
 
-  if underlay.horizon is none { facts.push("horizon out of view") }
-  width = frame.size().x
-  title = text(scene.title, Point { x: frame.low.x, y: frame.high.y + 13.5 }, 3.8, width)
-  details = text(facts.join(" · "), Point { x: frame.low.x, y: frame.high.y + 18.0 }, 2.6, width)
-  "<g id=\"caption\" fill=\"{ink}\">\n{title}{details}</g>\n"
+  frame = scene.paper.frame()
+  layer("caption", [
+    text_line([Phrase { words: scene.title }], frame, 12.5, 3.8),
+    text_line([Phrase { words: caption.details(scene, underlay) }], frame, 16.5, 2.5),
+    text_line(key, frame, 20.0, 2.5),
+    text_line([Phrase { words: caption.ruler_hint }], frame, 23.5, 2.5),
+  ])
+}
+
+// Writes a line that's `drop` below the frame, in smaller type if it might not fit the frame's
+// width.
+fn text_line(phrases: [Phrase], frame: Rect, drop: F64, size: F64) -> Html {
+  var spans = List<Html>(), characters = 0
+  for phrase in phrases {
+    words: Text = if spans.is_empty() { phrase.words } else { " · {phrase.words}" }
+    spans.push("<tspan fill=\"{phrase.color}\">{words}</tspan>")
+    characters += words.char_count()
+  }
+
+  fitted = min(size, frame.size().x / (0.55 * F64(characters)))
+  (x, y) = (mm(frame.low.x), mm(frame.high.y + drop))
+  "<text x=\"{x}\" y=\"{y}\" font-size=\"{mm(fitted)}\">{spans}</text>\n"
 }
