@@ -74,7 +74,7 @@ data Stance { feet: Vector, right: Vector, back: Vector, up: Vector }
 
 // `side` is -1 for a limb on the left, and 1 for one on the right.
 fn Stance.limb(self, slices: [Ring], side: F64) -> List<Polygon> {
-  closed = [Ring { ..slices[0], wide: 0.0, deep: 0.0 }] + slices
+  closed = [center_of(slices[0])] + slices + [center_of(slices[slices.size - 1])]
   var skin = List<Polygon>()
   for level in 1..closed.size {
     (lower, upper) = (closed[level - 1], closed[level])
@@ -86,6 +86,8 @@ fn Stance.limb(self, slices: [Ring], side: F64) -> List<Polygon> {
 
   skin
 }
+
+fn center_of(ring: Ring) -> Ring { Ring { ..ring, wide: 0.0, deep: 0.0 } }
 
 fn Stance.point(self, ring: Ring, side: F64, step: Int) -> Vector {
   angle = tau * F64(step) / F64(facets_per_ring)
