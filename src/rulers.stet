@@ -14,7 +14,7 @@ const shortest_ruler = 40.0
 
 // Ticks stand in the margin, which is lane 0. If that's full, there are more lanes inside the
 // frame.
-pub const lane_count = 4
+pub const lane_count = 6
 const lane_width = 8.5
 
 // The lines that cross the frame are split into equal angles, each with room for one ruler. They're

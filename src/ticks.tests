@@ -27,6 +27,19 @@ test "the smallest paper has room for twenty turns" (camera: Camera) {
   expect place(points_for(camera, paper, 20), paper.frame()) succeeds
 }
 
+test "a long lens, which sends every ruler the same way, still leaves room for twenty turns" {
+  camera = Camera {
+    ..street_camera,
+    turn: -256.0,
+    tilt: 1.0,
+    roll: -275.2783989145716,
+    lens: 1967.0,
+  }
+
+  paper = Paper { format: :letter, orientation: :portrait }
+  expect place(points_for(camera, paper, 20), paper.frame()) succeeds
+}
+
 test "a sheet that can't hold every point's ticks is refused" {
   expect place(points_for(street_camera, Paper {}, 500), Paper {}.frame()) fails Crowded {}
 }
