@@ -17,6 +17,11 @@ pub fn Region.is_clear_of(self, corners: [Vector]) -> Bool {
   @sides.any(side => corners.all(corner => side.height(corner) < 0.0))
 }
 
+// The same test for a box along the axes, which reaches `half` each way from its centre.
+pub fn Region.is_clear_of_box(self, center: Vector, half: Vector) -> Bool {
+  @sides.any(side => side.height(center) + side.normal.abs().dot(half) < 0.0)
+}
+
 // `along` has a length of 1, so that the span is in metres.
 pub data Line { through: Vector, along: Vector, span: Span }
 

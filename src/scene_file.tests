@@ -42,3 +42,19 @@ test mistake_in {
   "figure at 0 0 height 0"             => "1: `height` has to be from 0.001 to 1000000"
   "lamp at 0 0"                        => "1: expected title, paper, camera, grid, block or figure, but found `lamp`"
 }
+
+test "a damaged scene is read, or refused on a line that it has" (position: u16, new_byte: u8?) {
+  whole = "title A\npaper a4 portrait\ncamera at 1 2 3 tilt -5\ngrid 2\n"
+    + "block at 1 2 3 size 4 5 6 turn 7\nfigure at 8 9 height 1.5 # B\n"
+  var bytes = copy whole.bytes
+  index = Int(position) % bytes.size
+  if new_byte is some(byte) { bytes[index] = byte } else { bytes.truncate(index) }
+  text = bytes.utf8_lossy()
+  _ = parse(text) catch e {
+    expect if e.line is some(line) {
+      1 <= line <= text.lines().size
+    } else {
+      e.message.contains("no camera")
+    }
+  }
+}

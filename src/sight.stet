@@ -24,11 +24,20 @@ pub fn Sight.new(view: View, take shadows: List<Region> = []) -> Sight {
 
 // Returns a sight that's the same for anything between these corners, and quicker to ask.
 pub fn Sight.narrowed_to(self, corners: [Vector]) -> Sight {
-  shadows: List<Region> = if @field.is_clear_of(corners) {
-    [Region { sides: [] }]  // This hides everything.
-  } else {
-    @shadows.filter(shadow => not shadow.is_clear_of(corners))
+  if @field.is_clear_of(corners) {
+    return Sight { view: @view, field: @field, shadows: [Region { sides: [] }] }  // It hides all.
   }
+
+  var low = corners[0], high = corners[0]
+  for corner in corners {
+    low = low.min(corner)
+    high = high.max(corner)
+  }
+
+  (center, half) = ((low + high) / 2.0, (high - low) / 2.0)
+  shadows = @shadows.filter(shadow => {
+    not shadow.is_clear_of_box(center, half) and not shadow.is_clear_of(corners)
+  })
 
   Sight { view: @view, field: @field, shadows }
 }
