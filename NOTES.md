@@ -17,3 +17,16 @@
 4. Grid lines, however much they're thinned, fall on whole multiples of the original spacing.
 5. Blocks and figures are drawn at their true size for the camera, and the horizon at eye level.
 6. A mistake in my scene is reported, and never costs me the scene file or my last good sheet.
+
+## Other rules that a user would notice
+- A vanishing point within 4 mm of the paper's edge counts as off the sheet, since printers leave
+  that strip blank. One elsewhere in the margin gets its cross, even beside the caption.
+- A point off the sheet gets from two to twelve pairs of ticks. Only its first two pairs may stand
+  inside the picture, and only when the margin is full.
+- The level's three directions always get a cross or ticks. A turned block's get them only if one of
+  its edges in that direction is seen. Turns that agree to 0.001° share their points.
+- Turned blocks' directions share six colours, and the key names only the first two of them.
+- A grid line ends where it would come within 1.6 mm of its neighbour on the paper.
+- Strokes under 0.1 mm, and anything less than 1 mm in front of the camera, aren't drawn.
+- Blocks may overlap, but no edge is drawn along the crease where they cut into each other.
+- Figures face the camera. The horizon and the crosses are drawn over everything.

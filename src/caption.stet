@@ -41,4 +41,4 @@ table name(way: Direction) -> Text {
   :level(bearing) => "{F64(bearing) / 1000.0}°"
 }
 
-pub const ruler_hint = "Edges share the color of their vanishing point. To aim at one that's off the sheet, lay a ruler between two ticks with the same number."
+pub const ruler_hint = "Edges share the colour of their vanishing point. To aim at one that's off the sheet, lay a ruler between two ticks with the same number."

@@ -1,6 +1,7 @@
 // These tests run the real main on a simulated machine.
 import server/scenarios { CommandResult, check_all_or_nothing, read_file, run_command }
 
+const example: [u8] = embed "../examples/street.scene"
 const street = "title Fish & <chips>\ncamera at 0 0 1.6\n"
 
 fn with_tool(steps: fn()) {
@@ -16,6 +17,19 @@ test "a sheet is the same whether it's printed or saved, from a file or a pipe" 
     expect run_command("-", input: street) == CommandResult { stdout: sheet }
     expect run_command("street -o new.svg") == CommandResult {}
     expect read_file("new.svg") == sheet
+  })
+}
+
+test "the example has every layer, and all of its figures are in sight" with scenarios {
+  with_tool(() => {
+    run = run_command("-", input: example)
+    expect run.exit_code == 0 and run.stderr == ""
+    for name in ["faces", "floor", "walls", "edges", "figures", "vanishing-points", "caption"] {
+      expect run.stdout.contains("<g id=\"{name}\">\n<")
+        and not run.stdout.contains("{name}\">\n</g>")
+    }
+
+    expect run.stdout.contains(`<path id="horizon"`)
   })
 }
 
