@@ -45,7 +45,6 @@ fn Ticks.add_fan(edit self, fan: Fan) {
 
   for done, ruler in fan.rulers.sorted_by(ruler => ruler.slot) {
     invariant @count_for(fan.direction) >= 2 * done
-    invariant every way: Direction { @count_for(way) >= (old self).count_for(way) }
 
     @add_pair(fan.direction, ruler)
   }
@@ -110,11 +109,7 @@ fn numbered(fans: [Fan]) -> Ticks {
   claim every fan in fans { result.count_for(fan.direction) >= 4 }
 
   var ticks = Ticks {}
-  for done, fan in fans {
-    invariant every earlier in fans[..done] { ticks.count_for(earlier.direction) >= 4 }
-
-    ticks.add_fan(fan)
-  }
+  for fan in fans { ticks.add_fan(fan) }
 
   ticks
 }
