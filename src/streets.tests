@@ -1,0 +1,104 @@
+// Generated scenes, for the tests that measure whole sheets.
+import random { Rng }
+import ./paper { Format, Orientation, Paper }
+import ./scene { Block, Camera, Figure, Place, Scene }
+import ./underlay { Underlay }
+
+// Generated floats are mostly tiny or huge, so scenes of a street's size are made from bytes.
+pub data Street {
+  paper: Paper,
+  eye: (i8, i8, u8),
+  aim: (i8, i8, i8, u8),
+  spacing: u8,
+  blocks: List<(i8, i8, u8, u8)>,
+}
+
+pub fn Street.scene(self) -> Scene {
+  camera = Camera {
+    at: Place { x: F64(@eye.0) / 7.0, y: F64(@eye.1) / 7.0, z: 1.0 + F64(@eye.2) / 7.0 },
+    turn: F64(@aim.0) * 1.5,
+    tilt: F64(@aim.1 % 91),
+    roll: F64(@aim.2),
+    lens: 12.0 + F64(@aim.3) / 4.0,
+  }
+
+  blocks = @blocks.first_items(5).map(((x, y, size, turn)) => Block {
+    at: Place { x: F64(x % 30) + 0.3, y: F64(y % 30) + 9.3, z: F64(size % 2) },
+    width: 2.5 + F64(size % 9),
+    depth: 2.5 + F64(size % 7),
+    height: 0.9 + F64(size % 11),
+    turn: F64(turn),
+  })
+
+  Scene { paper: @paper, camera, spacing: 0.3 + F64(@spacing) / 100.0, blocks }
+}
+
+fn draw_between(edit rng: Rng, low: F64, high: F64) -> F64 { low + (high - low) * rng.float() }
+
+fn place_near(edit rng: Rng, x: F64, y: F64, reach: F64) -> Place {
+  Place {
+    x: x + draw_between(edit rng, -reach, reach),
+    y: y + draw_between(edit rng, -reach, reach),
+    z: if rng.chance(0.25) { draw_between(edit rng, 0.0, 4.0) } else { 0.0 },
+  }
+}
+
+// A Street's camera often looks at nothing. This one's looks at blocks and people who hide each
+// other, and has one more block beside it, which may reach behind it.
+pub fn busy(seed: Int) -> Scene {
+  var rng = random.new(seed)
+  (turn, tilt) = (draw_between(edit rng, -360.0, 360.0), draw_between(edit rng, -35.0, 10.0))
+  eye = Place { ..place_near(edit rng, 0.0, 0.0, 500.0), z: 1.0 + max(-tilt, 0.0) / 3.0 }
+  (x, y) = (eye.x + 18.0 * turn.to_radians().sin(), eye.y + 18.0 * turn.to_radians().cos())
+  var blocks = List<Block>()
+  for index in 0..5 {
+    blocks.push(Block {
+      at: if index == 0 {
+        place_near(edit rng, eye.x, eye.y, 6.0)
+      } else {
+        place_near(edit rng, x, y, 9.0)
+      },
+      width: draw_between(edit rng, 0.5, 7.0),
+      depth: draw_between(edit rng, 0.5, 7.0),
+      height: draw_between(edit rng, 0.5, 7.0),
+      turn: if rng.chance(0.5) { F64(rng.between(-360_000, 360_000)) / 1000.0 } else { 0.0 },
+    })
+  }
+
+  var figures = List<Figure>()
+  for line in 1..=3 {
+    at = place_near(edit rng, x, y, 9.0)
+    figures.push(Figure { at, height: draw_between(edit rng, 1.0, 2.5), line })
+  }
+
+  Scene {
+    paper: Paper {
+      format: Format.all[rng.below(Format.all.size)],
+      orientation: Orientation.all[rng.below(2)],
+    },
+    camera: Camera {
+      at: eye,
+      turn,
+      tilt,
+      roll: draw_between(edit rng, -25.0, 25.0),
+      lens: draw_between(edit rng, 14.0, 45.0),
+    },
+    spacing: draw_between(edit rng, 0.3, 2.0),
+    blocks,
+    figures,
+  }
+}
+
+// Returns none if the camera is inside a block. Any other mistake fails the test.
+pub fn try_to_draw(scene: Scene) -> Underlay? {
+  underlay.draw(scene) catch e {
+    if e.message != "the camera is inside this block" { panic("{e.message}") }
+    return none
+  }
+}
+
+test "most busy streets show blocks and people, and hide some" {
+  drawn = List.filled_by(20, seed => busy(seed)).filter_map(scene => try_to_draw(scene))
+  expect drawn.count(sheet => sheet.edges.size >= 10 and not sheet.figures.is_empty()) >= 12
+  expect drawn.count(sheet => not sheet.unseen_figures.is_empty()) >= 5
+}
