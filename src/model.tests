@@ -1,6 +1,7 @@
 // A second model of the camera and the blocks. It casts rays from the paper into the level, where
 // the program projects the level onto the paper, and it shares none of the program's geometry.
 import vectors { Vec3, vec2, vec3 }
+import ./direction { Direction }
 import ./paper { Point }
 import ./projection { Spot }
 import ./scene { Block, Scene }
@@ -12,13 +13,41 @@ fn turned_clockwise(point: Point, degrees: F64) -> Point {
   vec2(point.x * cos + point.y * sin, point.y * cos - point.x * sin)
 }
 
+// In millimetres of paper.
+pub fn focal_length(scene: Scene) -> F64 {
+  size = scene.paper.frame().size()
+  max(size.x, size.y) * scene.camera.lens / 36.0
+}
+
 // The ray through a point on the paper, in the level's axes, for each metre of depth.
 pub fn ray(scene: Scene, at: Point) -> Triple {
-  frame = scene.paper.frame()
-  film = (at - frame.center()) * (36.0 / max(frame.size().x, frame.size().y) / scene.camera.lens)
+  film = (at - scene.paper.frame().center()) / focal_length(scene)
   rolled = turned_clockwise(vec2(film.x, -film.y), scene.camera.roll)
   tilted = turned_clockwise(vec2(1.0, rolled.y), -scene.camera.tilt)
   Vec3.of(turned_clockwise(vec2(rolled.x, tilted.x), scene.camera.turn), tilted.y)
+}
+
+// The place on the paper whose ray runs along `way`, and how far `way` goes in depth.
+fn place_and_depth(scene: Scene, way: Triple) -> (Point, F64) {
+  center = scene.paper.frame().center()
+  ahead = ray(scene, center)
+  right = ray(scene, center + vec2(focal_length(scene), 0.0)) - ahead
+  down = ray(scene, center + vec2(0.0, focal_length(scene))) - ahead
+  depth = way.dot(ahead)
+  (center + vec2(way.dot(right), way.dot(down)) * (focal_length(scene) / depth), depth)
+}
+
+pub fn heading(direction: Direction) -> Triple {
+  match direction {
+    :upright => vec3(0.0, 0.0, 1.0)
+    :level(bearing) => Vec3.of(turned_clockwise(vec2(0.0, 1.0), F64(bearing) / 1000.0), 0.0)
+  }
+}
+
+// Returns none if edges in this direction stay parallel.
+pub fn vanishing_place(scene: Scene, direction: Direction) -> Point? {
+  (at, depth) = place_and_depth(scene, heading(direction))
+  if depth == 0.0 { none } else { at }
 }
 
 pub fn in_level(scene: Scene, spot: Spot) -> Triple {

@@ -1,7 +1,10 @@
 // Whole sheets for generated scenes, measured against a camera that's worked out another way.
 import vectors { vec2 }
-import ./model { in_level, is_behind, is_on_grid, is_ruled_on, ray }
+import ./model {
+  focal_length, heading, in_level, is_behind, is_on_grid, is_ruled_on, ray, vanishing_place,
+}
 import ./paper { Paper }
+import ./printed { Fill, read_sheet }
 import ./scene { Block, Camera, Figure, Length }
 import ./streets { Street, try_to_draw }
 
@@ -30,27 +33,106 @@ test "each grid line, traced back into the level, is on a whole multiple and in 
   }
 }
 
-fn between(text: Str, before: Str, after: Str) -> Str {
-  (text.cut_text(before).1 else panic("expected {before}")).cut_text(after).0
+// The sheet has two decimal places.
+fn is_printed_at(mark: Point, place: Point) -> Bool { (mark - place).max_abs_component() < 0.00501 }
+
+fn is_line_of(line: printed.Line, from: Point, to: Point) -> Bool {
+  is_printed_at(line.from, from) and is_printed_at(line.to, to)
 }
 
-fn points_in(path_steps: Str) -> List<Point> {
-  path_steps.replace("Z", "").replace("L", "M").split('M').filter_map(pair => {
-    (x, y) = pair.cut(' ')
-    vec2(try x.to_float(), try (try y).to_float())
-  })
+// The lines come grouped by pen, so each is looked up by its ends, in hundredths of a millimetre.
+fn are_lines_of(lines: [printed.Line], strokes: [Stroke]) -> Bool {
+  lines.map(line => rounded([line.from, line.to])).sorted()
+    == strokes.map(stroke => rounded([stroke.from.at, stroke.to.at])).sorted()
 }
 
-// The ticks as they're printed: for each number, where its ticks start.
-fn printed_ticks(sheet: Str) -> Map<Text, List<Point>> {
-  var starts = Map<Text, List<Point>>()
-  for line in sheet.lines() {
-    if not line.starts_with(`<g class="tick">`) { continue }
-    number = between(between(line, "<text", "</text>"), ">", "<")
-    starts.get_or_insert(number, []).push(points_in(between(line, ` d="`, `"`))[0])
+fn are_fills_of(fills: [Fill], shapes: [Shape]) -> Bool {
+  fills.flat_map(fill => fill.outlines.map(outline => rounded(outline))).sorted()
+    == shapes.map(shape => rounded(shape.corners.map(spot => spot.at))).sorted()
+}
+
+fn rounded(points: [Point]) -> Text {
+  points.map(point => "{point.x.to_fixed(2)},{point.y.to_fixed(2)}").join(" ")
+}
+
+test "every line and shape is printed whole, where it was worked out, and nothing else is" (
+  street: Street,
+  seed: Int,
+) {
+  scene = each(street.scene(), streets.busy(seed))
+  underlay = try_to_draw(scene) else return
+  sheet = read_sheet(render(scene, underlay))
+  expect is_printed_at(sheet.size, scene.paper.sheet().size())
+  expect sheet.frame is some(frame)
+    and is_printed_at(frame.low, scene.paper.frame().low)
+    and is_printed_at(frame.high, scene.paper.frame().high)
+  expect are_lines_of(sheet.floor, underlay.floor.map(line => line.stroke))
+  expect are_lines_of(sheet.walls, underlay.walls.map(line => line.stroke))
+  expect are_lines_of(sheet.edges, underlay.edges.map(edge => edge.stroke))
+  expect are_fills_of(sheet.faces, underlay.faces.map(face => face.shape))
+
+  // Their order matters, since a near figure is painted over a far one.
+  expect sheet.figures.size == underlay.figures.size
+  for index, figure in underlay.figures {
+    expect are_fills_of([sheet.figures[index]], figure.shapes)
   }
 
-  starts
+  expect sheet.ticks.size == underlay.ticks.all.size
+  for tick in underlay.ticks.all {
+    expect sheet.ticks.any(mark => {
+      is_line_of(mark.line, tick.end.inner, tick.end.outer)
+        and mark.label.text == "{tick.number}"
+        // A digit's middle is about 0.36 of the type's size above its baseline.
+        and (mark.label.at - vec2(0.0, 0.36 * mark.label.size) - tick.end.label).length() < 0.05
+    })
+  }
+}
+
+fn is_on_border(frame: Rect, point: Point) -> Bool {
+  frame.shrunk(-0.00501).has(point) and not frame.shrunk(0.00501).has(point)
+}
+
+test "the printed horizon is at eye level from side to side, or the caption says it's out of view" (
+  street: Street,
+  seed: Int,
+) {
+  scene = each(street.scene(), streets.busy(seed))
+  sheet = read_sheet(render(scene, try_to_draw(scene) else return))
+  frame = scene.paper.frame()
+  corners = [
+    frame.low,
+    vec2(frame.low.x, frame.high.y),
+    frame.high,
+    vec2(frame.high.x, frame.low.y),
+  ]
+  rises = corners.map(corner => ray(scene, corner).z)
+  is_missing = sheet.caption.any(words => words.text.contains("horizon out of view"))
+  expect sheet.horizon.size == if is_missing { 0 } else { 1 }
+  if is_missing {
+    expect rises.all(rise => rise > -1e-9) or rises.all(rise => rise < 1e-9)
+  }
+
+  for line in sheet.horizon {
+    for end in [line.from, line.to] {
+      expect is_on_border(frame, end) and ray(scene, end).z.abs() < 0.0075 / focal_length(scene)
+    }
+
+    expect line.from != line.to
+  }
+}
+
+test "each vanishing point that's 4 mm inside the paper is printed as a cross, and no other" (
+  street: Street,
+  seed: Int,
+) {
+  scene = each(street.scene(), streets.busy(seed))
+  underlay = try_to_draw(scene) else return
+  sheet = read_sheet(render(scene, underlay))
+  places = underlay.vanishing_points
+    .filter_map(point => vanishing_place(scene, point.direction))
+    .filter(at => scene.paper.sheet().shrunk(4.0).has(at))
+  expect sheet.crosses.size == places.size
+  for index, at in places { expect is_printed_at(sheet.crosses[index].at, at) }
 }
 
 // A ruler line passes through a vanishing point if the edges' direction is in its plane of sight.
@@ -60,18 +142,18 @@ test "each printed number appears twice, and its ruler aims at its vanishing poi
 ) {
   scene = each(street.scene(), streets.busy(seed))
   underlay = try_to_draw(scene) else return
-  printed = printed_ticks(render(scene, underlay))
-  expect printed.size * 2 == underlay.ticks.all.size
+  pairs = read_sheet(render(scene, underlay)).ticks.group_by(tick => tick.label.text)
+  expect pairs.size * 2 == underlay.ticks.all.size
   for tick in underlay.ticks.all {
-    ends = printed["{tick.number}"]
+    ends = pairs["{tick.number}"].map(mark => mark.line.from)
     expect ends.size == 2
     plane = ray(scene, ends[0]).cross(ray(scene, ends[1]))
-    expect (plane.dot(tick.direction.vector()) / plane.length()).abs() < 5e-4
+    expect (plane.dot(heading(tick.direction)) / plane.length()).abs() < 5e-4
   }
 
   for point in underlay.vanishing_points {
     if point.location is :on_sheet(at) {
-      expect ray(scene, at).cross(point.direction.vector()).length() < 1e-9
+      expect ray(scene, at).cross(heading(point.direction)).length() < 1e-9
     }
   }
 
@@ -90,9 +172,13 @@ test "a scene with any allowed numbers is drawn within its frame" (
   extreme = Scene { camera, paper, spacing, blocks: blocks.first_items(3), figures: [figure] }
   sheet = render(extreme, try_to_draw(extreme) else return)
   expect not sheet.contains("NaN") and not sheet.contains("inf")
-  for line in sheet.lines() {
-    if not line.starts_with("<path") { continue }
-    expect points_in(between(line, ` d="`, `"`))
-      .all(point => paper.frame().shrunk(-0.011).has(point))
+  marks = read_sheet(sheet)
+  frame = paper.frame().shrunk(-0.011)
+  for line in marks.floor + marks.walls + marks.edges + marks.horizon {
+    expect frame.has(line.from) and frame.has(line.to)
+  }
+
+  for fill in marks.faces + marks.figures {
+    expect fill.outlines.all(outline => outline.all(corner => frame.has(corner)))
   }
 }
