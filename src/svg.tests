@@ -4,7 +4,7 @@ import ./model {
   focal_length, heading, in_level, is_behind, is_on_grid, is_ruled_on, ray, vanishing_place,
 }
 import ./paper { Paper }
-import ./printed { Fill, read_sheet }
+import ./printed { Fill, Printed, read_sheet }
 import ./scene { Block, Camera, Figure, Length }
 import ./streets { Street, try_to_draw }
 
@@ -159,6 +159,81 @@ test "each printed number appears twice, and its ruler aims at its vanishing poi
 
   if underlay.horizon is some((from, to)) {
     expect ray(scene, from).z.abs() < 1e-9 and ray(scene, to).z.abs() < 1e-9
+  }
+}
+
+test "a vanishing point's cross or ticks, its edges and its entry in the key share a colour" (
+  street: Street,
+  seed: Int,
+) {
+  scene = each(street.scene(), streets.busy(seed))
+  underlay = try_to_draw(scene) else return
+  sheet = read_sheet(render(scene, underlay))
+  var colors = Map<Direction, Text>()
+  for index, point in underlay.vanishing_points {
+    numbers = underlay.ticks.all
+      .filter(tick => tick.direction == point.direction)
+      .map(tick => "{tick.number}")
+    ticks = sheet.ticks.filter(tick => numbers.has(tick.label.text))
+    var marks = ticks.map(tick => tick.line.color) + ticks.map(tick => tick.label.color)
+    if point.location is :on_sheet(at) {
+      marks += sheet.crosses.filter(cross => is_printed_at(cross.at, at)).map(cross => cross.color)
+    }
+
+    entries =
+      sheet.caption.filter(words => words.text.trim_prefix(" · ") == caption.key_entry(point))
+    expect entries.size == if index < 5 { 1 } else { 0 }
+    expect Set.of(marks + entries.map(words => words.color)).size == 1
+    colors[point.direction] = marks[0]
+  }
+
+  // The level's three directions have their own colours, and turned blocks share six more.
+  expect Set.of(colors.values()).size == min(colors.size, 9)
+  expect colors.values()[3..].all(color => not colors.values()[..3].has(color))
+  for color in colors.values() {
+    edges = underlay.edges.filter(edge => colors[edge.direction] == color)
+    expect are_lines_of(
+      sheet.edges.filter(line => line.color == color),
+      edges.map(edge => edge.stroke),
+    )
+  }
+}
+
+// Returns the three lengths in "grid 0.5 m, heavier every 2 m and 8 m".
+fn grid_steps(sheet: Printed) -> List<F64> {
+  facts = sheet.caption.flat_map(words => words.text.split_text(" · "))
+  fact =
+    facts.first_where(words => words.starts_with("grid ")) else panic("the caption has no grid")
+  fact.words().filter_map(word => word.to_float())
+}
+
+// Whether a stroke is printed with the pen for a line that's on this many of the three grids.
+fn has_pen(lines: Map<Text, List<printed.Line>>, stroke: Stroke, grids: Int) -> Bool {
+  width = [0.13, 0.18, 0.24].get(grids - 1) else return false
+  lines[rounded([stroke.from.at, stroke.to.at])].any(line => line.width == width)
+}
+
+test "grid lines are heavier just where the caption says that they are" (
+  street: Street,
+  seed: Int,
+) {
+  scene = each(street.scene(), streets.busy(seed))
+  underlay = try_to_draw(scene) else return
+  sheet = read_sheet(render(scene, underlay))
+  steps = grid_steps(sheet)
+  expect steps == [scene.spacing, 4.0 * scene.spacing, 16.0 * scene.spacing]
+  lines = (sheet.floor + sheet.walls).group_by(line => rounded([line.from, line.to]))
+  for line in underlay.floor {
+    (from, to) = (in_level(scene, line.stroke.from), in_level(scene, line.stroke.to))
+    grids = steps.count(step => is_on_grid(from.x, to.x, step) or is_on_grid(from.y, to.y, step))
+    expect has_pen(lines, line.stroke, grids)
+  }
+
+  for line in underlay.walls {
+    (from, to) = (in_level(scene, line.stroke.from), in_level(scene, line.stroke.to))
+    expect scene.blocks.any(block => {
+      has_pen(lines, line.stroke, steps.count(step => is_ruled_on(block, from, to, step)))
+    })
   }
 }
 
