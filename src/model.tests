@@ -4,7 +4,7 @@ import vectors { Vec3, vec2, vec3 }
 import ./direction { Direction }
 import ./paper { Point }
 import ./projection { Spot }
-import ./scene { Block, Scene }
+import ./scene { Block, Figure, Scene }
 
 pub type Triple = Vec3<F64>
 
@@ -66,6 +66,32 @@ pub fn is_on_grid(from: F64, to: F64, spacing: F64) -> Bool {
   from.is_near(nearest, 1e-4) and to.is_near(nearest, 1e-4)
 }
 
+// Returns the block's own axes that all of the points are at one end of. That's one axis for points
+// in a face, two for points on an edge, and none if any point is off the block.
+pub fn sides_holding(block: Block, points: [Triple]) -> List<Int> {
+  (size, within) = (size_of(block), points.map(point => in_block(block, point)))
+  if within.any(point => (point - size).max(-point).max(Vec3.zero()).length() >= 1e-4) { return [] }
+  [0, 1, 2].filter(axis => {
+    [0.0, size.component(axis)].any(end => {
+      within.all(point => point.component(axis).is_near(end, 1e-4))
+    })
+  })
+}
+
+// One of a block's own axes, in the level.
+pub fn axis_of(block: Block, axis: Int) -> Triple {
+  own = [vec3(1.0, 0.0, 0.0), vec3(0.0, 1.0, 0.0), vec3(0.0, 0.0, 1.0)][axis]
+  Vec3.of(turned_clockwise(own.xy(), block.turn), own.z)
+}
+
+pub fn is_parallel(a: Triple, b: Triple) -> Bool { a.cross(b).length() < 1e-9 }
+
+// A person is no taller than their height, and less than a third as wide.
+pub fn is_on_figure(figure: Figure, point: Triple) -> Bool {
+  offset = (point - figure.at.vector()) / figure.height
+  -1e-6 <= offset.z <= 1.0 + 1e-6 and offset.xy().length() < 0.165
+}
+
 // Whether a stroke lies in one of a block's faces, at a whole multiple from its corner.
 pub fn is_ruled_on(block: Block, from: Triple, to: Triple, spacing: F64) -> Bool {
   (a, b) = (in_block(block, from), in_block(block, to))
@@ -87,4 +113,13 @@ pub fn is_behind(block: Block, eye: Triple, point: Triple) -> Bool {
   (enters, leaves) = (low.min(high), low.max(high))
   max(max(enters.x, enters.y), max(enters.z, 0.0))
     < min(min(leaves.x, leaves.y), min(leaves.z, 1.0))
+}
+
+// Whether any block hides one of the points, or the middle of them.
+pub fn is_any_hidden(scene: Scene, points: [Triple]) -> Bool {
+  var total: Triple = Vec3.zero()
+  for point in points { total += point }
+  (points + [total / F64(points.size)]).any(point => {
+    scene.blocks.any(block => is_behind(block, scene.camera.at.vector(), point))
+  })
 }

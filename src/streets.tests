@@ -11,6 +11,7 @@ pub data Street {
   aim: (i8, i8, i8, u8),
   spacing: u8,
   blocks: List<(i8, i8, u8, u8)>,
+  figures: List<(i8, i8, u8)>,
 }
 
 pub fn Street.scene(self) -> Scene {
@@ -30,7 +31,14 @@ pub fn Street.scene(self) -> Scene {
     turn: F64(turn),
   })
 
-  Scene { paper: @paper, camera, spacing: 0.3 + F64(@spacing) / 100.0, blocks }
+  // No two are as tall as each other, so that a test can tell whose silhouette is whose.
+  var figures = List<Figure>()
+  for index, (x, y, z) in @figures.first_items(3) {
+    at = Place { x: F64(x % 30), y: F64(y % 30) + 6.0, z: F64(z % 3) }
+    figures.push(Figure { at, height: 1.2 + 0.3 * F64(index), line: index + 1 })
+  }
+
+  Scene { paper: @paper, camera, spacing: 0.3 + F64(@spacing) / 100.0, blocks, figures }
 }
 
 fn draw_between(edit rng: Rng, low: F64, high: F64) -> F64 { low + (high - low) * rng.float() }

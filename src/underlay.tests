@@ -1,4 +1,8 @@
+import ./model {
+  Triple, axis_of, heading, in_level, is_any_hidden, is_on_figure, is_parallel, sides_holding,
+}
 import ./scene_file
+import ./streets { Street, try_to_draw }
 
 // With this lens, a metre that's 10 m away is 39 mm on the paper, whose centre is at (210, 142).
 fn drawn(lines: Str) -> Underlay { draw(scene_file.parse("camera at 0 0 2 lens 36\n{lines}")) }
@@ -65,4 +69,70 @@ test "a turned block adds two vanishing points, unless it shares them or is out 
   lines = blocks.map(((x, y, turn)) => "block at {x} {y} size 1 1 1 turn {turn}")
   added = drawn(lines.join("\n")).vanishing_points[3..].map(point => point.direction)
   expect added == [:level(100_100), :level(10_100)]
+}
+
+fn traced(scene: Scene, shape: Shape) -> List<Triple> {
+  shape.corners.map(spot => in_level(scene, spot))
+}
+
+test "each edge, traced back into the level, is a block's, runs its own way and isn't hidden" (
+  street: Street,
+  seed: Int,
+) {
+  scene = each(street.scene(), streets.busy(seed))
+  underlay = try_to_draw(scene) else return
+  for edge in underlay.edges {
+    points = [edge.stroke.from, edge.stroke.to].map(spot => in_level(scene, spot))
+    expect not is_any_hidden(scene, points)
+    expect scene.blocks.any(block => {
+      sides = sides_holding(block, points)
+      [0, 1, 2].any(axis => {
+        sides.count(side => side != axis) == 2
+          and is_parallel(axis_of(block, axis), heading(edge.direction))
+      })
+    })
+  }
+}
+
+test "each face, traced back into the level, is a block's, faces its own way and isn't hidden" (
+  street: Street,
+  seed: Int,
+) {
+  scene = each(street.scene(), streets.busy(seed))
+  underlay = try_to_draw(scene) else return
+  for face in underlay.faces {
+    points = traced(scene, face.shape)
+    expect not is_any_hidden(scene, points)
+    expect scene.blocks.any(block => {
+      sides_holding(block, points)
+        .any(axis => is_parallel(axis_of(block, axis), heading(face.facing)))
+    })
+  }
+}
+
+test "each figure, traced back into the level, stands on its spot and isn't hidden" (
+  street: Street,
+  seed: Int,
+) {
+  scene = each(street.scene(), streets.busy(seed))
+  underlay = try_to_draw(scene) else return
+  var farthest = F64.infinity()
+  for silhouette in underlay.figures {
+    figure = scene.figures.first_where(figure => figure.height == silhouette.height)
+      else panic("nobody is this tall")
+    for shape in silhouette.shapes {
+      points = traced(scene, shape)
+      expect points.all(point => is_on_figure(figure, point)) and not is_any_hidden(scene, points)
+    }
+
+    // The nearest is painted last.
+    distance = (figure.at.vector() - scene.camera.at.vector()).length()
+    expect distance < farthest + 1e-9
+    farthest = distance
+  }
+
+  for figure in scene.figures {
+    drawings = underlay.figures.count(silhouette => silhouette.height == figure.height)
+    expect drawings + underlay.unseen_figures.count(other => other == figure) == 1
+  }
 }
