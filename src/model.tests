@@ -37,6 +37,12 @@ fn place_and_depth(scene: Scene, way: Triple) -> (Point, F64) {
   (center + vec2(way.dot(right), way.dot(down)) * (focal_length(scene) / depth), depth)
 }
 
+// Returns none for a point that's outside the picture, or within a centimetre of the lens.
+pub fn in_picture(scene: Scene, point: Triple) -> Point? {
+  (at, depth) = place_and_depth(scene, point - scene.camera.at.vector())
+  if depth > 0.01 and scene.paper.frame().shrunk(0.001).has(at) { at } else { none }
+}
+
 pub fn heading(direction: Direction) -> Triple {
   match direction {
     :upright => vec3(0.0, 0.0, 1.0)
@@ -105,14 +111,24 @@ pub fn is_ruled_on(block: Block, from: Triple, to: Triple, spacing: F64) -> Bool
   })
 }
 
+// Where a ray goes into a block, in steps from its start, and the axis of the face that it meets.
+pub data Entry { steps: F64, axis: Int }
+
+// The block is first made `growth` metres larger on every side.
+pub fn entry_into(block: Block, growth: F64, from: Triple, step: Triple) -> Entry? {
+  start = in_block(block, from)
+  way = in_block(block, from + step) - start
+  extra = vec3(growth, growth, growth)
+  (low, high) = ((-extra - start) / way, (size_of(block) + extra - start) / way)
+  (enters, leaves) = (low.min(high), low.max(high))
+  axis = [0, 1, 2].max_by(axis => enters.component(axis)) else panic("there are three")
+  steps = max(enters.component(axis), 0.0)
+  if steps < min(min(leaves.x, leaves.y), leaves.z) { Entry { steps, axis } } else { none }
+}
+
 // Whether the way from the eye to a point goes at least a millimetre deep into a block.
 pub fn is_behind(block: Block, eye: Triple, point: Triple) -> Bool {
-  start = in_block(block, eye)
-  step = in_block(block, point) - start
-  (low, high) = ((0.001 - start) / step, (size_of(block) - 0.001 - start) / step)
-  (enters, leaves) = (low.min(high), low.max(high))
-  max(max(enters.x, enters.y), max(enters.z, 0.0))
-    < min(min(leaves.x, leaves.y), min(leaves.z, 1.0))
+  entry_into(block, -0.001, eye, point - eye) is some(entry) and entry.steps < 1.0
 }
 
 // Whether any block hides one of the points, or the middle of them.

@@ -1,0 +1,217 @@
+// Whatever the second camera finds in plain sight has to be on the sheet.
+import vectors { vec2, vec3 }
+import ./model {
+  Entry, Triple, axis_of, entry_into, heading, in_block, in_picture, is_parallel, ray, size_of,
+}
+import ./paper { Point }
+import ./projection { Shape, Stroke }
+import ./scene { Block, Scene }
+import ./streets { Street, try_to_draw }
+
+// Points all over the picture. The odd offsets keep them off a square-on view's edges.
+fn probes(scene: Scene) -> List<Point> {
+  frame = scene.paper.frame()
+  List.filled_by(144, index => {
+    frame.low + frame.size() * vec2(F64(index % 12) + 0.4137, F64(index / 12) + 0.5291) / 12.0
+  })
+}
+
+// The first block that a ray from the eye meets, by its place in the scene.
+fn first_hit(scene: Scene, way: Triple) -> (Int, Entry)? {
+  var hits = List<(Int, Entry)>()
+  for index, block in scene.blocks {
+    if entry_into(block, 0.0, scene.camera.at.vector(), way) is some(entry) {
+      hits.push((index, entry))
+    }
+  }
+
+  hits.min_by(((_, entry)) => entry.steps)
+}
+
+// Whether the way to a point stays `clearance` metres from each block but the one that it's on.
+fn is_unblocked(scene: Scene, point: Triple, clearance: F64, own: Int?) -> Bool {
+  eye = scene.camera.at.vector()
+  for index, block in scene.blocks {
+    if index != own and entry_into(block, clearance, eye, point - eye) is some(entry) {
+      if entry.steps < 1.0 { return false }
+    }
+  }
+
+  true
+}
+
+// Returns the ends on the paper of the piece that reaches `half` each way from a point, if all of
+// it is in plain sight and it's long enough to print.
+fn seen_piece(scene: Scene, middle: Triple, half: Triple, own: Int?) -> [Point; 2]? {
+  (from, to) = (try in_picture(scene, middle - half), try in_picture(scene, middle + half))
+  is_seen = (to - from).length() > 0.101 and is_unblocked(scene, middle, half.length() + 1e-3, own)
+  if is_seen { [from, to] } else { none }
+}
+
+fn runs_through(stroke: Stroke, points: [Point]) -> Bool {
+  along = stroke.to.at - stroke.from.at
+  points.all(point => {
+    share = ((point - stroke.from.at).dot(along) / along.length_squared()).clamp(0.0, 1.0)
+    (stroke.from.at + along * share - point).length() < 1e-5
+  })
+}
+
+// A point is in a shape if the way to its left crosses the outline an odd number of times.
+fn covers(shape: Shape, point: Point) -> Bool {
+  var is_inside = false
+  for index, corner in shape.corners {
+    (a, b) = (corner.at, shape.corners[(index + 1) % shape.corners.size].at)
+    if (a.y > point.y) != (b.y > point.y) and a.mix(b, (point.y - a.y) / (b.y - a.y)).x < point.x {
+      is_inside = not is_inside
+    }
+  }
+
+  is_inside
+}
+
+test "each part of the picture shows the face that its ray meets first, or none" (
+  street: Street,
+  seed: Int,
+) {
+  scene = each(street.scene(), streets.busy(seed))
+  underlay = try_to_draw(scene) else return
+  for probe in probes(scene) {
+    painted = underlay.faces.filter(face => covers(face.shape, probe))
+    some((index, entry)) = first_hit(scene, ray(scene, probe)) else {
+      expect painted.is_empty()
+      continue
+    }
+
+    if entry.steps < 0.001 { continue }  // It's too near the lens to be drawn.
+    expect not painted.is_empty()
+    normal = axis_of(scene.blocks[index], entry.axis)
+    expect painted.all(face => is_parallel(heading(face.facing), normal))
+  }
+}
+
+// How far a block's face at one end of an axis is from its corner, and whether the eye sees it.
+fn face_at(scene: Scene, block: Block, axis: Int, is_end: Bool) -> (Triple, Bool) {
+  eye = in_block(block, scene.camera.at.vector()).component(axis)
+  size = size_of(block).component(axis)
+  if is_end {
+    (axis_of(block, axis) * size, eye > size + 1e-5)
+  } else {
+    (Triple.zero(), eye < -1e-5)
+  }
+}
+
+test "each edge is drawn wherever it's in plain sight" (street: Street, seed: Int) {
+  scene = each(street.scene(), streets.busy(seed))
+  underlay = try_to_draw(scene) else return
+  for index, block in scene.blocks {
+    for edge in 0..12 {
+      axis = edge / 4
+      (one, is_one_seen) = face_at(scene, block, (axis + 1) % 3, edge % 2 == 0)
+      (other, is_other_seen) = face_at(scene, block, (axis + 2) % 3, edge % 4 < 2)
+      if not is_one_seen and not is_other_seen { continue }
+      along = axis_of(block, axis) * size_of(block).component(axis)
+      for share in [0.01, 0.2, 0.4, 0.6, 0.8, 0.99] {
+        middle = block.at.vector() + one + other + along * share
+        piece = seen_piece(scene, middle, along * 0.01, index) else continue
+        expect underlay.edges.any(drawn => runs_through(drawn.stroke, piece))
+      }
+    }
+  }
+}
+
+// Lines that run `along` the floor or a block's face, and are counted `across` it from `origin`.
+data Ruling { origin: Triple, along: Triple, across: Triple, block: Int? }
+
+// Returns the point where a ray ends, and the two sets of lines on the surface there.
+fn rulings_at(scene: Scene, way: Triple) -> (Triple, [Ruling; 2])? {
+  eye = scene.camera.at.vector()
+  if first_hit(scene, way) is some((index, entry)) {
+    block = scene.blocks[index]
+    (along, across) = (axis_of(block, (entry.axis + 1) % 3), axis_of(block, (entry.axis + 2) % 3))
+    one = Ruling { origin: block.at.vector(), along, across, block: index }
+    return (eye + way * entry.steps, [one, Ruling { ..one, along: across, across: along }])
+  }
+
+  if way.z > -1e-3 { return none }
+  (east, north) = (vec3(1.0, 0.0, 0.0), vec3(0.0, 1.0, 0.0))
+  one = Ruling { origin: Triple.zero(), along: east, across: north, block: none }
+  (eye - way * (eye.z / way.z), [one, Ruling { ..one, along: north, across: east }])
+}
+
+// A wall's lines stop at its edges, and there's none along an edge.
+fn Ruling.reaches(self, scene: Scene, point: Triple) -> Bool {
+  block = scene.blocks[@block else return true]
+  (within, size) = (in_block(block, point), size_of(block))
+  [0, 1, 2].count(axis => 1e-4 < within.component(axis) < size.component(axis) - 1e-4) == 2
+}
+
+// Returns the gap on the paper to the line's neighbours, once every finer line has gone. Line 12
+// outlasts the odd ones and line 10, so its neighbours are then 4 steps away.
+fn Ruling.gap(self, scene: Scene, point: Triple, index: Int) -> F64? {
+  var stride = 1
+  while index % (2 * stride) == 0 and stride < 1 << 20 { stride *= 2 }
+  nudge = 1e-6 * (point - scene.camera.at.vector()).length()
+  here = try in_picture(scene, point)
+  onward = (try in_picture(scene, point + @along * nudge)) - here
+  aside = (try in_picture(scene, point + @across * nudge)) - here
+  onward.normalize_or_zero().cross(aside).abs() / nudge * scene.spacing * F64(stride)
+}
+
+test "each grid line is drawn where it's in plain sight and has room, and not where it's crowded" (
+  street: Street,
+  seed: Int,
+) {
+  scene = each(street.scene(), streets.busy(seed))
+  underlay = try_to_draw(scene) else return
+  for number, probe in probes(scene) {
+    (hit, rulings) = rulings_at(scene, ray(scene, probe)) else continue
+    for ruling in rulings {
+      // The probes take the nearest line of all, or the nearest of every second, fourth or eighth.
+      (offset, stride) = ((hit - ruling.origin).dot(ruling.across), [1, 1, 2, 4, 8][number % 5])
+      strides = (offset / scene.spacing / F64(stride)).round().to_int() else panic("it's in sight")
+      index = strides * stride
+      middle = hit + ruling.across * (F64(index) * scene.spacing - offset)
+      half = ruling.along * (0.002 * (middle - scene.camera.at.vector()).length())
+      ends = [middle - half, middle + half]
+      if not ends.all(end => ruling.reaches(scene, end)) { continue }
+      piece = seen_piece(scene, middle, half, ruling.block) else continue
+      gaps = ends.filter_map(end => ruling.gap(scene, end, index))
+      lines = if ruling.block is none { underlay.floor } else { underlay.walls }
+      is_drawn = lines.any(line => runs_through(line.stroke, piece))
+      if gaps.count(gap => gap > 1.601) == 2 { expect is_drawn }
+      if gaps.any(gap => gap < 1.599) { expect not is_drawn }
+    }
+  }
+}
+
+// Points in a person's crown, chest, shoulders, hands and feet, as shares of their height: to the
+// side, and up.
+const body = [
+  (0.001, 0.99),
+  (0.003, 0.7),
+  (-0.105, 0.79),
+  (0.105, 0.79),
+  (-0.138, 0.45),
+  (0.138, 0.45),
+  (-0.062, 0.005),
+  (0.062, 0.005),
+]
+
+test "each figure is drawn from head to foot, wherever it's in plain sight" (
+  street: Street,
+  seed: Int,
+) {
+  scene = each(street.scene(), streets.busy(seed))
+  underlay = try_to_draw(scene) else return
+  for figure in scene.figures {
+    away = (figure.at.vector() - scene.camera.at.vector()).xy()
+    if away.length() < 0.5 { continue }  // The camera may be inside it.
+    side = away.perpendicular().normalize_or_zero()
+    shapes = underlay.figures.filter(one => one.height == figure.height).flat_map(one => one.shapes)
+    for (out, up) in body {
+      point = figure.at.vector() + Triple.of(side * out, up) * figure.height
+      at = in_picture(scene, point) else continue
+      if is_unblocked(scene, point, 1e-3, none) { expect shapes.any(shape => covers(shape, at)) }
+    }
+  }
+}
