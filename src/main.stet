@@ -16,12 +16,25 @@ Options is cli.Cli { scene as "SCENE", out as "-o --out FILE" }
 
 type Failure = bad_scene(Text) | cannot_start(Text) | write_failed(Text)
 
+const out_is_scene = "--out is the scene file"
+
 fn read_scene(options: Options) -> List<u8> {
-  if options.scene.path() is some(input) and options.out is some(out) {
-    if io.is_same_file(input, out.path()) { fail Failure.cannot_start("--out is the scene file") }
+  input = options.scene.path() else return read_stdin(options.out)
+  if options.out is some(out) and io.is_same_file(input, out.path()) {
+    fail Failure.cannot_start(out_is_scene)
   }
 
-  io.reader_or_stdin(options.scene.path()).read_all()
+  io.reader(input).read_all()
+}
+
+// After `< street.scene`, standard input is a file that --out could name too.
+fn read_stdin(out: cli.File?) -> List<u8> {
+  file = io.open_stdin() else return io.read_stdin()
+  if out is some(named) and io.stat(named.path()) is some(stat) and stat.is_same_file(file.stat()) {
+    fail Failure.cannot_start(out_is_scene)
+  }
+
+  file.read_all()
 }
 
 fn sheet_for(text: Str) -> Text {

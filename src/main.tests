@@ -40,12 +40,38 @@ test "a mistake is reported, and costs neither the scene nor the last sheet" wit
       stderr: "underlay: line 2: expected `at X Y` or `at X Y Z`\n",
     }
 
+    expect run_command("- --out old.svg", input: [0xff])
+      == CommandResult { exit_code: 1, stderr: "underlay: the scene isn't UTF-8 text\n" }
+    expect run_command("- --out old.svg", input: "{street}block at -1 -1 size 2 2 2")
+      == CommandResult {
+        exit_code: 1,
+        stderr: "underlay: line 3: the camera is inside this block\n",
+      }
+
+    expect run_command("street --colour --out old.svg").exit_code == 2
     expect run_command("lost --out old.svg")
       == CommandResult { exit_code: 2, stderr: "underlay: \"lost\": no such file or folder\n" }
     expect run_command("street --out ./street")
       == CommandResult { exit_code: 2, stderr: "underlay: --out is the scene file\n" }
     expect run_command("street --out nowhere/new.svg").exit_code == 3
     expect read_file("old.svg") == "old" and read_file("street") == street
+  })
+}
+
+test "a scene with too many turns for its ticks is refused, and costs no sheet" with scenarios {
+  blocks = List.filled_by(200, index => {
+    "block at {index % 20 - 10} 30 {index / 20} size 0.1 0.1 0.1 turn {F64(index) * 0.45}"
+  })
+
+  with_tool(() => {
+    expect run_command("- -o old.svg", input: "{street}paper a4\n{blocks.join("\n")}")
+      == CommandResult {
+        exit_code: 1,
+        stderr: "underlay: there's no room for every vanishing point's ticks. "
+          + "Give more of the blocks the same turn, or use larger paper\n",
+      }
+
+    expect read_file("old.svg") == "old"
   })
 }
 

@@ -7,7 +7,17 @@ echo 'camera at 0 0 1.6' > street.scene
 "$PROGRAM" - < street.scene | cmp - street.svg
 tail -n 1 street.svg | grep -qx '</svg>'
 
-code=0
-"$PROGRAM" street.scene -o street.scene 2> err || code=$?
-[ "$code" = 2 ]
-grep -qx 'camera at 0 0 1.6' street.scene
+# However the scene gets in, --out can't replace it.
+ln -s street.scene link.scene
+for scene in street.scene link.scene -; do
+  code=0
+  "$PROGRAM" "$scene" -o street.scene < street.scene 2> err || code=$?
+  [ "$code" = 2 ]
+  grep -qx 'underlay: --out is the scene file' err
+  grep -qx 'camera at 0 0 1.6' street.scene
+done
+
+# Any other file can be replaced from standard input.
+echo old > other.svg
+"$PROGRAM" - -o other.svg < street.scene
+cmp other.svg street.svg
