@@ -6,6 +6,37 @@ import ./scene_file
 import ./svg
 import ./underlay
 
+// No file is changed except by saving the sheet.
+claim never uses files except [
+  io.is_same_file,
+  io.stat,
+  io.File.stat,
+  io.reader,
+  io.Reader.read_all,
+  io.File.read_all,
+  io.read_stdin,
+  io.save_or_print,
+]
+
+// A mistake never costs the last good sheet, since nothing is saved until a whole new one is ready.
+claim before io.save_or_print(_, _) { svg.render returned _ }
+
+// Nor is anything saved over a scene file that the command line names.
+claim before io.save_or_print(out, _) {
+  any cli.read<Options>(_, _, _, _, _) returned options {
+    if options.scene.path() is some(input) and out is some(output) {
+      io.is_same_file(input, output) returned false
+    }
+  }
+}
+
+// The sheet is rendered from just what `draw` returned, which is what its claims are about.
+claim before svg.render(scene, drawing) {
+  last underlay.draw(drawn) returned answer
+    and identical(drawn, scene)
+    and identical(answer, drawing)
+}
+
 // Draws a measured perspective grid for a scene, as an SVG sheet to sketch over.
 data Options {
   scene: cli.FileOrDash,  // the scene file, or - for standard input
