@@ -22,7 +22,7 @@ pub type Ticks { pub readonly all: List<Tick> = [] }
 
 pub fn Ticks.empty() -> Ticks { Ticks {} }
 
-spec fn Ticks.count_for(self, direction: Direction) -> Int {
+pub spec fn Ticks.count_for(self, direction: Direction) -> Int {
   @all.count(tick => tick.direction == direction)
 }
 
@@ -42,11 +42,20 @@ type Fan { direction: Direction, point: Beyond, rulers: List<Ruler> }
 fn Ticks.add_fan(edit self, fan: Fan) {
   claim @count_for(fan.direction) >= 4
   claim every way: Direction { @count_for(way) >= (old self).count_for(way) }
+  claim every tick in @all {
+    tick.direction == fan.direction or (old self).count_for(tick.direction) > 0
+  }
 
   for done, ruler in fan.rulers.sorted_by(ruler => ruler.slot) {
     invariant @count_for(fan.direction) >= 2 * done
 
     @add_pair(fan.direction, ruler)
+  }
+}
+
+pub spec fn is_off_sheet(points: [VanishingPoint], direction: Direction) -> Bool {
+  any point in points {
+    point.direction == direction and point.location is :off_sheet(_)
   }
 }
 
@@ -56,6 +65,11 @@ pub fn place(points: [VanishingPoint], frame: Rect) -> Ticks {
     every point in points {
       if point.location is :off_sheet(_) { result.count_for(point.direction) >= 4 }
     }
+  }
+
+  // No tick stands for anything else.
+  claim if succeeds {
+    every tick in result.all { is_off_sheet(points, tick.direction) }
   }
 
   marked = points.filter_map(point => if point.location is :on_sheet(at) { at } else { none })
@@ -72,6 +86,10 @@ fn start_fans(edit margin: Margin, points: [VanishingPoint]) -> List<Fan> {
         any fan in result { fan.direction == point.direction }
       }
     }
+  }
+
+  claim if succeeds {
+    every fan in result { is_off_sheet(points, fan.direction) }
   }
 
   var fans = List<Fan>()
@@ -107,6 +125,9 @@ fn share_out(edit margin: Margin, edit fans: List<Fan>) {
 // Each point's numbers run in order across the picture.
 fn numbered(fans: [Fan]) -> Ticks {
   claim every fan in fans { result.count_for(fan.direction) >= 4 }
+  claim every tick in result.all {
+    any fan in fans { fan.direction == tick.direction }
+  }
 
   var ticks = Ticks {}
   for fan in fans { ticks.add_fan(fan) }

@@ -29,7 +29,47 @@ pub data Underlay {
   ticks: Ticks = Ticks.empty(),
 }
 
+spec fn Underlay.has_point_for(self, way: Direction) -> Bool {
+  any point in @vanishing_points { point.direction == way }
+}
+
 pub fn draw(scene: Scene) -> Underlay {
+  // The level's three directions have a vanishing point, and so has every edge that's drawn.
+  claim if succeeds {
+    result.has_point_for(direction.east_west)
+      and result.has_point_for(direction.north_south)
+      and result.has_point_for(:upright)
+      and every edge in result.edges { result.has_point_for(edge.direction) }
+  }
+
+  // No direction has two, which would print its ticks twice over.
+  claim if succeeds {
+    every i, point in result.vanishing_points {
+      every j, other in result.vanishing_points {
+        if other.direction == point.direction { i == j }
+      }
+    }
+  }
+
+  // A point is either marked on the scene's paper, or off it and given at least two pairs of ticks.
+  claim if succeeds {
+    every point in result.vanishing_points {
+      match point.location {
+        :on_sheet(at) => vanishing.is_printable(at, scene.paper.sheet())
+        :off_sheet(beyond) => result.ticks.count_for(point.direction) >= 4
+          and not vanishing.is_printable(
+            scene.paper.frame().center() + beyond.toward * beyond.distance,
+            scene.paper.sheet(),
+          )
+      }
+    }
+  }
+
+  // Every tick stands for one of the points that are off the sheet.
+  claim if succeeds {
+    every tick in result.ticks.all { ticks.is_off_sheet(result.vanishing_points, tick.direction) }
+  }
+
   view = View(scene.camera, scene.paper.frame())
   solids = scene.blocks.map(block => Solid(block, view))
   if solids.find_where(solid => solid.holds_camera()) is some(index) {
@@ -63,6 +103,16 @@ pub fn draw(scene: Scene) -> Underlay {
 
 // The level's own three directions come first, and then those of any turned blocks that are seen.
 fn directions_of(edges: [EdgeStroke]) -> List<Direction> {
+  claim result.has(direction.east_west)
+    and result.has(direction.north_south)
+    and result.has(:upright)
+  claim every edge in edges { result.has(edge.direction) }
+  claim every i, way in result {
+    every j, other in result {
+      if other == way { i == j }
+    }
+  }
+
   var found = Set.of([direction.east_west, direction.north_south, Direction.upright])
   for edge in edges { found.add(edge.direction) }
   found.keys()

@@ -19,12 +19,26 @@ pub fn Beyond.is_infinite(self) -> Bool { @distance >= infinitely_far }
 pub type Location = on_sheet(Point) | off_sheet(Beyond)
 pub data VanishingPoint { direction: Direction, location: Location }
 
+pub spec fn is_printable(at: Point, sheet: Rect) -> Bool {
+  sheet.low.x <= at.x <= sheet.high.x
+    and sheet.low.y <= at.y <= sheet.high.y
+    and sheet.low.x + 4.0 <= at.x <= sheet.high.x - 4.0
+    and sheet.low.y + 4.0 <= at.y <= sheet.high.y - 4.0
+}
+
 pub fn locate(direction: Direction, view: View, sheet: Rect) -> VanishingPoint {
   claim result.direction == direction
 
   // A point that's to be marked is never off the paper.
   claim if result.location is :on_sheet(at) {
     sheet.low.x <= at.x <= sheet.high.x and sheet.low.y <= at.y <= sheet.high.y
+  }
+
+  // It's marked just if it's clear of the strip that printers leave blank.
+  claim match result.location {
+    :on_sheet(at) => is_printable(at, sheet)
+    :off_sheet(beyond) =>
+      not is_printable(view.frame.center() + beyond.toward * beyond.distance, sheet)
   }
 
   // An edge runs both ways, and vanishes in the one that's in front of the camera.
