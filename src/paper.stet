@@ -60,6 +60,9 @@ pub fn Paper.sheet(self) -> Rect {
 
 // The part of the sheet that holds the picture. The ticks go around it, and the caption below them.
 pub fn Paper.frame(self) -> Rect {
+  claim result.low.x == 15.0 and 100.0 <= result.high.x <= 600.0
+  claim result.low.y == 15.0 and 100.0 <= result.high.y <= 600.0
+
   Rect { low: vec2(margin, margin), high: @sheet().high - vec2(margin, margin + caption_height) }
 }
 

@@ -24,6 +24,13 @@ pub type View {
 }
 
 pub fn View.new(camera: Camera, frame: Rect) -> View {
+  claim identical(result.frame, frame)
+
+  // The film is 36 mm along the picture's longer side.
+  claim if 1.0 <= frame.size().x <= 1000.0 and 1.0 <= frame.size().y <= 1000.0 {
+    result.focal_length == camera.lens / 36.0 * max(frame.size().x, frame.size().y)
+  }
+
   (tilt, roll) = (camera.tilt.to_radians(), camera.roll.to_radians())
   ahead = bearing(camera.turn)
   level_right = bearing(camera.turn + 90.0)
