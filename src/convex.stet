@@ -27,11 +27,18 @@ pub data Line { through: Vector, along: Vector, span: Span }
 
 pub fn Line.at(self, distance: F64) -> Vector { @through + @along * distance }
 
+// Cutting a line only ever changes its span.
+pub spec fn Line.runs_along(self, whole: Line) -> Bool {
+  identical(@through, whole.through) and identical(@along, whole.along)
+}
+
 pub fn Line.cut(self, side: HalfSpace) -> Line? {
   Line { ..self, span: try @span.where_positive(side.height(@through), side.normal.dot(@along)) }
 }
 
 pub fn Line.inside(self, region: Region) -> Line? {
+  claim if result is some(part) { part.runs_along(self) }
+
   var part = self
   for side in region.sides { part = try part.cut(side) }
   part
@@ -39,6 +46,10 @@ pub fn Line.inside(self, region: Region) -> Line? {
 
 // Adds the parts that aren't in the region to `parts`.
 pub fn Line.outside(self, region: Region, edit parts: List<Line>) {
+  claim if every part in old parts { part.runs_along(self) } {
+    every part in parts { part.runs_along(self) }
+  }
+
   gap = @inside(region)?.span else return parts.push(self)
   for span in [Span { from: @span.from, to: gap.from }, Span { from: gap.to, to: @span.to }] {
     if span.from < span.to { parts.push(Line { ..self, span }) }

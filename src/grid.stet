@@ -26,6 +26,11 @@ pub data Axis { direction: Vector, extent: Span }
 pub data Surface { origin: Vector, first: Axis, second: Axis }
 
 pub fn floor(view: View) -> Surface {
+  // The floor's lines are counted from the level's origin, and run east and north.
+  claim identical(result.origin, view.point(vec3(0.0, 0.0, 0.0)))
+    and identical(result.first.direction, view.direction(vec3(1.0, 0.0, 0.0)))
+    and identical(result.second.direction, view.direction(vec3(0.0, 1.0, 0.0)))
+
   extent = Span { from: -floor_reach, to: floor_reach }
   Surface {
     origin: view.point(vec3(0.0, 0.0, 0.0)),
@@ -44,7 +49,24 @@ pub fn GridLine.weight(self) -> Weight {
   if @index % 16 == 0 { :heavy } else if @index % 4 == 0 { :medium } else { :fine }
 }
 
+// Whether a line passes through its own whole multiple of the original spacing.
+pub spec fn GridLine.is_set_out(
+  self,
+  origin: Vector,
+  along: Vector,
+  across: Vector,
+  spacing: F64,
+) -> Bool {
+  identical(@line.through, origin + across * (F64(@index) * spacing))
+    and identical(@line.along, along)
+}
+
 pub fn lines(view: View, surface: Surface, spacing: Length) -> List<GridLine> {
+  claim every kept in result {
+    kept.is_set_out(surface.origin, surface.first.direction, surface.second.direction, spacing)
+      or kept.is_set_out(surface.origin, surface.second.direction, surface.first.direction, spacing)
+  }
+
   parallel_lines(view, surface.origin, surface.first, surface.second, spacing)
     + parallel_lines(view, surface.origin, surface.second, surface.first, spacing)
 }
@@ -59,8 +81,7 @@ fn parallel_lines(
 ) -> List<GridLine> {
   // Every line that's kept passes through a whole multiple of the original spacing.
   claim every kept in result {
-    identical(kept.line.through, origin + across.direction * (F64(kept.index) * spacing))
-      and identical(kept.line.along, along.direction)
+    kept.is_set_out(origin, along.direction, across.direction, spacing)
   }
 
   eye_height = origin.dot(along.direction.cross(across.direction)).abs()

@@ -2,6 +2,7 @@
 import vectors { vec3 }
 import ./convex { HalfSpace, Line, Polygon, Region }
 import ./projection { Shape, Stroke }
+import ./span { Span }
 import ./view { Vector, View }
 
 // Shorter strokes would print as specks. This is in millimetres of paper.
@@ -24,6 +25,8 @@ pub fn Sight.new(view: View, take shadows: List<Region> = []) -> Sight {
 
 // Returns a sight that's the same for anything between these corners, and quicker to ask.
 pub fn Sight.narrowed_to(self, corners: [Vector]) -> Sight {
+  claim identical(result.view, @view)
+
   if @field.is_clear_of(corners) {
     return Sight { view: @view, field: @field, shadows: [Region { sides: [] }] }  // It hides all.
   }
@@ -42,11 +45,27 @@ pub fn Sight.narrowed_to(self, corners: [Vector]) -> Sight {
   Sight { view: @view, field: @field, shadows }
 }
 
+// Whether a stroke is the image of some stretch of the endless line through a point.
+pub spec fn lies_on(stroke: Stroke, view: View, through: Vector, along: Vector) -> Bool {
+  any span: Span {
+    stroke.is_image_of(view, through + along * span.from, through + along * span.to)
+  }
+}
+
 pub fn Sight.strokes(self, line: Line) -> List<Stroke> {
+  claim every stroke in result { lies_on(stroke, @view, line.through, line.along) }
+
   var parts: List<Line> = [line.inside(@field) else return []]
   for shadow in @shadows {
+    invariant every part in parts { part.runs_along(line) }
+
     var rest = List<Line>()
-    for part in parts { part.outside(shadow, edit rest) }
+    for part in parts {
+      invariant every piece in rest { piece.runs_along(line) }
+
+      part.outside(shadow, edit rest)
+    }
+
     if rest.is_empty() { return [] }
     parts = rest
   }

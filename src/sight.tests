@@ -1,7 +1,6 @@
 import vectors { vec2 }
 import ./paper { Rect }
 import ./scene { Camera, Place }
-import ./span { Span }
 
 // Its focal length is 200 mm, and its centre is at (100, 50).
 fn test_view() -> View {

@@ -9,7 +9,7 @@ import ./sight { Sight }
 import ./solid { Solid }
 import ./ticks { Ticks }
 import ./vanishing { VanishingPoint }
-import ./view { View }
+import ./view { Vector, View }
 
 pub data GridStroke { stroke: Stroke, weight: Weight }
 pub data EdgeStroke { stroke: Stroke, direction: Direction }
@@ -27,6 +27,29 @@ pub data Underlay {
   unseen_figures: List<Figure> = [],
   vanishing_points: List<VanishingPoint> = [],
   ticks: Ticks = Ticks.empty(),
+}
+
+// Whether a stroke shows part of a line that's a whole number of steps from `origin`, and is as
+// heavy as that number says.
+spec fn GridStroke.is_at_multiple(
+  self,
+  view: View,
+  origin: Vector,
+  along: Vector,
+  across: Vector,
+  spacing: F64,
+) -> Bool {
+  any steps: Int {
+    sight.lies_on(@stroke, view, origin + across * (F64(steps) * spacing), along)
+      and (@weight == :heavy) == (steps % 16 == 0)
+      and (@weight == :fine) == (steps % 4 != 0)
+  }
+}
+
+spec fn GridStroke.is_ruled_on(self, surface: Surface, view: View, spacing: F64) -> Bool {
+  (first, second) = (surface.first.direction, surface.second.direction)
+  @is_at_multiple(view, surface.origin, first, second, spacing)
+    or @is_at_multiple(view, surface.origin, second, first, spacing)
 }
 
 spec fn Underlay.has_point_for(self, way: Direction) -> Bool {
@@ -68,6 +91,22 @@ pub fn draw(scene: Scene) -> Underlay {
   // Every tick stands for one of the points that are off the sheet.
   claim if succeeds {
     every tick in result.ticks.all { ticks.is_off_sheet(result.vanishing_points, tick.direction) }
+  }
+
+  // However the grids are thinned, each line that's drawn is at a whole multiple of the spacing.
+  spec camera = View(scene.camera, scene.paper.frame())
+  claim if succeeds {
+    every line in result.floor { line.is_ruled_on(grid.floor(camera), camera, scene.spacing) }
+  }
+
+  claim if succeeds {
+    every line in result.walls {
+      any block in scene.blocks {
+        any face in Solid(block, camera).faces() {
+          line.is_ruled_on(face.surface, camera, scene.spacing)
+        }
+      }
+    }
   }
 
   view = View(scene.camera, scene.paper.frame())
@@ -119,6 +158,16 @@ fn directions_of(edges: [EdgeStroke]) -> List<Direction> {
 }
 
 fn Underlay.add_block(edit self, whole_sight: Sight, solid: Solid, spacing: Length) {
+  claim identical(@floor, old @floor)
+  claim @walls.size >= (old @walls).size
+  claim every index, line in @walls {
+    if index < (old @walls).size {
+      identical(line, (old @walls)[index])
+    } else {
+      any face in solid.faces() { line.is_ruled_on(face.surface, whole_sight.view, spacing) }
+    }
+  }
+
   faces = solid.faces()
   sight = whole_sight.narrowed_to(faces.flat_map(face => face.outline.corners))
   for face in faces {
@@ -144,6 +193,8 @@ fn Underlay.add_figure(edit self, whole_sight: Sight, figure: Figure, eye: Place
 }
 
 fn rule(sight: Sight, surface: Surface, spacing: Length) -> List<GridStroke> {
+  claim every line in result { line.is_ruled_on(surface, sight.view, spacing) }
+
   grid.lines(sight.view, surface, spacing).flat_map(ruled => {
     sight.strokes(ruled.line).map(stroke => GridStroke { stroke, weight: ruled.weight() })
   })
