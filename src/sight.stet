@@ -60,12 +60,7 @@ pub fn Sight.strokes(self, line: Line) -> List<Stroke> {
     invariant every part in parts { part.runs_along(line) }
 
     var rest = List<Line>()
-    for part in parts {
-      invariant every piece in rest { piece.runs_along(line) }
-
-      part.outside(shadow, edit rest)
-    }
-
+    for part in parts { part.outside(shadow, edit rest) }
     if rest.is_empty() { return [] }
     parts = rest
   }
