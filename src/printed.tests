@@ -13,6 +13,7 @@ pub data Tick { line: Line, label: Words }
 
 pub data Printed {
   size: Point,
+  layers: List<Text> = [],  // those that have marks, in the order they're painted
   frame: Rect? = none,
   faces: List<Fill> = [],
   floor: List<Line> = [],
@@ -46,6 +47,7 @@ pub fn read_sheet(svg: Str) -> Printed {
 }
 
 fn Printed.add(edit self, layer: Str, row: Str) {
+  @layers.push_unique(if layer == "" { attribute(row, "id") } else { layer })
   match layer {
     "faces" => @faces.push(fill_of(row))
     "floor" => @floor.append(lines_of(row))

@@ -6,6 +6,7 @@ import ./model {
 import ./paper { Paper }
 import ./printed { Fill, Printed, read_sheet }
 import ./scene { Block, Camera, Figure, Length }
+import ./scene_file
 import ./streets { Street, try_to_draw }
 
 test "each grid line, traced back into the level, is on a whole multiple and in plain sight" (
@@ -235,6 +236,45 @@ test "grid lines are heavier just where the caption says that they are" (
       has_pen(lines, line.stroke, steps.count(step => is_ruled_on(block, from, to, step)))
     })
   }
+}
+
+// From 0 for black to 255 for white.
+fn lightness(color: Str) -> Int {
+  [1, 3, 5].sum(at => color[at..at + 2].parse_digits(16) else panic("a bad colour: {color}")) / 3
+}
+
+test "no mark is painted over by a layer that belongs under it, or is too pale to see" {
+  scene = scene_file.parse(
+    "camera at 0 0 4 turn 20\nblock at 2 12 size 3 3 3\nfigure at 0 14\nfigure at 0.2 15"
+  )
+  sheet = read_sheet(render(scene, try_to_draw(scene) else panic("the camera is outside")))
+  expect sheet.layers == [
+    "faces", "floor", "walls", "edges", "figures", "horizon", "frame", "vanishing-points",
+    "caption",
+  ]
+
+  // The block's two walls and its roof can be told apart, and so can two people who overlap.
+  expect Set.of(sheet.faces.map(fill => fill.color)).size == 3
+  expect Set.of(sheet.figures.map(fill => fill.color)).size == 2
+  expect sheet.faces.all(fill => lightness(fill.color) > 225)
+  lines =
+    sheet.floor + sheet.walls + sheet.edges + sheet.horizon + sheet.ticks.map(tick => tick.line)
+  expect lines.all(line => lightness(line.color) < 205 and line.width >= 0.1)
+  expect sheet.figures.all(fill => lightness(fill.color) < 205)
+  expect sheet.caption.all(words => lightness(words.color) < 150)
+}
+
+test "the caption's lines are on the paper, clear of the ticks and of each other" (seed: Int) {
+  scene = streets.busy(seed)
+  sheet = read_sheet(render(scene, try_to_draw(scene) else return))
+  var lowest = scene.paper.frame().high.y
+  for tick in sheet.ticks { lowest = max(lowest, max(tick.line.to.y, tick.label.at.y)) }
+  for line in sheet.caption.chunks_by(words => words.at.y) {
+    expect line[0].at.y - line[0].size > lowest
+    lowest = line[0].at.y
+  }
+
+  expect lowest <= sheet.size.y - 4.0
 }
 
 test "a scene with any allowed numbers is drawn within its frame" (

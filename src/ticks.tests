@@ -1,3 +1,4 @@
+import vectors { vec2 }
 import ./direction as directions
 import ./paper { Paper }
 import ./scene { Camera, Place }
@@ -10,6 +11,7 @@ fn points_for(camera: Camera, paper: Paper, turns: Int) -> List<VanishingPoint> 
   (levels + [Direction.upright]).map(way => vanishing.locate(way, view, paper.sheet()))
 }
 
+const far_above = Beyond { toward: vec2(0.0, -1.0), distance: 1e9 }
 const street_camera = Camera { at: Place { x: 0.0, y: 0.0, z: 1.6 }, turn: 20.0, tilt: 5.0 }
 
 test "any camera has room in the margin for the level's own points" (camera: Camera, paper: Paper) {
@@ -18,7 +20,7 @@ test "any camera has room in the margin for the level's own points" (camera: Cam
   expect ticks.all(tick => not paper.frame().has(tick.end.label))
   for point in points {
     count = ticks.count(tick => tick.direction == point.direction)
-    expect if point.location is :on_sheet(_) { count == 0 } else { count >= 8 }
+    expect if point.location is :on_sheet(_) { count == 0 } else { 8 <= count <= 24 }
   }
 }
 
@@ -38,6 +40,25 @@ test "a long lens, which sends every ruler the same way, still leaves room for t
 
   paper = Paper { format: :letter, orientation: :portrait }
   expect place(points_for(camera, paper, 20), paper.frame()) succeeds
+}
+
+test "no tick is put over a cross that's in the margin" {
+  // These are where the first two rulers to a point that's far above would start.
+  at = vec2(15.0 + 390.0 * each(3.5, 8.5) / 12.0, 12.0)
+  points = [
+    VanishingPoint { direction: :upright, location: :off_sheet(far_above) },
+    VanishingPoint { direction: directions.north_south, location: :on_sheet(at) },
+  ]
+  cross = Rect { low: at - 3.0, high: at + 3.0 }
+  expect place(points[..1], Paper {}.frame()).all.any(tick => tick.end.footprint().overlaps(cross))
+  expect not place(points, Paper {}.frame()).all.any(tick => tick.end.footprint().overlaps(cross))
+}
+
+test "a point's numbers run in order across the picture" {
+  point = VanishingPoint { direction: :upright, location: :off_sheet(far_above) }
+  along_top = place([point], Paper {}.frame()).all.filter(tick => tick.end.label.y < 15.0)
+  expect along_top.sorted_by(tick => -tick.end.label.x).map(tick => tick.number)
+    == [1, 2, 3, 4, 5, 6, 7, 8, 9, 10, 11, 12]
 }
 
 test "a sheet that can't hold every point's ticks is refused" {

@@ -59,6 +59,17 @@ test "a figure stands 1.8 m tall, and a low wall hides its legs" {
   expect top.is_near(142.0 + 390.0 * 0.2 / 12.0, 0.01) and bottom.is_near(142.0 + 39.0, 0.01)
 }
 
+fn figure_area(lines: Str) -> F64 {
+  drawn(lines).figures.flat_map(figure => figure.shapes).sum(shape => shape.area())
+}
+
+// The wire is 1 mm thick and a tenth of the way there, so it hides about 0.01 m by 0.5 m.
+test "a wire in front of a figure hides a thin strip of it, and no more" {
+  hidden = figure_area("figure at 0 10")
+    - figure_area("figure at 0 10\nblock at -1 1 1.92 size 2 0.001 0.001")
+  expect 0.003 < hidden / (39.0 * 39.0) < 0.008
+}
+
 test "a figure that's hidden, out of the frame or behind the camera is listed, and not drawn" {
   underlay = drawn("block at -3 10 size 6 5 4\nfigure at {each("0 20", "50 10", "0 -10")}")
   expect underlay.figures.is_empty() and underlay.unseen_figures.map(figure => figure.line) == [3]
