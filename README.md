@@ -44,16 +44,39 @@ option or a scene that can't be read, and 3 if the sheet can't be written.
 - Each layer is a named group in the SVG, so a drawing program can hide it.
 
 ## What's proved, and what's tested
-Proved, for every input:
-- Each end of a line and corner of a shape that's put on the paper has a depth in front of the
-  camera, and a line or shape that's wholly behind it is dropped. Working out those depths from the
-  camera's position and angles is only tested.
-- Each tick's number belongs to exactly two ticks, both for the same vanishing point. Each point
-  that's found to be off the sheet gets at least two pairs, or else the scene is refused, and a point
-  that gets a cross is on the paper. That ordinary scenes aren't refused is only tested.
-- Each grid line that survives thinning is set out at a whole multiple of the original spacing.
-  Which lines survive, and carrying them to the paper, are only tested.
+The proofs about the picture end at `draw`, which works out the sheet that main then prints. They
+say that what's drawn is right, and not that anything is drawn.
 
-Tested, on examples and generated scenes: that rulers aim at their points, that numbers don't
-overlap, the sizes of blocks and figures, the horizon, what blocks hide, and the SVG itself, partly
-against a second model of the camera. Simulated failures test that a save is all or nothing.
+Proved, for every input:
+- **Nothing behind the camera is drawn.** Each end of a line and corner of a shape has a depth in
+  front of the camera, and a line or shape that's wholly behind it is dropped. Working out those
+  depths from the camera's position and angles is only tested.
+- **Points land in perspective.** With any lens and paper, the ray from the eye through a projected
+  point leads back to that point, if it's within a million km, and it's never mirrored. A line from
+  behind the camera is cut on its own course. Which points of a block or a figure are projected, and
+  in what order, is only tested.
+- **Every vanishing point is marked.** The level's three directions have one each, and so has the
+  direction of each edge that's drawn. One that's at least 4 mm inside the paper is set down for a
+  cross and gets no ticks. Any other gets at least two pairs, or else the scene is refused. Each
+  tick's number belongs to exactly two ticks, both for the same point. Where the points and the
+  ticks lie is only tested, and so is that ordinary scenes aren't refused.
+- **Grids keep their measure.** Each stroke of a floor or wall grid shows part of a line at a whole
+  multiple of the scene's spacing, from the level's origin or from the corner of a block's face.
+  Every fourth and sixteenth is set down as heavier, and no other. Which lines survive, where they
+  end and where a block's faces lie are only tested.
+- **A mistake costs no file.** No file is changed except by saving the sheet. That's only done once
+  the whole sheet is ready, and never over the scene file that the command line names.
+
+Tested, on examples and on generated streets, against a second model of the camera that casts rays:
+- Each grid line, edge, face and figure that's drawn is traced back to its place in the level, and
+  isn't behind a block. At sample points, all that's in plain sight is drawn, and crowded grid lines
+  aren't.
+- The SVG is read back. Every line, shape and tick is printed whole and in its place, rulers aim at
+  their points, crosses are on theirs, and the horizon is at eye level from side to side. Colours
+  match, lines are heavier where the caption says, and layers are in order.
+- Numbers don't overlap, and mistakes in a scene are reported.
+- A save is all or nothing under simulated failures, and `--out` is refused if it names the file
+  that standard input is redirected from.
+
+Checked at run time: each number in a scene is in its range. Nothing proves that the program can't
+panic, but scenes with extreme numbers and damaged scenes are tested.
