@@ -58,6 +58,14 @@ test "a mistake is reported, and costs neither the scene nor the last sheet" wit
   })
 }
 
+test "a scene that comes through a pipe isn't replaced by its own sheet" with scenarios {
+  with_tool(() => {
+    expect run_command("- --out street", input: street)
+      == CommandResult { exit_code: 2, stderr: "underlay: --out is a scene file\n" }
+    expect read_file("street") == street
+  })
+}
+
 test "a scene with too many turns for its ticks is refused, and costs no sheet" with scenarios {
   blocks = List.filled_by(200, index => {
     "block at {index % 20 - 10} 30 {index / 20} size 0.1 0.1 0.1 turn {F64(index) * 0.45}"
