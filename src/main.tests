@@ -1,5 +1,5 @@
 // These tests run the real main on a simulated machine.
-import server/scenarios { CommandResult, check_all_or_nothing, read_file, run_command }
+import server/scenarios { CommandResult, check_all_or_nothing, read_file, run_command, write_file }
 
 const example: [u8] = embed "../examples/street.scene"
 const street = "title Fish & <chips>\ncamera at 0 0 1.6\n"
@@ -63,6 +63,39 @@ test "a scene that comes through a pipe isn't replaced by its own sheet" with sc
     expect run_command("- --out street", input: street)
       == CommandResult { exit_code: 2, stderr: "underlay: --out is a scene file\n" }
     expect read_file("street") == street
+  })
+}
+
+// A scene may be kept in several files, or be filled in by a script on its way to the tool.
+const scene_lines = [
+  "title Quay",
+  "paper a4",
+  "camera at 0 0 1.6",
+  "camera at 0 0 EYE",
+  "grid 2",
+  "block at 0 9 size 1 1 1",
+  "figure at 0 5",
+]
+
+test "no file that holds part of a scene is replaced, whichever scene is drawn" (
+  first: u8,
+  others: List<u8>,
+) with scenarios {
+  lines = ([first] + others.first_items(3)).map(pick => scene_lines[Int(pick) % scene_lines.size])
+  kept = each("", "\u{feff}", "# Mine\r\n\r\n\t") + lines.join("\n")
+  with_tool(() => {
+    write_file("kept", kept)
+    expect run_command("{each("-", "street")} --out kept", input: street).exit_code == 2
+    expect read_file("kept") == kept
+  })
+}
+
+test "a sheet can always be replaced, whatever its title" (pick: u8) with scenarios {
+  titled = "title {scene_lines[Int(pick) % scene_lines.size]}\ncamera at 0 0 2"
+  with_tool(() => {
+    expect run_command("- --out old.svg", input: titled) == CommandResult {}
+    expect run_command("street --out old.svg") == CommandResult {}
+    expect read_file("old.svg") == run_command("street").stdout
   })
 }
 
