@@ -30,5 +30,5 @@
 - Strokes under 0.1 mm, and anything less than 1 mm in front of the camera, aren't drawn.
 - Blocks may overlap, but no edge is drawn along the crease where they cut into each other.
 - Figures face the camera. The horizon and the crosses are drawn over everything.
-- `--out` is refused if it names the scene file, even through a link or after `- < FILE`. A scene
-  that comes through a pipe has no name, so `cat FILE | underlay - --out FILE` does replace it.
+- `--out` is refused if it names any scene, even through a link. That's any file with a line that
+  begins with `title`, `paper`, `camera`, `grid`, `block` or `figure`. The shell's `>` isn't checked.

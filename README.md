@@ -65,7 +65,9 @@ Proved, for every input:
   Every fourth and sixteenth is set down as heavier, and no other. Which lines survive, where they
   end and where a block's faces lie are only tested.
 - **A mistake costs no file.** No file is changed except by saving the sheet. That's only done once
-  the whole sheet is ready, and never over the scene file that the command line names.
+  the whole sheet is ready, and never over the scene file that the command line names. Any other
+  file is first searched for a scene's lines, and is kept if one is found. Finding them is only
+  tested.
 
 Tested, on examples and on generated streets, against a second model of the camera that casts rays:
 - Each grid line, edge, face and figure that's drawn is traced back to its place in the level, and
@@ -75,8 +77,8 @@ Tested, on examples and on generated streets, against a second model of the came
   their points, crosses are on theirs, and the horizon is at eye level from side to side. Colours
   match, lines are heavier where the caption says, and layers are in order.
 - Numbers don't overlap, and mistakes in a scene are reported.
-- A save is all or nothing under simulated failures, and `--out` is refused if it names the file
-  that standard input is redirected from.
+- A save is all or nothing under simulated failures, and a scene that's piped or redirected in is
+  never replaced by `--out`.
 
 Checked at run time: each number in a scene is in its range. Nothing proves that the program can't
 panic, but scenes with extreme numbers and damaged scenes are tested.

@@ -10,10 +10,9 @@ import ./underlay
 claim never uses files except [
   io.is_same_file,
   io.stat,
-  io.File.stat,
+  io.read,
   io.reader,
   io.Reader.read_all,
-  io.File.read_all,
   io.read_stdin,
   io.save_or_print,
 ]
@@ -28,6 +27,11 @@ claim before io.save_or_print(out, _) {
       io.is_same_file(input, output) returned false
     }
   }
+}
+
+// Nor until the file that it would replace has been looked at, and no scene was found there.
+claim before io.save_or_print(out, _) {
+  if out is some(output) { last holds_scene(output) returned false }
 }
 
 // The sheet is rendered from just what `draw` returned, which is what its claims are about.
@@ -47,10 +51,10 @@ Options is cli.Cli { scene as "SCENE", out as "-o --out FILE" }
 
 type Failure = bad_scene(Text) | cannot_start(Text) | write_failed(Text)
 
-const out_is_scene = "--out is the scene file"
+const out_is_scene = "--out is a scene file"
 
 fn read_scene(options: Options) -> List<u8> {
-  input = options.scene.path() else return read_stdin(options.out)
+  input = options.scene.path() else return io.read_stdin()
   if options.out is some(out) and io.is_same_file(input, out.path()) {
     fail Failure.cannot_start(out_is_scene)
   }
@@ -58,14 +62,16 @@ fn read_scene(options: Options) -> List<u8> {
   io.reader(input).read_all()
 }
 
-// After `< street.scene`, standard input is a file that --out could name too.
-fn read_stdin(out: cli.File?) -> List<u8> {
-  file = io.open_stdin() else return io.read_stdin()
-  if out is some(named) and io.stat(named.path()) is some(stat) and stat.is_same_file(file.stat()) {
-    fail Failure.cannot_start(out_is_scene)
-  }
+// A scene that's piped in has no name to compare with --out, so this goes by what the file holds.
+fn holds_scene(path: Path) -> Bool {
+  // Reading a pipe or a terminal would wait for input.
+  if io.stat(path)?.kind != :file { return false }
+  scene_file.has_scene_line(io.read(path).utf8_lossy())
+}
 
-  file.read_all()
+fn save(sheet: Str, out: Path?) {
+  if out is some(path) and holds_scene(path) { fail Failure.cannot_start(out_is_scene) }
+  io.save_or_print(out, add => add(sheet))
 }
 
 fn sheet_for(text: Str) -> Text {
@@ -87,9 +93,7 @@ fn run(options: Options) {
     )
   }
 
-  io.save_or_print(options.out?.path(), add => add(sheet)) catch e {
-    fail Failure.write_failed("{e}")
-  }
+  save(sheet, options.out?.path()) catch io.Error(e) { fail Failure.write_failed("{e}") }
 }
 
 fn report(exit_code: u8, message: Str) -> u8 {

@@ -52,7 +52,7 @@ test "a mistake is reported, and costs neither the scene nor the last sheet" wit
     expect run_command("lost --out old.svg")
       == CommandResult { exit_code: 2, stderr: "underlay: \"lost\": no such file or folder\n" }
     expect run_command("street --out ./street")
-      == CommandResult { exit_code: 2, stderr: "underlay: --out is the scene file\n" }
+      == CommandResult { exit_code: 2, stderr: "underlay: --out is a scene file\n" }
     expect run_command("street --out nowhere/new.svg").exit_code == 3
     expect read_file("old.svg") == "old" and read_file("street") == street
   })

@@ -35,6 +35,13 @@ pub fn parse(text: Str) -> Scene {
   Scene { title, paper, camera: camera else fail no_camera, spacing, blocks, figures }
 }
 
+// Whether any line begins as a scene's would. The rest may be unfinished, or have mistakes.
+pub fn has_scene_line(text: Str) -> Bool {
+  text.lines().any(line => {
+    line.words().first() is some("title" | "paper" | "camera" | "grid" | "block" | "figure")
+  })
+}
+
 fn Draft.add(edit self, keyword: Str, words: [Str], line: Int) {
   may_repeat = keyword is "block" | "figure"
   if @keywords.has(keyword) and not may_repeat { fail complaint("`{keyword}` is given twice") }
