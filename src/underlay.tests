@@ -59,6 +59,16 @@ test "a figure stands 1.8 m tall, and a low wall hides its legs" {
   expect top.is_near(142.0 + 390.0 * 0.2 / 12.0, 0.01) and bottom.is_near(142.0 + 39.0, 0.01)
 }
 
+test "from above, someone on a platform isn't painted over the person in front of them" {
+  scene = scene_file.parse("""
+    camera at 0 0 10 tilt -42 lens 135
+    block at -1 10.3 size 3 2 0.9
+    figure at 0 10 height 1.8
+    figure at 0.15 10.6 0.9 height 1.7
+    """)
+  expect draw(scene).figures.map(figure => figure.height) == [1.7, 1.8]
+}
+
 fn figure_area(lines: Str) -> F64 {
   drawn(lines).figures.flat_map(figure => figure.shapes).sum(shape => shape.area())
 }
