@@ -215,3 +215,27 @@ test "each figure is drawn from head to foot, wherever it's in plain sight" (
     }
   }
 }
+
+// Returns how far off a shape is at a point on the paper, or none if it doesn't cover that point.
+fn depth_at(shape: Shape, point: Point) -> F64? {
+  for last in 2..shape.corners.size {
+    (a, b, c) = (shape.corners[0], shape.corners[last - 1], shape.corners[last])
+    (to_a, to_b, to_c) = (a.at - point, b.at - point, c.at - point)
+    (of_a, of_b, of_c) = (to_b.cross(to_c), to_c.cross(to_a), to_a.cross(to_b))
+    if of_a * of_b > 0.0 and of_a * of_c > 0.0 {
+      return (of_a + of_b + of_c) / (of_a / a.depth + of_b / b.depth + of_c / c.depth)
+    }
+  }
+
+  none
+}
+
+test "wherever people overlap, the one that's painted last is the nearest" (seed: Int) {
+  figures = (try_to_draw(streets.crowd(seed)) else panic("there are no blocks")).figures
+  for index, top in figures {
+    under = figures[..index].flat_map(figure => figure.shapes)
+    for spot in top.shapes.map(shape => shape.corners[0]) {
+      expect under.filter_map(shape => depth_at(shape, spot.at)).all(depth => depth > spot.depth)
+    }
+  }
+}

@@ -97,6 +97,37 @@ pub fn busy(seed: Int) -> Scene {
   }
 }
 
+// Whether two people have room to stand without touching.
+fn are_apart(one: Figure, other: Figure) -> Bool {
+  offset = other.at.vector() - one.at.vector()
+  offset.z >= one.height
+    or -offset.z >= other.height
+    or offset.xy().length() >= 0.165 * (one.height + other.height)
+}
+
+// People close together on several levels, seen from anywhere between straight above and straight
+// below.
+pub fn crowd(seed: Int) -> Scene {
+  var rng = random.new(seed), figures = List<Figure>()
+  for line in 1..=8 {
+    z = 30.0 + if rng.chance(0.3) { 0.0 } else { draw_between(edit rng, 0.0, 4.0) }
+    at = Place { ..place_near(edit rng, 0.0, 0.0, 1.0), z }
+    figure = Figure { at, height: draw_between(edit rng, 1.0, 2.5), line }
+    if figures.all(other => are_apart(figure, other)) { figures.push(figure) }
+  }
+
+  (turn, tilt) = (draw_between(edit rng, 0.0, 360.0), draw_between(edit rng, -90.0, 90.0))
+  distance = draw_between(edit rng, 6.0, 28.0)
+  back = -distance * tilt.to_radians().cos()
+  eye = Place {
+    x: back * turn.to_radians().sin(),
+    y: back * turn.to_radians().cos(),
+    z: 32.5 - distance * tilt.to_radians().sin(),
+  }
+
+  Scene { camera: Camera { at: eye, turn, tilt }, spacing: 100.0, figures }
+}
+
 // Returns none if the camera is inside a block. Any other mistake fails the test.
 pub fn try_to_draw(scene: Scene) -> Underlay? {
   underlay.draw(scene) catch e {
