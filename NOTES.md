@@ -29,6 +29,8 @@
 - A grid line ends where it would come within 1.6 mm of its neighbour on the paper.
 - Strokes under 0.1 mm, and anything less than 1 mm in front of the camera, aren't drawn.
 - Blocks may overlap, but no edge is drawn along the crease where they cut into each other.
-- Figures face the camera. The horizon and the crosses are drawn over everything.
+- Figures face the camera, and the nearer covers the farther. Of two who stand so close that they
+  touch, the one that's nearer on the level's plan is painted on top.
+- The horizon and the crosses are drawn over everything.
 - `--out` is refused if it names any scene, even through a link. That's any file with a line that
   begins with `title`, `paper`, `camera`, `grid`, `block` or `figure`. The shell's `>` isn't checked.

@@ -72,7 +72,7 @@ Proved, for every input:
 Tested, on examples and on generated streets, against a second model of the camera that casts rays:
 - Each grid line, edge, face and figure that's drawn is traced back to its place in the level, and
   isn't behind a block. At sample points, all that's in plain sight is drawn, and crowded grid lines
-  aren't.
+  aren't. Where people overlap, the nearest is on top.
 - The SVG is read back. Every line, shape and tick is printed whole and in its place, rulers aim at
   their points, crosses are on theirs, and the horizon is at eye level from side to side. Colours
   match, lines are heavier where the caption says, and layers are in order.

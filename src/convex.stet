@@ -2,6 +2,10 @@
 import ./span { Span }
 import ./view { Vector }
 
+// A shadow is this many metres wider than what casts it, so that nothing shows between things that
+// touch.
+pub const overlap = 1e-7
+
 // The points where `height` isn't negative.
 pub data HalfSpace { normal: Vector, offset: F64 = 0.0 }
 
@@ -89,4 +93,26 @@ pub fn Polygon.outside(take self, region: Region, edit parts: List<Polygon>) {
     if rest.cut(side.opposite()) is some(part) { parts.push(part) }
     rest = rest.cut(side) else return
   }
+}
+
+// Returns all that it hides from an eye at the origin, a triangle at a time.
+pub fn Polygon.shadows(self) -> List<Region> {
+  var shadows = List<Region>()
+  for last in 2..@corners.size {
+    (a, b, c) = (@corners[0], @corners[last - 1], @corners[last])
+    normal = (b - a).cross(c - a)
+    volume = normal.dot(a)
+    if volume == 0.0 { continue }  // It has no area, or is seen edge on.
+    var sides: List<HalfSpace> = [
+      HalfSpace { normal: normal * volume.sign(), offset: -volume.abs() },
+    ]
+    for (from, to) in [(a, b), (b, c), (c, a)] {
+      inward = from.cross(to).normalize_or_zero() * volume.sign()
+      sides.push(HalfSpace { normal: inward, offset: overlap })
+    }
+
+    shadows.push(Region { sides })
+  }
+
+  shadows
 }

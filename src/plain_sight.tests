@@ -201,8 +201,9 @@ test "each figure is drawn from head to foot, wherever it's in plain sight" (
   street: Street,
   seed: Int,
 ) {
-  scene = each(street.scene(), streets.busy(seed))
+  scene = each(street.scene(), streets.busy(seed), streets.crowd(seed))
   underlay = try_to_draw(scene) else return
+  people = underlay.figures.flat_map(one => one.shapes)
   for figure in scene.figures {
     away = (figure.at.vector() - scene.camera.at.vector()).xy()
     if away.length() < 0.5 { continue }  // The camera may be inside it.
@@ -211,7 +212,10 @@ test "each figure is drawn from head to foot, wherever it's in plain sight" (
     for (out, up) in body {
       point = figure.at.vector() + Triple.of(side * out, up) * figure.height
       at = in_picture(scene, point) else continue
-      if is_unblocked(scene, point, 1e-3, none) { expect shapes.any(shape => covers(shape, at)) }
+      if not is_unblocked(scene, point, 1e-3, none) { continue }
+      depth = (point - scene.camera.at.vector()).length() / ray(scene, at).length()
+      expect shapes.any(shape => covers(shape, at))
+        or people.any(shape => depth_at(shape, at) is some(nearer) and nearer < depth)
     }
   }
 }

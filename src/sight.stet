@@ -23,6 +23,10 @@ pub fn Sight.new(view: View, take shadows: List<Region> = []) -> Sight {
   Sight { view, field: Region { sides: normals.map(normal => HalfSpace { normal }) }, shadows }
 }
 
+pub fn Sight.with_shadows(self, more: [Region]) -> Sight {
+  Sight { view: @view, field: @field, shadows: @shadows + more }
+}
+
 // Returns a sight that's the same for anything between these corners, and quicker to ask.
 pub fn Sight.narrowed_to(self, corners: [Vector]) -> Sight {
   claim identical(result.view, @view)

@@ -1,5 +1,5 @@
 // A block in camera space: the faces and edges that it turns to the camera, and what it hides.
-import ./convex { HalfSpace, Line, Polygon, Region }
+import ./convex { HalfSpace, Line, Polygon, Region, overlap }
 import ./direction { Direction }
 import ./grid { Axis, Surface }
 import ./scene { Block }
@@ -11,9 +11,6 @@ const edge_on = 1e-6
 
 // A shadow starts this far behind a face, so that it doesn't hide what's drawn on that face.
 const skin = 1e-5
-
-// A shadow is this much wider than its block, so that nothing shows between blocks that touch.
-const overlap = 1e-7
 
 pub type Solid { corner: Vector, axes: [Axis; 3], directions: [Direction; 3] }
 

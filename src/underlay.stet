@@ -1,4 +1,5 @@
 // Works out everything that goes on the sheet.
+import ./crowd
 import ./direction { Direction }
 import ./grid { Surface, Weight }
 import ./mannequin
@@ -23,7 +24,7 @@ pub data Underlay {
   faces: List<Patch> = [],
   walls: List<GridStroke> = [],
   edges: List<EdgeStroke> = [],
-  figures: List<Silhouette> = [],  // the farthest first
+  figures: List<Silhouette> = [],  // in the order to paint them
   unseen_figures: List<Figure> = [],
   vanishing_points: List<VanishingPoint> = [],
   ticks: Ticks = Ticks.empty(),
@@ -123,8 +124,9 @@ pub fn draw(scene: Scene) -> Underlay {
   }
 
   for solid in solids { underlay.add_block(sight, solid, scene.spacing) }
-  for figure in scene.figures.sorted_by(figure => -view.point(figure.at.vector()).length()) {
-    underlay.add_figure(sight, figure, scene.camera.at)
+  figures = crowd.back_to_front(scene.figures, scene.camera.at)
+  for index, figure in figures {
+    underlay.add_figure(sight, figure, figures[..index], scene.camera.at)
   }
 
   underlay.vanishing_points =
@@ -184,9 +186,22 @@ fn Underlay.add_block(edit self, whole_sight: Sight, solid: Solid, spacing: Leng
   }
 }
 
-fn Underlay.add_figure(edit self, whole_sight: Sight, figure: Figure, eye: Place) {
+// A figure is painted over the `earlier` ones, so it leaves out whatever they hide of it.
+fn Underlay.add_figure(
+  edit self,
+  whole_sight: Sight,
+  figure: Figure,
+  earlier: [Figure],
+  eye: Place,
+) {
   facets = mannequin.facets(figure, eye, whole_sight.view)
-  sight = whole_sight.narrowed_to(facets.flat_map(facet => facet.corners))
+  in_front = earlier
+    .filter(other => crowd.may_hide(other, figure, eye))
+    .flat_map(other => mannequin.facets(other, eye, whole_sight.view))
+  corners = facets.flat_map(facet => facet.corners)
+  sight = whole_sight.narrowed_to(corners)
+    .with_shadows(in_front.flat_map(facet => facet.shadows()))
+    .narrowed_to(corners)
   shapes = facets.flat_map(facet => sight.shapes(facet))
   if shapes.is_empty() { return @unseen_figures.push(figure) }
   @figures.push(Silhouette { shapes, height: figure.height })

@@ -69,6 +69,15 @@ test "from above, someone on a platform isn't painted over the person in front o
   expect draw(scene).figures.map(figure => figure.height) == [1.7, 1.8]
 }
 
+test "from straight above, someone who stands over another isn't painted over by them" {
+  scene =
+    scene_file.parse("camera at 0 0 20 tilt -90\nfigure at 0 0.3\nfigure at 0 0.35 3 height 1.7")
+  [upper, lower] = draw(scene).figures else panic("both are in sight")
+  alone = draw(Scene { ..scene, figures: scene.figures[..1] }).figures[0]
+  expect upper.height == 1.7
+  expect lower.shapes.sum(shape => shape.area()) < 0.8 * alone.shapes.sum(shape => shape.area())
+}
+
 fn figure_area(lines: Str) -> F64 {
   drawn(lines).figures.flat_map(figure => figure.shapes).sum(shape => shape.area())
 }
@@ -137,7 +146,6 @@ test "each figure, traced back into the level, stands on its spot and isn't hidd
 ) {
   scene = each(street.scene(), streets.busy(seed))
   underlay = try_to_draw(scene) else return
-  var farthest = F64.infinity()
   for silhouette in underlay.figures {
     figure = scene.figures.first_where(figure => figure.height == silhouette.height)
       else panic("nobody is this tall")
@@ -145,11 +153,6 @@ test "each figure, traced back into the level, stands on its spot and isn't hidd
       points = traced(scene, shape)
       expect points.all(point => is_on_figure(figure, point)) and not is_any_hidden(scene, points)
     }
-
-    // The nearest is painted last.
-    distance = (figure.at.vector() - scene.camera.at.vector()).length()
-    expect distance < farthest + 1e-9
-    farthest = distance
   }
 
   for figure in scene.figures {
