@@ -101,6 +101,13 @@ test "a turned block adds two vanishing points, unless it shares them or is out 
   expect added == [:level(100_100), :level(10_100)]
 }
 
+test "a turned wall that fills the picture has ticks for its level lines" {
+  underlay =
+    draw(scene_file.parse("camera at 0 0 1.6 tilt 30\nblock at -20 2 size 60 5 60 turn -20"))
+  expect underlay.edges.is_empty() and not underlay.walls.is_empty()
+  expect underlay.ticks.all.count(tick => tick.direction == :level(70_000)) >= 4
+}
+
 fn traced(scene: Scene, shape: Shape) -> List<Triple> {
   shape.corners.map(spot => in_level(scene, spot))
 }
