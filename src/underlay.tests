@@ -1,6 +1,7 @@
 import ./model {
   Triple, axis_of, heading, in_level, is_any_hidden, is_on_figure, is_parallel, sides_holding,
 }
+import ./scene { Camera }
 import ./scene_file
 import ./streets { Street, try_to_draw }
 
@@ -128,6 +129,24 @@ test "each edge, traced back into the level, is a block's, runs its own way and 
           and is_parallel(axis_of(block, axis), heading(edge.direction))
       })
     })
+  }
+}
+
+test "each line that's drawn, traced back into the level, runs to one of the vanishing points" (
+  street: Street,
+  seed: Int,
+) {
+  // A long lens leaves a block's edges out of the picture.
+  busy = streets.busy(seed)
+  scene =
+    each(street.scene(), busy, Scene { ..busy, camera: Camera { ..busy.camera, lens: 300.0 } })
+  underlay = try_to_draw(scene) else return
+  grids = (underlay.floor + underlay.walls).map(line => line.stroke)
+  for stroke in grids + underlay.edges.map(edge => edge.stroke) {
+    along = (in_level(scene, stroke.to) - in_level(scene, stroke.from)).normalize_or_zero()
+    expect underlay.vanishing_points.any(
+      point => along.cross(heading(point.direction)).length() < 1e-5
+    )
   }
 }
 
