@@ -24,7 +24,7 @@
 - A point off the sheet gets from two to twelve pairs of ticks. Only its first two pairs may stand
   inside the picture, and only when the margin is full.
 - The level's three directions always get a cross or ticks. A turned block's get them only if one of
-  its edges in that direction is seen. Turns that agree to 0.001° share their points.
+  its edges or grid lines in that direction is seen. Turns that agree to 0.001° share their points.
 - Turned blocks' directions share six colours, and the key names only the first two of them.
 - A grid line ends where it would come within 1.6 mm of its neighbour on the paper.
 - Strokes under 0.1 mm, and anything less than 1 mm in front of the camera, aren't drawn.

@@ -56,10 +56,11 @@ Proved, for every input:
   behind the camera is cut on its own course. Which points of a block or a figure are projected, and
   in what order, is only tested.
 - **Every vanishing point is marked.** The level's three directions have one each, and so has the
-  direction of each edge that's drawn. One that's at least 4 mm inside the paper is set down for a
-  cross and gets no ticks. Any other gets at least two pairs, or else the scene is refused. Each
-  tick's number belongs to exactly two ticks, both for the same point. Where the points and the
-  ticks lie is only tested, and so is that ordinary scenes aren't refused.
+  direction of each edge and wall line that's drawn. One that's at least 4 mm inside the paper is
+  set down for a cross and gets no ticks. Any other gets at least two pairs, or else the scene is
+  refused. Each tick's number belongs to exactly two ticks, both for the same point. Which way a
+  line runs, where the points and the ticks lie, and that ordinary scenes aren't refused are only
+  tested.
 - **Grids keep their measure.** Each stroke of a floor or wall grid shows part of a line at a whole
   multiple of the scene's spacing, from the level's origin or from the corner of a block's face.
   Every fourth and sixteenth is set down as heavier, and no other. Which lines survive, where they

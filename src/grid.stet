@@ -6,6 +6,7 @@
 // moving them.
 import vectors { vec3 }
 import ./convex { HalfSpace, Line }
+import ./direction { Direction }
 import ./scene { Length }
 import ./span { Span }
 import ./view { Vector, View }
@@ -19,8 +20,9 @@ const floor_reach = 1e9
 // A line that's this close to a surface's edge, in metres, is left to the edge.
 const edge_clearance = 1e-6
 
-// One of a surface's two directions, and how far the surface extends along it.
-pub data Axis { direction: Vector, extent: Span }
+// One of a surface's two directions, and how far the surface extends along it. `way` is the same
+// direction in the level.
+pub data Axis { direction: Vector, way: Direction, extent: Span }
 
 // A rectangle in camera space.
 pub data Surface { origin: Vector, first: Axis, second: Axis }
@@ -34,13 +36,21 @@ pub fn floor(view: View) -> Surface {
   extent = Span { from: -floor_reach, to: floor_reach }
   Surface {
     origin: view.point(vec3(0.0, 0.0, 0.0)),
-    first: Axis { direction: view.direction(vec3(1.0, 0.0, 0.0)), extent },
-    second: Axis { direction: view.direction(vec3(0.0, 1.0, 0.0)), extent },
+    first: Axis {
+      direction: view.direction(vec3(1.0, 0.0, 0.0)),
+      way: direction.east_west,
+      extent,
+    },
+    second: Axis {
+      direction: view.direction(vec3(0.0, 1.0, 0.0)),
+      way: direction.north_south,
+      extent,
+    },
   }
 }
 
 // `index` counts grid steps from the surface's origin.
-pub data GridLine { index: Int, line: Line }
+pub data GridLine { index: Int, line: Line, way: Direction }
 
 // Every fourth line is heavier, and every sixteenth heavier still, so that they can be counted.
 pub type Weight = fine | medium | heavy
@@ -106,7 +116,9 @@ fn parallel_lines(
       slant = through.cross(along.direction).xy().length()
       uncrowded = HalfSpace { normal: vec3(0.0, 0.0, -slant), offset: room }
       whole_line = Line { through, along: along.direction, span: along.extent }
-      if whole_line.cut(uncrowded) is some(line) { kept.push(GridLine { index, line }) }
+      if whole_line.cut(uncrowded) is some(line) {
+        kept.push(GridLine { index, line, way: along.way })
+      }
     }
 
     if is_last { return kept }

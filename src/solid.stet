@@ -12,7 +12,7 @@ const edge_on = 1e-6
 // A shadow starts this far behind a face, so that it doesn't hide what's drawn on that face.
 const skin = 1e-5
 
-pub type Solid { corner: Vector, axes: [Axis; 3], directions: [Direction; 3] }
+pub type Solid { corner: Vector, axes: [Axis; 3] }
 
 pub data Face { surface: Surface, outline: Polygon, facing: Direction }
 pub data Edge { line: Line, direction: Direction, is_outline: Bool }
@@ -21,20 +21,22 @@ pub data Edge { line: Line, direction: Direction, is_outline: Bool }
 data Side { axis: Int, is_end: Bool }
 
 pub fn Solid.new(block: Block, camera: View) -> Solid {
-  (across, back) = (block.turn + 90.0, block.turn)
   Solid {
     corner: camera.point(block.at.vector()),
     axes: [
-      axis_of(camera.direction(view.bearing(across)), block.width),
-      axis_of(camera.direction(view.bearing(back)), block.depth),
-      axis_of(camera.direction(view.up), block.height),
+      level_axis(camera, block.turn + 90.0, block.width),
+      level_axis(camera, block.turn, block.depth),
+      axis_of(camera.direction(view.up), :upright, block.height),
     ],
-    directions: [direction.level(across), direction.level(back), :upright],
   }
 }
 
-fn axis_of(along: Vector, length: F64) -> Axis {
-  Axis { direction: along, extent: Span { from: 0.0, to: length } }
+fn level_axis(camera: View, degrees: F64, length: F64) -> Axis {
+  axis_of(camera.direction(view.bearing(degrees)), direction.level(degrees), length)
+}
+
+fn axis_of(along: Vector, way: Direction, length: F64) -> Axis {
+  Axis { direction: along, way, extent: Span { from: 0.0, to: length } }
 }
 
 // The step from the block's own corner to a side.
@@ -75,7 +77,7 @@ pub fn Solid.faces(self) -> List<Face> {
     Face {
       surface: Surface { origin, first: @axes[first], second: @axes[second] },
       outline: Polygon { corners },
-      facing: @directions[side.axis],
+      facing: @axes[side.axis].way,
     }
   })
 }
@@ -90,7 +92,7 @@ pub fn Solid.edges(self) -> List<Edge> {
         through = @corner + @step_to(one) + @step_to(other)
         edges.push(Edge {
           line: Line { through, along: axis.direction, span: axis.extent },
-          direction: @directions[index],
+          direction: axis.way,
           is_outline: @shows(one) != @shows(other),
         })
       }

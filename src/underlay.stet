@@ -12,7 +12,7 @@ import ./ticks { Ticks }
 import ./vanishing { VanishingPoint }
 import ./view { Vector, View }
 
-pub data GridStroke { stroke: Stroke, weight: Weight }
+pub data GridStroke { stroke: Stroke, weight: Weight, direction: Direction }
 pub data EdgeStroke { stroke: Stroke, direction: Direction }
 pub data Patch { shape: Shape, facing: Direction }
 
@@ -58,12 +58,14 @@ spec fn Underlay.has_point_for(self, way: Direction) -> Bool {
 }
 
 pub fn draw(scene: Scene) -> Underlay {
-  // The level's three directions have a vanishing point, and so has every edge that's drawn.
+  // The level's three directions have a vanishing point, and so has every edge and wall line
+  // that's drawn.
   claim if succeeds {
     result.has_point_for(direction.east_west)
       and result.has_point_for(direction.north_south)
       and result.has_point_for(:upright)
       and every edge in result.edges { result.has_point_for(edge.direction) }
+      and every line in result.walls { result.has_point_for(line.direction) }
   }
 
   // No direction has two, which would print its ticks twice over.
@@ -129,8 +131,9 @@ pub fn draw(scene: Scene) -> Underlay {
     underlay.add_figure(sight, figure, figures[..index], scene.camera.at)
   }
 
+  drawn = underlay.edges.map(edge => edge.direction) + underlay.walls.map(line => line.direction)
   underlay.vanishing_points =
-    directions_of(underlay.edges).map(way => { vanishing.locate(way, view, scene.paper.sheet()) })
+    with_level_directions(drawn).map(way => vanishing.locate(way, view, scene.paper.sheet()))
   underlay.ticks = ticks.place(underlay.vanishing_points, view.frame) catch _ {
     advice = "Give more of the blocks the same turn, or use larger paper"
     fail Mistake {
@@ -143,11 +146,11 @@ pub fn draw(scene: Scene) -> Underlay {
 }
 
 // The level's own three directions come first, and then those of any turned blocks that are seen.
-fn directions_of(edges: [EdgeStroke]) -> List<Direction> {
+fn with_level_directions(drawn: [Direction]) -> List<Direction> {
   claim result.has(direction.east_west)
     and result.has(direction.north_south)
     and result.has(:upright)
-  claim every edge in edges { result.has(edge.direction) }
+  claim every way in drawn { result.has(way) }
   claim every i, way in result {
     every j, other in result {
       if other == way { i == j }
@@ -155,7 +158,7 @@ fn directions_of(edges: [EdgeStroke]) -> List<Direction> {
   }
 
   var found = Set.of([direction.east_west, direction.north_south, Direction.upright])
-  for edge in edges { found.add(edge.direction) }
+  for way in drawn { found.add(way) }
   found.keys()
 }
 
@@ -211,6 +214,7 @@ fn rule(sight: Sight, surface: Surface, spacing: Length) -> List<GridStroke> {
   claim every line in result { line.is_ruled_on(surface, sight.view, spacing) }
 
   grid.lines(sight.view, surface, spacing).flat_map(ruled => {
-    sight.strokes(ruled.line).map(stroke => GridStroke { stroke, weight: ruled.weight() })
+    sight.strokes(ruled.line)
+      .map(stroke => GridStroke { stroke, weight: ruled.weight(), direction: ruled.way })
   })
 }
