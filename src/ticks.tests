@@ -42,6 +42,12 @@ test "a long lens, which sends every ruler the same way, still leaves room for t
   expect place(points_for(camera, paper, 20), paper.frame()) succeeds
 }
 
+test "A4 has room for twenty turns when every ruler crosses its narrow side" {
+  camera = Camera { ..street_camera, tilt: 0.0, roll: 90.0, lens: 5000.0 }
+  paper = Paper { format: :a4, orientation: :portrait }
+  expect place(points_for(camera, paper, 20), paper.frame()) succeeds
+}
+
 test "no tick is put over a cross that's in the margin" {
   // These are where the first two rulers to a point that's far above would start.
   at = vec2(15.0 + 390.0 * each(3.5, 8.5) / 12.0, 12.0)
