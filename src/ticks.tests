@@ -29,6 +29,32 @@ test "the smallest paper has room for twenty turns" (camera: Camera) {
   expect place(points_for(camera, paper, 20), paper.frame()) succeeds
 }
 
+// Ticks are most crowded when a long lens sends the rulers one way, straight across the paper.
+test "any paper has room for any twenty turns" (
+  paper: Paper,
+  aim: (u8, i8, i8),
+  first: u8,
+  step: u8,
+) {
+  camera = Camera {
+    ..street_camera,
+    turn: F64(aim.0),
+    tilt: F64(aim.1 % 5) / 4.0,
+    roll: each(0.0, 90.0) + F64(aim.2 % 5) / 4.0,
+    lens: each(50.0, 600.0, 5000.0),
+  }
+
+  var ways: List<Direction> = [directions.east_west, directions.north_south, :upright]
+  for index in 0..20 {
+    turn = F64(first) + F64(index) * F64(Int(step) + 1) / 60.0
+    ways.extend([directions.level(turn), directions.level(turn + 90.0)])
+  }
+
+  view = View(camera, paper.frame())
+  points = ways.map(way => vanishing.locate(way, view, paper.sheet()))
+  expect place(points, paper.frame()) succeeds
+}
+
 test "a long lens, which sends every ruler the same way, still leaves room for twenty turns" {
   camera = Camera {
     ..street_camera,
