@@ -22,8 +22,9 @@ const lane_width = 8.5
 const slot_order = [3, 8, 5, 10, 1, 6, 2, 9, 4, 7, 0, 11]
 pub const slot_count = slot_order.size
 
-// Where to try in a slot, from its middle outward.
-const nudges = [0.5, 0.4, 0.6, 0.3, 0.7, 0.2, 0.8]
+// Where to try in a slot, from its middle outward. On A4, only the last two are a whole label's
+// width from the middle.
+const nudges = [0.5, 0.4, 0.6, 0.3, 0.7, 0.2, 0.8, 0.1, 0.9]
 
 // A short stroke along a ruler line, and the middle of its number.
 pub data End { inner: Point, outer: Point, label: Point }
