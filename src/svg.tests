@@ -277,6 +277,45 @@ test "the caption's lines are on the paper, clear of the ticks and of each other
   expect lowest <= sheet.size.y - 4.0
 }
 
+// Helvetica's and Arial's letters, by their width in thousandths of the type's size. Japanese
+// letters are square in any font.
+const letter_widths: List<(Int, Text)> = [
+  (222, "ijl"),
+  (278, " !,./:;Ift·"),
+  (333, "()-r"),
+  (400, "°"),
+  (500, "Jcksvxyz"),
+  (556, "0123456789?L_abdeghnopqué–"),
+  (611, "FTZ"),
+  (667, "ABEKPSVXY"),
+  (722, "CDHNRUw"),
+  (778, "GOQ"),
+  (833, "Mm"),
+  (889, "%"),
+  (938, "Щ"),
+  (944, "W"),
+  (1000, "Æ—港町"),
+  (1015, "@"),
+]
+
+// Returns how far a title reaches past the picture's right side, in millimetres.
+fn overhang(title: Str, paper: Paper) -> F64 {
+  scene = Scene { ..scene_file.parse("title {title}\ncamera at 0 0 2"), paper }
+  words = read_sheet(render(scene, try_to_draw(scene) else panic("there are no blocks"))).caption[0]
+  thousandths = words.text.char_list().sum(letter => {
+    (letter_widths.first_where(row => row.1.char_list().has(letter)) else panic("{letter}?")).0
+  })
+
+  words.at.x + words.size * F64(thousandths) / 1000.0 - paper.frame().high.x
+}
+
+test "a long title in capitals or in Japanese stays on the paper" {
+  capitals =
+    "THE OLD HARBOUR, MARKET SQUARE AND CUSTOMS HOUSE, FROM THE WOOL WHARF AT DAWN, CAMERA B"
+  expect overhang(each(capitals, "港町".repeat(30)), Paper { format: :a4, orientation: :portrait })
+    < 1.0
+}
+
 test "a scene with any allowed numbers is drawn within its frame" (
   camera: Camera,
   paper: Paper,
