@@ -316,6 +316,18 @@ test "a long title in capitals or in Japanese stays on the paper" {
     < 1.0
 }
 
+// Rounding the type's size to 0.01 mm can add up to 2 mm to the longest of these.
+test "a title of any letters fits under the picture" (
+  paper: Paper,
+  first: u8,
+  second: u8,
+  count: u8,
+) {
+  letters = letter_widths.flat_map(row => row.1.char_list())
+  pair = [first, second].map(pick => "{letters[Int(pick) % letters.size]}").join("")
+  expect overhang("A{pair.repeat(Int(count) % 150)}", paper) < 2.0
+}
+
 test "a scene with any allowed numbers is drawn within its frame" (
   camera: Camera,
   paper: Paper,
