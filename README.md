@@ -27,7 +27,7 @@ the camera is required, and there can be any number of blocks and figures. A com
 | `figure at X Y [Z] [height H]` | A person, 1.8 tall unless you say. Give a Z to stand one on a roof. One that's out of sight gets a note. |
 | `grid SPACING` | The finest grid, 1 unless you say. |
 | `paper SIZE [landscape\|portrait]` | a4, a3, a2, letter or tabloid. It's a3 landscape unless you say. |
-| `title WORDS` | Printed under the picture. |
+| `title WORDS` | Printed under the picture, in smaller type if it's long. |
 
 Positions and sizes go up to 1,000 km, sizes down to 1 mm, and lenses from 1 to 5000. A camera
 is at least 1 cm above the ground. The exit code is 1 for a mistake in the scene, 2 for a wrong
@@ -77,7 +77,7 @@ Tested, on examples and on generated streets, against a second model of the came
 - The SVG is read back. Every line, shape and tick is printed whole and in its place, rulers aim at
   their points, crosses are on theirs, and the horizon is at eye level from side to side. Colours
   match, lines are heavier where the caption says, and layers are in order.
-- Numbers don't overlap, and mistakes in a scene are reported.
+- Numbers don't overlap, titles fit, and mistakes in a scene are reported.
 - A save is all or nothing under simulated failures, and a scene that's piped or redirected in is
   never replaced by `--out`.
 

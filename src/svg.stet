@@ -187,17 +187,27 @@ fn caption_layer(scene: Scene, underlay: Underlay) -> Html {
   ])
 }
 
+// The most that a letter takes up in Helvetica or Arial, for type of size 1. Japanese letters are
+// square, and the widest accented and Cyrillic ones are much the same.
+table widest(letter: Char) -> F64 {
+  ' ' or ',' or '.' or 'f' or 'i' or 'j' or 'l' or 'r' or 't' => 0.34
+  'm' or 'w' or 'M' or 'W' or '%' or '@' => 1.02
+  'a'..='z' or '0'..='9'                 => 0.56
+  '!'..='~'                              => 0.78
+  else                                   => 1.02
+}
+
 // Writes a line that's `drop` below the frame, in smaller type if it might not fit the frame's
 // width.
 fn text_line(phrases: [Phrase], frame: Rect, drop: F64, size: F64) -> Html {
-  var spans = List<Html>(), characters = 0
+  var spans = List<Html>(), width = 0.0
   for phrase in phrases {
     words: Text = if spans.is_empty() { phrase.words } else { " · {phrase.words}" }
     spans.push("<tspan fill=\"{phrase.color}\">{words}</tspan>")
-    characters += words.char_count()
+    width += words.char_list().sum(letter => widest(letter))
   }
 
-  fitted = min(size, frame.size().x / (0.55 * F64(characters)))
+  fitted = min(size, frame.size().x / width)
   (x, y) = (mm(frame.low.x), mm(frame.high.y + drop))
   "<text x=\"{x}\" y=\"{y}\" font-size=\"{mm(fitted)}\">{spans}</text>\n"
 }
