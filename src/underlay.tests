@@ -95,6 +95,11 @@ test "a figure that's hidden, out of the frame or behind the camera is listed, a
   expect underlay.figures.is_empty() and underlay.unseen_figures.map(figure => figure.line) == [3]
 }
 
+test "a figure inside a block of its own height is listed, and not drawn" {
+  underlay = drawn("block at -1 7 size 2 2 1.8\nfigure at 0 8")
+  expect underlay.figures.is_empty() and underlay.unseen_figures.size == 1
+}
+
 test "a turned block adds two vanishing points, unless it shares them or is out of sight" {
   blocks = [(-5, 20, 10.1), (4, 20, 100.1), (0, 30, 270.0), (0, -20, 45.0)]
   lines = blocks.map(((x, y, turn)) => "block at {x} {y} size 1 1 1 turn {turn}")
