@@ -1,7 +1,7 @@
 import ./model {
   Triple, axis_of, heading, in_level, is_any_hidden, is_on_figure, is_parallel, sides_holding,
 }
-import ./scene { Camera }
+import ./scene { Block, Camera }
 import ./scene_file
 import ./streets { Street, try_to_draw }
 
@@ -98,6 +98,20 @@ test "a figure that's hidden, out of the frame or behind the camera is listed, a
 test "a figure inside a block of its own height is listed, and not drawn" {
   underlay = drawn("block at -1 7 size 2 2 1.8\nfigure at 0 8")
   expect underlay.figures.is_empty() and underlay.unseen_figures.size == 1
+}
+
+test "nothing is drawn of a figure that's within a block, even flush with its top or bottom" (
+  seed: Int,
+) {
+  scene = streets.busy(seed)
+  (lower, above) = (each(0.0, 0.5), each(0.0, 0.5))
+  for figure in scene.figures {
+    below = min(lower, figure.at.z)
+    at = Place { x: figure.at.x - 0.5, y: figure.at.y - 0.5, z: figure.at.z - below }
+    around = Block { at, width: 1.0, depth: 1.0, height: below + figure.height + above }
+    underlay = try_to_draw(Scene { ..scene, blocks: [around], figures: [figure] }) else continue
+    expect underlay.figures.is_empty() and underlay.unseen_figures == [figure]
+  }
 }
 
 test "a turned block adds two vanishing points, unless it shares them or is out of sight" {
