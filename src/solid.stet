@@ -102,8 +102,9 @@ pub fn Solid.edges(self) -> List<Edge> {
   edges
 }
 
-// Returns all that's within the block's outline, and behind the faces that it shows.
-pub fn Solid.shadow(self) -> Region {
+// Returns all that's within the block's outline, and behind the faces that it shows. Unless
+// `hides_surface` is true, that leaves out the faces themselves.
+pub fn Solid.shadow(self, hides_surface: Bool = false) -> Region {
   var sides = List<HalfSpace>()
   for edge in @edges() {
     if not edge.is_outline { continue }
@@ -114,7 +115,10 @@ pub fn Solid.shadow(self) -> Region {
 
   for side in @shown_sides() {
     face = @behind(side)
-    sides.push(HalfSpace { ..face, offset: face.offset - skin })
+    sides.push(HalfSpace {
+      ..face,
+      offset: face.offset + if hides_surface { overlap } else { -skin },
+    })
   }
 
   Region { sides }

@@ -118,17 +118,20 @@ pub fn draw(scene: Scene) -> Underlay {
     fail Mistake { line: scene.blocks[index].line, message: "the camera is inside this block" }
   }
 
-  sight =
-    Sight(view, solids.sorted_by(solid => solid.center().length()).map(solid => solid.shadow()))
+  nearest_first = solids.sorted_by(solid => solid.center().length())
+  sight = Sight(view, nearest_first.map(solid => solid.shadow()))
   var underlay = Underlay {
     horizon: view.horizon(),
     floor: rule(sight, grid.floor(view), scene.spacing),
   }
 
   for solid in solids { underlay.add_block(sight, solid, scene.spacing) }
+
+  // A figure isn't drawn on a block's face, so it's hidden even where it's flush with one.
+  figure_sight = Sight(view, nearest_first.map(solid => solid.shadow(hides_surface: true)))
   figures = crowd.back_to_front(scene.figures, scene.camera.at)
   for index, figure in figures {
-    underlay.add_figure(sight, figure, figures[..index], scene.camera.at)
+    underlay.add_figure(figure_sight, figure, figures[..index], scene.camera.at)
   }
 
   drawn = underlay.edges.map(edge => edge.direction) + underlay.walls.map(line => line.direction)
