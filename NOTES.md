@@ -8,6 +8,18 @@
 - **What are a wall's grid lines multiples from?** From the block's own corner and base, so that they
   measure the building. The floor's are from the level's origin.
 - **What if the camera is inside a block?** The scene is refused. Blocks are solid, and not rooms.
+- **Whose grid goes on a wall or roof that two overlapping blocks share?** Both are drawn, each from
+  its own corner, so lines there can come closer than the spacing, or than 1.6 mm. One block's grid
+  could win instead.
+- **Should the crease be drawn where two blocks cut into each other?** It isn't, so only the tints
+  and grids show where a turned block meets a wall.
+- **How should more than three turns be told apart?** Turned blocks' directions share six colours,
+  and the key names only the first two. So with four turns, an edge's colour can match two sets of
+  ticks, and only its slope says which is its own.
+- **May a cross be printed over the caption?** It is, if that's where its point falls. It could be
+  replaced by ticks instead.
+- **Is a figure that's wholly behind another one out of sight?** It's usually just painted over,
+  with no note.
 
 ## Rules that must always hold
 1. Nothing behind the camera is ever drawn.
@@ -20,15 +32,13 @@
 
 ## Other rules that a user would notice
 - A vanishing point within 4 mm of the paper's edge counts as off the sheet, since printers leave
-  that strip blank. One elsewhere in the margin gets its cross, even beside the caption.
+  that strip blank. One elsewhere in the margin gets its cross.
 - A point off the sheet gets from two to twelve pairs of ticks. Only its first two pairs may stand
   inside the picture, and only when the margin is full.
 - The level's three directions always get a cross or ticks. A turned block's get them only if one of
   its edges or grid lines in that direction is seen. Turns that agree to 0.001° share their points.
-- Turned blocks' directions share six colours, and the key names only the first two of them.
 - A grid line ends where it would come within 1.6 mm of its neighbour on the paper.
 - Strokes under 0.1 mm, and anything less than 1 mm in front of the camera, aren't drawn.
-- Blocks may overlap, but no edge is drawn along the crease where they cut into each other.
 - Figures face the camera, and the nearer covers the farther. Of two who stand so close that they
   touch, the one that's nearer on the level's plan is painted on top.
 - The horizon and the crosses are drawn over everything.

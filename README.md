@@ -45,7 +45,7 @@ option or a scene that can't be read, and 3 if the sheet can't be written.
 
 ## What's proved, and what's tested
 The proofs about the picture end at `draw`, which works out the sheet that main then prints. They
-say that what's drawn is right, and not that anything is drawn.
+don't say what hides what, how the SVG is written, or that anything is drawn at all.
 
 Proved, for every input:
 - **Nothing behind the camera is drawn.** Each end of a line and corner of a shape has a depth in
