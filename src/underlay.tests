@@ -1,6 +1,8 @@
+import vectors { vec2 }
 import ./model {
   Triple, axis_of, heading, in_level, is_any_hidden, is_on_figure, is_parallel, sides_holding,
 }
+import ./paper { Rect }
 import ./scene { Block, Camera }
 import ./scene_file
 import ./streets { Street, try_to_draw }
@@ -30,6 +32,42 @@ test "nothing shows through the seam between two blocks" {
   underlay = drawn("block at -99 10 size 99 5 9\nblock at 0 10 size 99 5 9")
   expect not underlay.floor.is_empty()
   expect underlay.floor.all(line => max(line.stroke.from.depth, line.stroke.to.depth) < 10.001)
+}
+
+// The wall lines that cross a rectangle of the plane Y = 0, as the X of each upright one and the Z
+// of each level one.
+fn lines_across(scene: Scene, low: Point, high: Point) -> (Text, Text) {
+  var upright = List<F64>(), level = List<F64>()
+  for line in (try_to_draw(scene) else panic("the camera is outside")).walls {
+    (from, to) = (in_level(scene, line.stroke.from), in_level(scene, line.stroke.to))
+    if from.y.abs() > 1e-4 or to.y.abs() > 1e-4 { continue }
+    reach = Rect { low: from.min(to).xz(), high: from.max(to).xz() }
+    if not reach.overlaps(Rect { low, high }.shrunk(0.001)) { continue }
+    if line.direction == :upright { upright.push(from.x) } else { level.push(from.z) }
+  }
+
+  (listed(upright), listed(level))
+}
+
+fn listed(places: [F64]) -> Text {
+  places.sorted_by(at => at).map(at => at.to_fixed(1)).join(" ")
+}
+
+const pavement = "paper a4\ncamera at 3 -9 1.7 turn 10 tilt 8 lens 24"
+const hall = "block at 0 0 size 8 6 5"
+const tower = "block at 5.3 0 0.4 size 7 4 7"
+
+test "a wall that two blocks share has the first one's grid, and the rest keep their own" {
+  is_hall_first = each(true, false)
+  blocks = if is_hall_first { "{hall}\n{tower}" } else { "{tower}\n{hall}" }
+  scene = scene_file.parse("{pavement}\n{blocks}")
+  expect lines_across(scene, vec2(5.3, 0.4), vec2(8.0, 5.0))
+    == if is_hall_first { ("6.0 7.0", "1.0 2.0 3.0 4.0") } else { ("6.3 7.3", "1.4 2.4 3.4 4.4") }
+  expect lines_across(scene, vec2(0.0, 0.0), vec2(5.3, 5.0))
+    == ("1.0 2.0 3.0 4.0 5.0", "1.0 2.0 3.0 4.0")
+  expect lines_across(scene, vec2(5.3, 5.0), vec2(8.0, 7.4)) == ("6.3 7.3", "5.4 6.4")
+  expect lines_across(scene, vec2(8.0, 0.4), vec2(12.3, 7.4))
+    == ("8.3 9.3 10.3 11.3", "1.4 2.4 3.4 4.4 5.4 6.4")
 }
 
 test "a camera can't be inside a block, or on its wall" {
