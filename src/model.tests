@@ -74,12 +74,15 @@ pub fn is_on_grid(from: F64, to: F64, spacing: F64) -> Bool {
 
 // Returns the block's own axes that all of the points are at one end of. That's one axis for points
 // in a face, two for points on an edge, and none if any point is off the block.
-pub fn sides_holding(block: Block, points: [Triple]) -> List<Int> {
+pub fn sides_holding(block: Block, points: [Triple], leeway: F64 = 1e-4) -> List<Int> {
   (size, within) = (size_of(block), points.map(point => in_block(block, point)))
-  if within.any(point => (point - size).max(-point).max(Vec3.zero()).length() >= 1e-4) { return [] }
+  if within.any(point => (point - size).max(-point).max(Vec3.zero()).length() >= leeway) {
+    return []
+  }
+
   [0, 1, 2].filter(axis => {
     [0.0, size.component(axis)].any(end => {
-      within.all(point => point.component(axis).is_near(end, 1e-4))
+      within.all(point => point.component(axis).is_near(end, leeway))
     })
   })
 }
@@ -91,6 +94,13 @@ pub fn axis_of(block: Block, axis: Int) -> Triple {
 }
 
 pub fn is_parallel(a: Triple, b: Triple) -> Bool { a.cross(b).length() < 1e-9 }
+
+// Whether a point is in a face that's square to `normal`, of a block before the one at `index`.
+pub fn is_on_earlier_face(scene: Scene, index: Int, normal: Triple, point: Triple) -> Bool {
+  scene.blocks[..index].any(block => {
+    sides_holding(block, [point], 1e-8).any(axis => is_parallel(axis_of(block, axis), normal))
+  })
+}
 
 // A person is no taller than their height, and less than a third as wide.
 pub fn is_on_figure(figure: Figure, point: Triple) -> Bool {

@@ -1,7 +1,8 @@
 // Whatever the second camera finds in plain sight has to be on the sheet.
 import vectors { vec2, vec3 }
 import ./model {
-  Entry, Triple, axis_of, entry_into, heading, in_block, in_picture, is_parallel, ray, size_of,
+  Entry, Triple, axis_of, entry_into, heading, in_block, in_picture, is_on_earlier_face,
+  is_parallel, ray, sides_holding, size_of,
 }
 import ./paper { Point }
 import ./projection { Shape, Stroke }
@@ -16,7 +17,8 @@ fn probes(scene: Scene) -> List<Point> {
   })
 }
 
-// The first block that a ray from the eye meets, by its place in the scene.
+// The first block that a ray from the eye meets, by its place in the scene. Of those that it meets
+// at once, that's the earliest.
 fn first_hit(scene: Scene, way: Triple) -> (Int, Entry)? {
   var hits = List<(Int, Entry)>()
   for index, block in scene.blocks {
@@ -25,26 +27,34 @@ fn first_hit(scene: Scene, way: Triple) -> (Int, Entry)? {
     }
   }
 
-  hits.min_by(((_, entry)) => entry.steps)
+  nearest = try hits.map(((_, entry)) => entry.steps).min()
+  hits.first_where(((_, entry)) => entry.steps < nearest + 1e-9)
 }
 
-// Whether the way to a point stays `clearance` metres from each block but the one that it's on.
-fn is_unblocked(scene: Scene, point: Triple, clearance: F64, own: Int?) -> Bool {
+// Whether the way to a point stays `clearance` metres from each of the blocks.
+fn is_unblocked(scene: Scene, blocks: [Block], point: Triple, clearance: F64) -> Bool {
   eye = scene.camera.at.vector()
-  for index, block in scene.blocks {
-    if index != own and entry_into(block, clearance, eye, point - eye) is some(entry) {
-      if entry.steps < 1.0 { return false }
-    }
-  }
+  not blocks.any(block => {
+    entry_into(block, clearance, eye, point - eye) is some(entry) and entry.steps < 1.0
+  })
+}
 
-  true
+// Whether the points are in a face that a block turns to the eye, so that it can't hide them.
+fn is_showing(scene: Scene, block: Block, points: [Triple]) -> Bool {
+  sides_holding(block, points, 1e-8).any(axis => {
+    is_end = in_block(block, points[0]).component(axis) > 1e-4
+    face_at(scene, block, axis, is_end).1
+  })
 }
 
 // Returns the ends on the paper of the piece that reaches `half` each way from a point, if all of
 // it is in plain sight and it's long enough to print.
-fn seen_piece(scene: Scene, middle: Triple, half: Triple, own: Int?) -> [Point; 2]? {
+fn seen_piece(scene: Scene, middle: Triple, half: Triple) -> [Point; 2]? {
   (from, to) = (try in_picture(scene, middle - half), try in_picture(scene, middle + half))
-  is_seen = (to - from).length() > 0.101 and is_unblocked(scene, middle, half.length() + 1e-3, own)
+  others =
+    scene.blocks.filter(block => not is_showing(scene, block, [middle - half, middle + half]))
+  is_seen =
+    (to - from).length() > 0.101 and is_unblocked(scene, others, middle, half.length() + 1e-3)
   if is_seen { [from, to] } else { none }
 }
 
@@ -101,9 +111,9 @@ fn face_at(scene: Scene, block: Block, axis: Int, is_end: Bool) -> (Triple, Bool
 }
 
 test "each edge is drawn wherever it's in plain sight" (street: Street, seed: Int) {
-  scene = each(street.scene(), streets.busy(seed))
+  scene = each(street.scene(), streets.busy(seed), streets.huddle(seed))
   underlay = try_to_draw(scene) else return
-  for index, block in scene.blocks {
+  for block in scene.blocks {
     for edge in 0..12 {
       axis = edge / 4
       (one, is_one_seen) = face_at(scene, block, (axis + 1) % 3, edge % 2 == 0)
@@ -112,7 +122,7 @@ test "each edge is drawn wherever it's in plain sight" (street: Street, seed: In
       along = axis_of(block, axis) * size_of(block).component(axis)
       for share in [0.01, 0.2, 0.4, 0.6, 0.8, 0.99] {
         middle = block.at.vector() + one + other + along * share
-        piece = seen_piece(scene, middle, along * 0.01, index) else continue
+        piece = seen_piece(scene, middle, along * 0.01) else continue
         expect underlay.edges.any(drawn => runs_through(drawn.stroke, piece))
       }
     }
@@ -138,11 +148,22 @@ fn rulings_at(scene: Scene, way: Triple) -> (Triple, [Ruling; 2])? {
   (eye - way * (eye.z / way.z), [one, Ruling { ..one, along: north, across: east }])
 }
 
-// A wall's lines stop at its edges, and there's none along an edge.
+// A wall's lines stop at its edges and at an earlier block's face, and there's none along an edge.
 fn Ruling.reaches(self, scene: Scene, point: Triple) -> Bool {
-  block = scene.blocks[@block else return true]
+  index = @block else return true
+  if is_on_earlier_face(scene, index, @along.cross(@across), point) { return false }
+  block = scene.blocks[index]
   (within, size) = (in_block(block, point), size_of(block))
   [0, 1, 2].count(axis => 1e-4 < within.component(axis) < size.component(axis) - 1e-4) == 2
+}
+
+// How many faces of other blocks pass through a piece of a line. Each may have its own line there.
+fn Ruling.crossing_faces(self, scene: Scene, ends: [Triple]) -> Int {
+  if @block is none { return 0 }
+  scene.blocks.count(block => {
+    sides_holding(block, ends, 1e-8)
+      .any(axis => not is_parallel(axis_of(block, axis), @along.cross(@across)))
+  })
 }
 
 // Returns the gap on the paper to the line's neighbours, once every finer line has gone. Line 12
@@ -161,7 +182,7 @@ test "each grid line is drawn where it's in plain sight and has room, and not wh
   street: Street,
   seed: Int,
 ) {
-  scene = each(street.scene(), streets.busy(seed))
+  scene = each(street.scene(), streets.busy(seed), streets.huddle(seed))
   underlay = try_to_draw(scene) else return
   for number, probe in probes(scene) {
     (hit, rulings) = rulings_at(scene, ray(scene, probe)) else continue
@@ -174,12 +195,15 @@ test "each grid line is drawn where it's in plain sight and has room, and not wh
       half = ruling.along * (0.002 * (middle - scene.camera.at.vector()).length())
       ends = [middle - half, middle + half]
       if not ends.all(end => ruling.reaches(scene, end)) { continue }
-      piece = seen_piece(scene, middle, half, ruling.block) else continue
+      piece = seen_piece(scene, middle, half) else continue
       gaps = ends.filter_map(end => ruling.gap(scene, end, index))
       lines = if ruling.block is none { underlay.floor } else { underlay.walls }
-      is_drawn = lines.any(line => runs_through(line.stroke, piece))
-      if gaps.count(gap => gap > 1.601) == 2 { expect is_drawn }
-      if gaps.any(gap => gap < 1.599) { expect not is_drawn }
+      times_drawn = lines.count(line => runs_through(line.stroke, piece))
+      (least, most) = (
+        if gaps.count(gap => gap > 1.601) == 2 { 1 } else { 0 },
+        if gaps.any(gap => gap < 1.599) { 0 } else { 1 },
+      )
+      expect least <= times_drawn <= most + ruling.crossing_faces(scene, ends)
     }
   }
 }
@@ -212,7 +236,7 @@ test "each figure is drawn from head to foot, wherever it's in plain sight" (
     for (out, up) in body {
       point = figure.at.vector() + Triple.of(side * out, up) * figure.height
       at = in_picture(scene, point) else continue
-      if not is_unblocked(scene, point, 1e-3, none) { continue }
+      if not is_unblocked(scene, scene.blocks, point, 1e-3) { continue }
       depth = (point - scene.camera.at.vector()).length() / ray(scene, at).length()
       expect shapes.any(shape => covers(shape, at))
         or people.any(shape => depth_at(shape, at) is some(nearer) and nearer < depth)

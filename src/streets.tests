@@ -97,6 +97,41 @@ pub fn busy(seed: Int) -> Scene {
   }
 }
 
+// Blocks that run into each other, seen from above or below. They're set out on a coarse lattice,
+// so that many walls, roofs and undersides are flush, and their grids don't match.
+pub fn huddle(seed: Int) -> Scene {
+  var rng = random.new(seed), blocks = List<Block>()
+  center = Place { ..place_near(edit rng, 0.0, 0.0, 500.0), z: 15.0 }
+  lattice_turn = F64(rng.between(-360_000, 0)) / 1000.0
+  (sin, cos) = (lattice_turn.to_radians().sin(), lattice_turn.to_radians().cos())
+  for _ in 0..5 {
+    (x, y, z) = (1.7 * F64(rng.below(3)), 1.7 * F64(rng.below(3)), 1.3 * F64(rng.below(2)))
+    turn = if rng.chance(0.25) { rng.below(360) } else { 90 * rng.below(4) }
+    blocks.push(Block {
+      at: Place { x: center.x + x * cos + y * sin, y: center.y + y * cos - x * sin, z: 13.0 + z },
+      width: 1.7 * F64(rng.between(1, 3)),
+      depth: 1.7 * F64(rng.between(1, 3)),
+      height: 1.3 * F64(rng.between(2, 3)),
+      turn: lattice_turn + F64(turn),
+    })
+  }
+
+  (turn, tilt) = (draw_between(edit rng, 0.0, 360.0), draw_between(edit rng, -70.0, 70.0))
+  camera = looking_at(center, turn, tilt, draw_between(edit rng, 7.0, 15.0))
+  Scene { camera, spacing: draw_between(edit rng, 0.3, 1.2), blocks }
+}
+
+fn looking_at(target: Place, turn: F64, tilt: F64, distance: F64) -> Camera {
+  back = -distance * tilt.to_radians().cos()
+  at = Place {
+    x: target.x + back * turn.to_radians().sin(),
+    y: target.y + back * turn.to_radians().cos(),
+    z: target.z - distance * tilt.to_radians().sin(),
+  }
+
+  Camera { at, turn, tilt }
+}
+
 // Whether two people have room to stand without touching.
 fn are_apart(one: Figure, other: Figure) -> Bool {
   offset = other.at.vector() - one.at.vector()
@@ -118,14 +153,8 @@ pub fn crowd(seed: Int) -> Scene {
 
   (turn, tilt) = (draw_between(edit rng, 0.0, 360.0), draw_between(edit rng, -90.0, 90.0))
   distance = draw_between(edit rng, 6.0, 28.0)
-  back = -distance * tilt.to_radians().cos()
-  eye = Place {
-    x: back * turn.to_radians().sin(),
-    y: back * turn.to_radians().cos(),
-    z: 32.5 - distance * tilt.to_radians().sin(),
-  }
-
-  Scene { camera: Camera { at: eye, turn, tilt }, spacing: 100.0, figures }
+  camera = looking_at(Place { x: 0.0, y: 0.0, z: 32.5 }, turn, tilt, distance)
+  Scene { camera, spacing: 100.0, figures }
 }
 
 // Returns none if the camera is inside a block. Any other mistake fails the test.

@@ -1,6 +1,7 @@
 import vectors { vec2 }
 import ./model {
-  Triple, axis_of, heading, in_level, is_any_hidden, is_on_figure, is_parallel, sides_holding,
+  Triple, axis_of, heading, in_level, is_any_hidden, is_on_earlier_face, is_on_figure, is_parallel,
+  is_ruled_on, sides_holding,
 }
 import ./paper { Rect }
 import ./scene { Block, Camera }
@@ -184,6 +185,24 @@ test "each edge, traced back into the level, is a block's, runs its own way and 
       [0, 1, 2].any(axis => {
         sides.count(side => side != axis) == 2
           and is_parallel(axis_of(block, axis), heading(edge.direction))
+      })
+    })
+  }
+}
+
+test "each wall line, traced back into the level, is ruled by the first block with a face there" (
+  street: Street,
+  seed: Int,
+) {
+  scene = each(street.scene(), streets.huddle(seed))
+  underlay = try_to_draw(scene) else return
+  for line in underlay.walls {
+    (from, to) = (in_level(scene, line.stroke.from), in_level(scene, line.stroke.to))
+    points = [0.01, 0.2, 0.4, 0.6, 0.8, 0.99].map(share => from.mix(to, share))
+    expect scene.blocks.any(block => {
+      index = scene.blocks.find(block) else panic("it's one of them")
+      is_ruled_on(block, from, to, scene.spacing) and sides_holding(block, points).any(axis => {
+        not points.any(point => is_on_earlier_face(scene, index, axis_of(block, axis), point))
       })
     })
   }
