@@ -8,9 +8,6 @@
 - **What are a wall's grid lines multiples from?** From the block's own corner and base, so that they
   measure the building. The floor's are from the level's origin.
 - **What if the camera is inside a block?** The scene is refused. Blocks are solid, and not rooms.
-- **Whose grid goes on a wall or roof that two overlapping blocks share?** Both are drawn, each from
-  its own corner, so lines there can come closer than the spacing, or than 1.6 mm. One block's grid
-  could win instead.
 - **Should the crease be drawn where two blocks cut into each other?** It isn't, so only the tints
   and grids show where a turned block meets a wall.
 - **How should more than three turns be told apart?** Turned blocks' directions share six colours,
@@ -29,6 +26,7 @@
 4. Grid lines, however much they're thinned, fall on whole multiples of the original spacing.
 5. Blocks and figures are drawn at their true size for the camera, and the horizon at eye level.
 6. A mistake in my scene is reported, and never costs me the scene file or my last good sheet.
+7. No part of any face carries two blocks' grids.
 
 ## Other rules that a user would notice
 - A vanishing point within 4 mm of the paper's edge counts as off the sheet, since printers leave
@@ -38,6 +36,8 @@
 - The level's three directions always get a cross or ticks. A turned block's get them only if one of
   its edges or grid lines in that direction is seen. Turns that agree to 0.001° share their points.
 - A grid line ends where it would come within 1.6 mm of its neighbour on the paper.
+- Faces count as flush wherever they're less than 0.01 mm apart. Beyond that, the one in front hides
+  the other.
 - Strokes under 0.1 mm, and anything less than 1 mm in front of the camera, aren't drawn.
 - Figures face the camera, and the nearer covers the farther. Of two who stand so close that they
   touch, the one that's nearer on the level's plan is painted on top.

@@ -13,6 +13,14 @@ pub fn HalfSpace.height(self, point: Vector) -> F64 { @normal.dot(point) + @offs
 
 pub fn HalfSpace.opposite(self) -> HalfSpace { HalfSpace { normal: -@normal, offset: -@offset } }
 
+// Returns the two sides of the space where the height is from `low` to `high`.
+pub fn HalfSpace.slab(self, low: F64, high: F64) -> List<HalfSpace> {
+  [
+    HalfSpace { ..self, offset: @offset - low },
+    HalfSpace { ..self, offset: @offset - high }.opposite(),
+  ]
+}
+
 // The points that are in all of its sides.
 pub data Region { sides: List<HalfSpace> }
 

@@ -10,11 +10,12 @@ import ./view { Vector, View }
 const edge_on = 1e-6
 
 // A shadow starts this far behind a face, so that it doesn't hide what's drawn on that face.
-const skin = 1e-5
+pub const skin = 1e-5
 
 pub type Solid { corner: Vector, axes: [Axis; 3] }
 
-pub data Face { surface: Surface, outline: Polygon, facing: Direction }
+// The block is `behind` the face.
+pub data Face { surface: Surface, outline: Polygon, facing: Direction, behind: HalfSpace }
 pub data Edge { line: Line, direction: Direction, is_outline: Bool }
 
 // One of the six sides: the start or the end of an axis.
@@ -50,6 +51,23 @@ pub fn Solid.center(self) -> Vector {
   @corner + (@length_of(0) + @length_of(1) + @length_of(2)) / 2.0
 }
 
+// A box along the camera's axes, which holds a block and its skin.
+pub data Bounds { low: Vector, high: Vector }
+
+pub fn Solid.bounds(self) -> Bounds {
+  half = (@length_of(0).abs() + @length_of(1).abs() + @length_of(2).abs()) / 2.0 + skin
+  Bounds { low: @center() - half, high: @center() + half }
+}
+
+pub fn Bounds.overlaps(self, other: Bounds) -> Bool {
+  @low.x <= other.high.x
+    and other.low.x <= @high.x
+    and @low.y <= other.high.y
+    and other.low.y <= @high.y
+    and @low.z <= other.high.z
+    and other.low.z <= @high.z
+}
+
 // The half of space that's on the block's own side of a face.
 fn Solid.behind(self, side: Side) -> HalfSpace {
   normal = @axes[side.axis].direction * (if side.is_end { -1.0 } else { 1.0 })
@@ -78,8 +96,21 @@ pub fn Solid.faces(self) -> List<Face> {
       surface: Surface { origin, first: @axes[first], second: @axes[second] },
       outline: Polygon { corners },
       facing: @axes[side.axis].way,
+      behind: @behind(side),
     }
   })
+}
+
+// Returns the space that's straight behind a face, from one depth to another. A depth that's
+// negative is in front of it.
+pub fn Face.layer(self, from: F64, to: F64) -> Region {
+  var sides = @behind.slab(from, to)
+  for axis in [@surface.first, @surface.second] {
+    start = HalfSpace { normal: axis.direction, offset: -axis.direction.dot(@surface.origin) }
+    sides.append(start.slab(-overlap, axis.extent.to + overlap))
+  }
+
+  Region { sides }
 }
 
 // Returns each edge of the faces that the camera sees, once.

@@ -1,4 +1,5 @@
 // Works out everything that goes on the sheet.
+import ./contact { Layout }
 import ./crowd
 import ./direction { Direction }
 import ./grid { Surface, Weight }
@@ -125,7 +126,10 @@ pub fn draw(scene: Scene) -> Underlay {
     floor: rule(sight, grid.floor(view), scene.spacing),
   }
 
-  for solid in solids { underlay.add_block(sight, solid, scene.spacing) }
+  layout = Layout(solids)
+  for index, solid in solids {
+    underlay.add_block(sight, solid, layout, index, scene.spacing)
+  }
 
   // A figure isn't drawn on a block's face, so it's hidden even where it's flush with one.
   figure_sight = Sight(view, nearest_first.map(solid => solid.shadow(hides_surface: true)))
@@ -165,7 +169,15 @@ fn with_level_directions(drawn: [Direction]) -> List<Direction> {
   found.keys()
 }
 
-fn Underlay.add_block(edit self, whole_sight: Sight, solid: Solid, spacing: Length) {
+// `place` is the block's index in the layout.
+fn Underlay.add_block(
+  edit self,
+  whole_sight: Sight,
+  solid: Solid,
+  layout: Layout,
+  place: Int,
+  spacing: Length,
+) {
   claim identical(@floor, old @floor)
   claim @walls.size >= (old @walls).size
   claim every index, line in @walls {
@@ -178,11 +190,15 @@ fn Underlay.add_block(edit self, whole_sight: Sight, solid: Solid, spacing: Leng
 
   faces = solid.faces()
   sight = whole_sight.narrowed_to(faces.flat_map(face => face.outline.corners))
-  for face in faces {
-    shapes = sight.shapes(face.outline)
-    if shapes.is_empty() { continue }
-    @faces.append(shapes.map(shape => Patch { shape, facing: face.facing }))
-    @walls.append(rule(sight, face.surface, spacing))
+  seen = faces.map(face => sight.shapes(face.outline))
+
+  // The search is slow in a large level, where most blocks are out of sight.
+  neighbours = if seen.all(shapes => shapes.is_empty()) { [] } else { layout.neighbours(place) }
+  for index, face in faces {
+    if seen[index].is_empty() { continue }
+    @faces.append(seen[index].map(shape => Patch { shape, facing: face.facing }))
+    taken = neighbours.filter_map(neighbour => neighbour.takes_from(face))
+    @walls.append(rule(sight.with_shadows(taken), face.surface, spacing))
   }
 
   for edge in solid.edges() {

@@ -41,9 +41,9 @@ fn lines_across(scene: Scene, low: Point, high: Point) -> (Text, Text) {
   var upright = List<F64>(), level = List<F64>()
   for line in (try_to_draw(scene) else panic("the camera is outside")).walls {
     (from, to) = (in_level(scene, line.stroke.from), in_level(scene, line.stroke.to))
-    if from.y.abs() > 1e-4 or to.y.abs() > 1e-4 { continue }
+    if from.y.abs() > 0.002 or to.y.abs() > 0.002 { continue }
     reach = Rect { low: from.min(to).xz(), high: from.max(to).xz() }
-    if not reach.overlaps(Rect { low, high }.shrunk(0.001)) { continue }
+    if not reach.overlaps(Rect { low, high }.shrunk(0.01)) { continue }
     if line.direction == :upright { upright.push(from.x) } else { level.push(from.z) }
   }
 
@@ -69,6 +69,21 @@ test "a wall that two blocks share has the first one's grid, and the rest keep t
   expect lines_across(scene, vec2(5.3, 5.0), vec2(8.0, 7.4)) == ("6.3 7.3", "5.4 6.4")
   expect lines_across(scene, vec2(8.0, 0.4), vec2(12.3, 7.4))
     == ("8.3 9.3 10.3 11.3", "1.4 2.4 3.4 4.4 5.4 6.4")
+}
+
+// A face hides what's 0.01 mm behind it. Whichever side of that it falls, one grid is drawn whole.
+test "of two walls that are nearly flush, just one is ruled" {
+  proud = each(-0.001, -0.00001, -0.000005, 0.000005, 0.00001, 0.00002, 0.001)
+  scene = scene_file.parse("{pavement}\n{hall}\nblock at 5.3 {(-proud).to_fixed(6)} 0.4 size 7 4 7")
+  expect lines_across(scene, vec2(5.3, 0.4), vec2(8.0, 5.0))
+    == if proud < 0.00001 { ("6.0 7.0", "1.0 2.0 3.0 4.0") } else { ("6.3 7.3", "1.4 2.4 3.4 4.4") }
+}
+
+// They cross at X 6.65, and are within 0.01 mm of each other for 57 cm on either side.
+test "walls that cross at a thousandth of a degree have one grid where they're flush" {
+  scene = scene_file.parse("{pavement}\n{hall}\nblock at 5.3 0.0000236 0.4 size 7 4 7 turn 0.001")
+  expect lines_across(scene, vec2(5.3, 0.4), vec2(7.2, 5.0)) == ("6.0 7.0", "1.0 2.0 3.0 4.0")
+  expect lines_across(scene, vec2(7.25, 0.4), vec2(8.0, 5.0)) == ("7.3", "1.4 2.4 3.4 4.4")
 }
 
 test "a camera can't be inside a block, or on its wall" {
