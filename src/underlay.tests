@@ -86,6 +86,37 @@ test "walls that cross at a thousandth of a degree have one grid where they're f
   expect lines_across(scene, vec2(7.25, 0.4), vec2(8.0, 5.0)) == ("7.3", "1.4 2.4 3.4 4.4")
 }
 
+// The edges that are on no one block's own edge, each as its ends in the level and its direction.
+fn creases(lines: Str) -> List<(Text, Direction)> {
+  scene = scene_file.parse(lines)
+  var found = List<(Text, Direction)>()
+  for edge in (try_to_draw(scene) else panic("the camera is outside")).edges {
+    points = [edge.stroke.from, edge.stroke.to].map(spot => in_level(scene, spot))
+    if scene.blocks.any(block => sides_holding(block, points).size == 2) { continue }
+    places = points.map(point => {
+      [point.x, point.y, point.z].map(at => "{(at * 1000.0).round() / 1000.0 + 0.0}").join(",")
+    })
+
+    found.push((places.sorted().join(" "), edge.direction))
+  }
+
+  found.sorted_by(((places, _)) => places)
+}
+
+test "a turned shed that runs into a wall is parted from it by an upright edge" {
+  expect creases("{pavement}\n{hall}\nblock at -4 -2 size 6 3 3 turn -25")
+    == [("0.289,0,0 0.289,0,3", :upright)]
+}
+
+test "a tower that rises through a roof has edges there, which run along its own walls" {
+  expect creases("""
+    camera at -10 -25 22 turn 30 tilt -35 lens 24
+    block at 0 0 size 10 10 8
+    block at 5 5 size 12 4 12 turn 20
+    """)
+    == [("10,3.18,8 5,5,8", :level(110_000)), ("5,5,8 6.368,8.759,8", :level(20_000))]
+}
+
 test "a camera can't be inside a block, or on its wall" {
   expect drawn("\nblock at -1 {each(-1, 0)} size 5 5 5") fails Mistake {
     line: 3,
