@@ -58,11 +58,11 @@ fn seen_piece(scene: Scene, middle: Triple, half: Triple) -> [Point; 2]? {
   if is_seen { [from, to] } else { none }
 }
 
-fn runs_through(stroke: Stroke, points: [Point]) -> Bool {
+fn runs_through(stroke: Stroke, points: [Point], leeway: F64 = 1e-5) -> Bool {
   along = stroke.to.at - stroke.from.at
   points.all(point => {
     share = ((point - stroke.from.at).dot(along) / along.length_squared()).clamp(0.0, 1.0)
-    (stroke.from.at + along * share - point).length() < 1e-5
+    (stroke.from.at + along * share - point).length() < leeway
   })
 }
 
@@ -125,6 +125,49 @@ test "each edge is drawn wherever it's in plain sight" (street: Street, seed: In
         piece = seen_piece(scene, middle, along * 0.01) else continue
         expect underlay.edges.any(drawn => runs_through(drawn.stroke, piece))
       }
+    }
+  }
+}
+
+// The block that's seen at a point on the paper, and the axis of its face.
+fn face_seen(scene: Scene, at: Point) -> (Int, Int)? {
+  (index, entry) = try first_hit(scene, ray(scene, at))
+  (index, entry.axis)
+}
+
+// Returns a place between two points on the paper where one face gives way to another, or to none.
+fn border_between(scene: Scene, from: Point, to: Point) -> Point? {
+  first = face_seen(scene, from)
+  if face_seen(scene, to) == first { return none }
+  var near = from, far = to
+  while (far - near).length() > 1e-5 {
+    middle = near.mix(far, 0.5)
+    if face_seen(scene, middle) == first { near = middle } else { far = middle }
+  }
+
+  near
+}
+
+// This knows nothing of edges or creases. It only follows what's seen across the picture.
+test "wherever one face gives way to another, a line parts them" (street: Street, seed: Int) {
+  scene = each(street.scene(), streets.busy(seed), streets.huddle(seed))
+  underlay = try_to_draw(scene) else return
+  for probe in probes(scene) {
+    for way in [vec2(0.5, 0.0), vec2(0.0, 0.4)] {
+      step = scene.paper.frame().size() * way / 12.0
+      aside = way.perpendicular().normalize_or_zero() * 0.1
+      borders =
+        [-aside, aside].filter_map(by => border_between(scene, probe + by, probe + by + step))
+      [from, to] = borders else continue
+
+      // It has to run straight for long enough to print, and not be too near the lens.
+      middle = border_between(scene, probe, probe + step) else continue
+      if (middle - from.mix(to, 0.5)).length() > 1e-4 { continue }
+      if first_hit(scene, ray(scene, middle)) is some((_, entry)) and entry.steps < 0.01 {
+        continue
+      }
+
+      expect underlay.edges.any(drawn => runs_through(drawn.stroke, [middle], 0.001))
     }
   }
 }

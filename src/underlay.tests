@@ -217,22 +217,25 @@ fn traced(scene: Scene, shape: Shape) -> List<Triple> {
   shape.corners.map(spot => in_level(scene, spot))
 }
 
-test "each edge, traced back into the level, is a block's, runs its own way and isn't hidden" (
+test "each edge, traced back into the level, is where faces meet, runs its way and isn't hidden" (
   street: Street,
   seed: Int,
 ) {
-  scene = each(street.scene(), streets.busy(seed))
+  scene = each(street.scene(), streets.busy(seed), streets.huddle(seed))
   underlay = try_to_draw(scene) else return
   for edge in underlay.edges {
     points = [edge.stroke.from, edge.stroke.to].map(spot => in_level(scene, spot))
     expect not is_any_hidden(scene, points)
-    expect scene.blocks.any(block => {
-      sides = sides_holding(block, points)
-      [0, 1, 2].any(axis => {
-        sides.count(side => side != axis) == 2
-          and is_parallel(axis_of(block, axis), heading(edge.direction))
-      })
+
+    // The two faces may be one block's or two blocks', but they aren't flush.
+    normals = scene.blocks.flat_map(block => {
+      sides_holding(block, points).map(axis => axis_of(block, axis))
     })
+
+    expect normals.any(one => normals.any(other => {
+      not is_parallel(one, other)
+        and is_parallel(one.cross(other).normalize_or_zero(), heading(edge.direction))
+    }))
   }
 }
 
@@ -260,8 +263,8 @@ test "each line that's drawn, traced back into the level, runs to one of the van
 ) {
   // A long lens leaves a block's edges out of the picture.
   busy = streets.busy(seed)
-  scene =
-    each(street.scene(), busy, Scene { ..busy, camera: Camera { ..busy.camera, lens: 300.0 } })
+  close_up = Scene { ..busy, camera: Camera { ..busy.camera, lens: 300.0 } }
+  scene = each(street.scene(), busy, close_up, streets.huddle(seed))
   underlay = try_to_draw(scene) else return
   grids = (underlay.floor + underlay.walls).map(line => line.stroke)
   for stroke in grids + underlay.edges.map(edge => edge.stroke) {
