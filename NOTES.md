@@ -8,8 +8,6 @@
 - **What are a wall's grid lines multiples from?** From the block's own corner and base, so that they
   measure the building. The floor's are from the level's origin.
 - **What if the camera is inside a block?** The scene is refused. Blocks are solid, and not rooms.
-- **Should the crease be drawn where two blocks cut into each other?** It isn't, so only the tints
-  and grids show where a turned block meets a wall.
 - **How should more than three turns be told apart?** Turned blocks' directions share six colours,
   and the key names only the first two. So with four turns, an edge's colour can match two sets of
   ticks, and only its slope says which is its own.
@@ -27,6 +25,7 @@
 5. Blocks and figures are drawn at their true size for the camera, and the horizon at eye level.
 6. A mistake in my scene is reported, and never costs me the scene file or my last good sheet.
 7. No part of any face carries two blocks' grids.
+8. Every crease in plain sight is drawn, and none that's hidden or behind the camera.
 
 ## Other rules that a user would notice
 - A vanishing point within 4 mm of the paper's edge counts as off the sheet, since printers leave

@@ -38,6 +38,7 @@ option or a scene that can't be read, and 3 if the sheet can't be written.
   sixteenth line is heavier.
 - Where blocks have flush walls, roofs or undersides, the part that they share has the grid of the
   one that comes first in the scene. Each block keeps its edges.
+- Where a face of one block cuts through a face of another, the crease is drawn as an edge.
 - **The horizon** is the dashed orange line.
 - **Edges have the colour of their vanishing point.** A point on the sheet is a cross. For one that's
   off it, lay a ruler between two ticks with the same number, and it aims at that point.
@@ -76,7 +77,8 @@ Tested, on examples and on generated streets, against a second model of the came
 - Each grid line, edge, face and figure that's drawn is traced back to its place in the level, and
   isn't behind a block. At sample points, all that's in plain sight is drawn, and crowded grid lines
   aren't. Where people overlap, the nearest is on top.
-- Where faces are flush, only the first block's grid is drawn.
+- Where faces are flush, only the first block's grid is drawn. Wherever one face gives way to
+  another in the picture, an edge or a crease parts them.
 - The SVG is read back. Every line, shape and tick is printed whole and in its place, rulers aim at
   their points, crosses are on theirs, and the horizon is at eye level from side to side. Colours
   match, lines are heavier where the caption says, and layers are in order.

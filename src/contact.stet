@@ -1,6 +1,7 @@
 // What's drawn where the faces of two blocks meet.
-import ./convex { Region, overlap }
-import ./solid { Bounds, Face, Solid, skin }
+import ./convex { Line, Region, overlap }
+import ./grid { Surface }
+import ./solid { Bounds, Edge, Face, Solid, skin }
 
 // Faces that are closer than this, in metres, are flush. It's just under the depth at which one
 // would hide the other, so that rounding never leaves a face neither flush nor hidden.
@@ -17,7 +18,7 @@ pub fn Layout.new(solids: [Solid]) -> Layout {
 }
 
 // A face of another block, which may come before or after this one in the scene.
-pub type Neighbour { face: read Face, is_earlier: Bool }
+pub data Neighbour { face: read Face, is_earlier: Bool }
 
 // Returns every face that touches the block at `index`, and some that are only near it.
 pub fn Layout.neighbours(self, index: Int) -> List<Neighbour> {
@@ -40,4 +41,30 @@ pub fn Neighbour.takes_from(self, face: Face) -> Region? {
   deepest = 2.0 * skin
   taken = @face.layer(if @is_earlier { -flush } else { flush }, deepest)
   if taken.is_clear_of(face.outline.corners) { none } else { taken }
+}
+
+// Returns the line along which two faces cut through each other. If one only reaches the other,
+// its own edge is there already.
+pub fn crease(one: Face, other: Face) -> Edge? {
+  if not passes_through(one, other) or not passes_through(other, one) { return none }
+
+  // They aren't both level, so one is a wall. The other cuts it parallel to one of its sides.
+  (wall, cutter) = if one.facing == :upright { (other, one) } else { (one, other) }
+  Surface { origin, first, second } = wall.surface
+  (along, across) = if (first.way == :upright) == (cutter.facing == :upright) {
+    (second, first)
+  } else {
+    (first, second)
+  }
+
+  distance = -cutter.behind.height(origin) / cutter.behind.normal.dot(across.direction)
+  through = origin + across.direction * distance
+  line = Line { through, along: along.direction, span: along.extent }
+  Edge { line: try line.inside(cutter.layer(-skin, skin)), direction: along.way, is_outline: false }
+}
+
+// Whether a face has corners on both sides of another's plane.
+fn passes_through(face: Face, other: Face) -> Bool {
+  face.outline.corners.any(corner => other.behind.height(corner) > flush)
+    and face.outline.corners.any(corner => other.behind.height(corner) < -flush)
 }

@@ -194,14 +194,21 @@ fn Underlay.add_block(
 
   // The search is slow in a large level, where most blocks are out of sight.
   neighbours = if seen.all(shapes => shapes.is_empty()) { [] } else { layout.neighbours(place) }
+  var edges = solid.edges()
   for index, face in faces {
     if seen[index].is_empty() { continue }
     @faces.append(seen[index].map(shape => Patch { shape, facing: face.facing }))
     taken = neighbours.filter_map(neighbour => neighbour.takes_from(face))
     @walls.append(rule(sight.with_shadows(taken), face.surface, spacing))
+    for neighbour in neighbours {
+      // The later of two blocks draws their crease.
+      if neighbour.is_earlier and contact.crease(face, neighbour.face) is some(crease) {
+        edges.push(crease)
+      }
+    }
   }
 
-  for edge in solid.edges() {
+  for edge in edges {
     for stroke in sight.strokes(edge.line) {
       @edges.push(EdgeStroke { stroke, direction: edge.direction })
     }

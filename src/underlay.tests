@@ -117,6 +117,26 @@ test "a tower that rises through a roof has edges there, which run along its own
     == [("10,3.18,8 5,5,8", :level(110_000)), ("5,5,8 6.368,8.759,8", :level(20_000))]
 }
 
+test "blocks that are flush, or only stand against or on each other, get no second edge there" {
+  other = each(
+    "block at 5.3 0 size 7 6 5",
+    "block at 2 -2 size 3 2 3",
+    "block at 2 2 5 size 2 2 2 turn 30",
+    "block at 2 0 size 2 2 3 turn 90",
+  )
+  lines = "camera at -3 -9 12 turn 30 tilt -35 lens 18\n{hall}\n{other}"
+  edges = draw(scene_file.parse(lines)).edges.map(edge => ends(edge.stroke))
+  expect Set.of(edges).size == edges.size and creases(lines).is_empty()
+}
+
+// The camera stands on a roof, beside a long wall that rises through it.
+test "a crease is cut off where it leaves the picture, and hidden behind a block" {
+  roof = "block at -9 -50 size 20 70 1\nblock at 2 -60 size 1 99 9"
+  expect creases("camera at 0 0 2 lens 36\n{roof}") == [("2,20,1 2,4,1", :level(0))]
+  expect creases("camera at 0 0 2 lens 36\n{roof}\nblock at 1 8 1 size 0.5 0.001 3")
+    == [("2,10.667,1 2,4,1", :level(0)), ("2,16.002,1 2,20,1", :level(0))]
+}
+
 test "a camera can't be inside a block, or on its wall" {
   expect drawn("\nblock at -1 {each(-1, 0)} size 5 5 5") fails Mistake {
     line: 3,
