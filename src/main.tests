@@ -1,5 +1,6 @@
 // These tests run the real main on a simulated machine.
 import server/scenarios { CommandResult, check_all_or_nothing, read_file, run_command, write_file }
+import ./printed { read_sheet }
 
 const example: [u8] = embed "../examples/street.scene"
 const street = "title Fish & <chips>\ncamera at 0 0 1.6\n"
@@ -121,6 +122,32 @@ test "a figure that can't be seen gets a note, and the sheet is still made" with
     expect run_command("-", input: "{street}figure at 0 -5") == CommandResult {
       stdout: run_command("street").stdout,
       stderr: "underlay: line 3: note: this figure is out of sight\n",
+    }
+  })
+}
+
+// A row of blocks that are turned 10°, 20°, 30° and so on.
+fn row_of_turns(count: Int) -> Text {
+  blocks = List.filled_by(count, index => {
+    "block at {5 * index - 12} {-2 * index} size 2 2 3 turn {10 * index + 10}\n"
+  })
+
+  "camera at -10 -25 22 turn 30 tilt -35 lens 24\n{blocks.join("")}"
+}
+
+// The colours of a sheet's crosses and ticks.
+fn point_colors(svg: Str) -> Set<Text> {
+  sheet = read_sheet(svg)
+  Set.of(sheet.crosses.map(cross => cross.color) + sheet.ticks.map(tick => tick.line.color))
+}
+
+const repeat_note = "underlay: note: with more than 15 vanishing points, colours repeat\n"
+
+test "six turns get fifteen colours, and a seventh gets a note" with scenarios {
+  with_tool(() => {
+    for (turns, stderr) in [(6, ""), (7, repeat_note)] {
+      expect run_command("- --out s.svg", input: row_of_turns(turns)) == CommandResult { stderr }
+      expect point_colors(read_file("s.svg") else panic("it was saved")).size == 15
     }
   })
 }
