@@ -152,6 +152,23 @@ test "six turns get fifteen colours, and a seventh gets a note" with scenarios {
   })
 }
 
+// The wall shows just one face, so it adds one point, and makes their number even.
+test "points share a colour only when there are more than fifteen, and then one note says so" (
+  count: u8,
+  has_wall: Bool,
+) with scenarios {
+  turns = Int(count) % 10
+  scene = row_of_turns(turns) + if has_wall { "block at -11 10 size 10 1 30 turn 5" } else { "" }
+  points = underlay.draw(scene_file.parse(scene)).vanishing_points.size
+  with_tool(() => {
+    run = run_command("-", input: scene)
+    expect run.exit_code == 0
+    is_shared = point_colors(run.stdout).size < points
+    expect run.stderr == if is_shared { repeat_note } else { "" }
+    expect is_shared == (points > 15)
+  })
+}
+
 test "whatever fails while saving, the sheet is the old one or the new one" with scenarios {
   with_tool(() => check_all_or_nothing("street --out old.svg"))
 }

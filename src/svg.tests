@@ -1,5 +1,7 @@
 // Whole sheets for generated scenes, measured against a camera that's worked out another way.
-import vectors { vec2 }
+import arrays
+import colors { Color }
+import vectors { vec2, vec3 }
 import ./model {
   focal_length, heading, in_level, is_behind, is_on_grid, is_ruled_on, ray, vanishing_place,
 }
@@ -188,8 +190,8 @@ test "a vanishing point's cross or ticks, its edges and its entry in the key sha
     colors[point.direction] = marks[0]
   }
 
-  // The level's three directions have their own colours, and turned blocks share six more.
-  expect Set.of(colors.values()).size == min(colors.size, 9)
+  // The level's three directions have their own colours, and turned blocks share twelve more.
+  expect Set.of(colors.values()).size == min(colors.size, 15)
   expect colors.values()[3..].all(color => not colors.values()[..3].has(color))
   for color in colors.values() {
     edges = underlay.edges.filter(edge => colors[edge.direction] == color)
@@ -197,6 +199,56 @@ test "a vanishing point's cross or ticks, its edges and its entry in the key sha
       sheet.edges.filter(line => line.color == color),
       edges.map(edge => edge.stroke),
     )
+  }
+}
+
+// How far apart two colours are, by their channels and by how they look.
+fn differences(one: Color, other: Color) -> [F64; 2] {
+  [a, b] = arrays.map([one, other], color => {
+    (light, redness, yellowness) = color.to_oklab()
+    (
+      vec3(F64(color.red()), F64(color.green()), F64(color.blue())),
+      vec3(light, redness, yellowness),
+    )
+  })
+
+  [(a.0 - b.0).length(), (a.1 - b.1).length()]
+}
+
+// The web's measure of how well a colour reads on white. Small type needs 4.5.
+fn contrast(color: Color) -> F64 {
+  light = vec3(F64(color.red()), F64(color.green()), F64(color.blue()))
+    .map(channel => colors.srgb_to_linear(channel / 255.0))
+  1.05 / (light.dot(vec3(0.2126, 0.7152, 0.0722)) + 0.05)
+}
+
+fn color_of(text: Str) -> Color { colors.parse(text) else panic("a bad colour: {text}") }
+
+test "the first nine points keep their colours, and six more are as easy to read and tell apart" {
+  blocks = List.filled_by(6, index => "block at {3 * index - 9} 20 size 1 1 1 turn {index + 1}")
+  scene = scene_file.parse("camera at 0 0 5\n{blocks.join("\n")}")
+  sheet = read_sheet(render(scene, underlay.draw(scene)))
+  lines = sheet.edges.map(line => line.color)
+  horizon_color = color_of(sheet.horizon[0].color)
+
+  // No edge runs east or north here, and the key has those two.
+  key = sheet.caption.filter(words => words.text.contains(": ")).map(words => words.color)
+  inks = Set.of(key + lines).keys()
+  expect inks.size == 15
+  expect inks[..9].join(" ")
+    == "#c4553f #3c8c5a #3e68ad #8e5bb5 #1f9a9a #a0742c #c75a9e #7f8f24 #5a5f6b"
+
+  palette = inks.map(text => color_of(text))
+  measure = each(0, 1)
+  gaps = List.filled_by(15, index => {
+    palette[..index].map(other => differences(palette[index], other)[measure])
+  })
+
+  closest = gaps[..9].flat_map(row => row).min() else panic("there are nine")
+  for index in 9..15 {
+    expect gaps[index].all(gap => gap >= closest)
+    expect differences(palette[index], horizon_color)[measure] >= closest
+    expect contrast(palette[index]) >= 4.5
   }
 }
 
