@@ -8,9 +8,6 @@
 - **What are a wall's grid lines multiples from?** From the block's own corner and base, so that they
   measure the building. The floor's are from the level's origin.
 - **What if the camera is inside a block?** The scene is refused. Blocks are solid, and not rooms.
-- **How should more than three turns be told apart?** Turned blocks' directions share six colours,
-  and the key names only the first two. So with four turns, an edge's colour can match two sets of
-  ticks, and only its slope says which is its own.
 - **May a cross be printed over the caption?** It is, if that's where its point falls. It could be
   replaced by ticks instead.
 - **Is a figure that's wholly behind another one out of sight?** It's usually just painted over,
@@ -26,6 +23,7 @@
 6. A mistake in my scene is reported, and never costs me the scene file or my last good sheet.
 7. No part of any face carries two blocks' grids.
 8. Every crease in plain sight is drawn, and none that's hidden or behind the camera.
+9. Two vanishing points never share a colour unless I'm told.
 
 ## Other rules that a user would notice
 - A vanishing point within 4 mm of the paper's edge counts as off the sheet, since printers leave

@@ -44,6 +44,8 @@ option or a scene that can't be read, and 3 if the sheet can't be written.
   off it, lay a ruler between two ticks with the same number, and it aims at that point.
 - Each different turn of a block adds two points. A sheet has room for twenty turns, and usually
   many more. If the ticks can't all fit, the scene is refused.
+- Up to fifteen points, which is six turns, each have their own colour. With more, the sheet is still
+  made, and a note on standard error says that colours repeat. The key names the first five.
 - Each layer is a named group in the SVG, so a drawing program can hide it.
 
 ## What's proved, and what's tested
@@ -64,6 +66,9 @@ Proved, for every input:
   refused. Each tick's number belongs to exactly two ticks, both for the same point. Which way a
   line runs, where the points and the ticks lie, and that ordinary scenes aren't refused are only
   tested.
+- **Colours don't repeat without a note.** The first fifteen points have fifteen different inks, and
+  a note is printed before any sheet with more is written. That edges, crosses and ticks are printed
+  in their point's ink, and that the inks are easy to tell apart, is only tested.
 - **Grids keep their measure.** Each stroke of a floor or wall grid shows part of a line at a whole
   multiple of the scene's spacing, from the level's origin or from the corner of a block's face.
   Every fourth and sixteenth is set down as heavier, and no other. Which lines survive, where they

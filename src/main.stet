@@ -41,6 +41,11 @@ claim before svg.render(scene, drawing) {
     and identical(answer, drawing)
 }
 
+// No sheet has more than fifteen vanishing points without a note that their colours repeat.
+claim before svg.render(_, drawing) {
+  if drawing.vanishing_points.size > 15 { io.print_error(colors_repeat) called }
+}
+
 // Draws a measured perspective grid for a scene, as an SVG sheet to sketch over.
 data Options {
   scene: cli.FileOrDash,  // the scene file, or - for standard input
@@ -52,6 +57,9 @@ Options is cli.Cli { scene as "SCENE", out as "-o --out FILE" }
 type Failure = bad_scene(Text) | cannot_start(Text) | write_failed(Text)
 
 const out_is_scene = "--out is a scene file"
+
+const colors_repeat =
+  "underlay: note: with more than {svg.ink_count} vanishing points, colours repeat"
 
 fn read_scene(options: Options) -> List<u8> {
   input = options.scene.path() else return io.read_stdin()
@@ -81,6 +89,7 @@ fn sheet_for(text: Str) -> Text {
     io.print_error("underlay: line {line}: note: this figure is out of sight")
   }
 
+  if drawing.vanishing_points.size > svg.ink_count { io.print_error(colors_repeat) }
   svg.render(scene, drawing)
 }
 

@@ -16,15 +16,28 @@ const figure_inks: List<Text> = ["#929ca9", "#aab2bc", "#7c8795"]
 
 const horizon_ink = "#e08a1e"
 
-// Edges have the color of their vanishing point. Turned blocks take these in turn.
-const turned_inks: List<Text> = ["#8e5bb5", "#1f9a9a", "#a0742c", "#c75a9e", "#7f8f24", "#5a5f6b"]
+// Edges have the color of their vanishing point. The level's own points come first: east-west,
+// north-south and upright.
+const level_inks: List<Text> = ["#c4553f", "#3c8c5a", "#3e68ad"]
 
-// `index` is the direction's place among the sheet's vanishing points.
-fn direction_ink(way: Direction, index: Int) -> Text {
-  if way == direction.east_west { return "#c4553f" }
-  if way == direction.north_south { return "#3c8c5a" }
-  if way == :upright { return "#3e68ad" }
-  turned_inks[(index + 3) % turned_inks.size]
+// Turned blocks' points take these in turn.
+const turned_inks: List<Text> = [
+  "#8e5bb5", "#1f9a9a", "#a0742c", "#c75a9e", "#7f8f24", "#5a5f6b",
+  "#0032f0", "#e6005a", "#780096", "#6e3c28", "#3c460a", "#820a3c",
+]
+
+// A sheet with more vanishing points than this repeats their colors.
+pub const ink_count = level_inks.size + turned_inks.size
+
+// `index` is the point's place among the sheet's vanishing points.
+fn point_ink(index: Size) -> Text {
+  if index < level_inks.size { return level_inks[index] }
+  turned_inks[(index - level_inks.size) % turned_inks.size]
+}
+
+// No two of the first fifteen points share a color.
+claim every one in 0..15 {
+  every other in 0..one { point_ink(one) != point_ink(other) }
 }
 
 data Pen { color: Text, width: F64 }
@@ -96,7 +109,7 @@ fn edge_layer(underlay: Underlay) -> Html {
   var parts = List<Html>()
   for index, point in underlay.vanishing_points {
     edges = underlay.edges.filter(edge => edge.direction == point.direction)
-    pen = Pen { color: direction_ink(point.direction, index), width: 0.32 }
+    pen = Pen { color: point_ink(index), width: 0.32 }
     parts.push(path(edges.map(edge => edge.stroke), pen))
   }
 
@@ -106,7 +119,7 @@ fn edge_layer(underlay: Underlay) -> Html {
 fn vanishing_layer(underlay: Underlay) -> Html {
   var parts = List<Html>()
   for index, point in underlay.vanishing_points {
-    color = direction_ink(point.direction, index)
+    color = point_ink(index)
     if point.location is :on_sheet(at) { parts.push(crosshair(at, color)) }
     for tick in underlay.ticks.all {
       if tick.direction == point.direction { parts.push(tick_mark(tick, color)) }
@@ -172,10 +185,7 @@ const longest_key = 5
 fn caption_layer(scene: Scene, underlay: Underlay) -> Html {
   var key = List<Phrase>()
   for index, point in underlay.vanishing_points.first_items(longest_key) {
-    key.push(Phrase {
-      words: caption.key_entry(point),
-      color: direction_ink(point.direction, index),
-    })
+    key.push(Phrase { words: caption.key_entry(point), color: point_ink(index) })
   }
 
   frame = scene.paper.frame()
