@@ -1,17 +1,10 @@
 # Notes
 
 ## Open questions about the spec
-- **Do edges that stay parallel on paper get ticks?** They do. Their vanishing point is taken to be
-  off the sheet, infinitely far away.
-- **What if the horizon misses the picture,** as in a steep view? It isn't drawn, and the caption
-  says that it's out of view.
-- **What are a wall's grid lines multiples from?** From the block's own corner and base, so that they
-  measure the building. The floor's are from the level's origin.
-- **What if the camera is inside a block?** The scene is refused. Blocks are solid, and not rooms.
-- **May a cross be printed over the caption?** It is, if that's where its point falls. It could be
-  replaced by ticks instead.
-- **Is a figure that's wholly behind another one out of sight?** It's usually just painted over,
-  with no note.
+- **May a sheet's tints be written differently, if they look the same?** For now, a scene whose
+  blocks don't touch has to keep its sheet exactly. But a wall behind long, level rows of blocks is
+  cut into ever more slivers of no area, and two rows of 80 can take minutes. Dropping those would
+  change the file for most scenes, though not the picture.
 
 ## Rules that must always hold
 1. Nothing behind the camera is ever drawn.
@@ -28,16 +21,22 @@
 ## Other rules that a user would notice
 - A vanishing point within 4 mm of the paper's edge counts as off the sheet, since printers leave
   that strip blank. One elsewhere in the margin gets its cross.
+- Edges that stay parallel on paper get ticks, as if their point were infinitely far off the sheet.
+- A cross is printed over the caption, if that's where its point falls.
+- A horizon that's out of view isn't drawn, and is only named in the caption.
+- A camera inside a block is refused. Blocks are solid, and not rooms.
 - A point off the sheet gets from two to twelve pairs of ticks. Only its first two pairs may stand
   inside the picture, and only when the margin is full.
 - The level's three directions always get a cross or ticks. A turned block's get them only if one of
   its edges or grid lines in that direction is seen. Turns that agree to 0.001° share their points.
+- A face's grid counts from its block's corner, and the floor's from the level's origin.
 - A grid line ends where it would come within 1.6 mm of its neighbour on the paper.
 - Faces count as flush wherever they're less than 0.01 mm apart. Beyond that, the one in front hides
   the other.
 - Strokes under 0.1 mm, and anything less than 1 mm in front of the camera, aren't drawn.
 - Figures face the camera, and the nearer covers the farther. Of two who stand so close that they
   touch, the one that's nearer on the level's plan is painted on top.
+- A figure that only other figures cover needs no note, and usually gets none.
 - The horizon and the crosses are drawn over everything.
 - `--out` is refused if it names any scene, even through a link. That's any file with a line that
   begins with `title`, `paper`, `camera`, `grid`, `block` or `figure`. The shell's `>` isn't checked.

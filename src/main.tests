@@ -169,6 +169,18 @@ test "points share a colour only when there are more than fifteen, and then one 
   })
 }
 
+test "a camera that's inside a block is refused, and no sheet is made" with scenarios {
+  with_tool(() => {
+    expect run_command("- --out s.svg", input: "camera at 6 2 1.7\nblock at 0 0 size 8 6 5\n")
+      == CommandResult {
+        exit_code: 1,
+        stderr: "underlay: line 2: the camera is inside this block\n",
+      }
+
+    expect read_file("s.svg") is none
+  })
+}
+
 test "whatever fails while saving, the sheet is the old one or the new one" with scenarios {
   with_tool(() => check_all_or_nothing("street --out old.svg"))
 }

@@ -226,6 +226,12 @@ test "a turned block adds two vanishing points, unless it shares them or is out 
   expect added == [:level(100_100), :level(10_100)]
 }
 
+test "edges that stay parallel on paper get ticks" {
+  ticks = drawn("block at -0.5 10 size 3 5 4").ticks.all
+  way = each(Direction.upright, direction.east_west)
+  expect ticks.count(tick => tick.direction == way) >= 4
+}
+
 test "a turned wall that fills the picture has ticks for its level lines" {
   underlay =
     draw(scene_file.parse("camera at 0 0 1.6 tilt 30\nblock at -20 2 size 60 5 60 turn -20"))
