@@ -1,9 +1,8 @@
 // Whole sheets for generated scenes, measured against a camera that's worked out another way.
-import arrays
 import colors { Color }
 import vectors { vec2, vec3 }
 import ./model {
-  focal_length, heading, in_level, is_behind, is_on_grid, is_ruled_on, ray, vanishing_place,
+  Triple, focal_length, heading, in_level, is_behind, is_on_grid, is_ruled_on, ray, vanishing_place,
 }
 import ./paper { Paper }
 import ./printed { Fill, Printed, read_sheet }
@@ -202,23 +201,23 @@ test "a vanishing point's cross or ticks, its edges and its entry in the key sha
   }
 }
 
+fn channels(color: Color) -> Triple {
+  vec3(F64(color.red()), F64(color.green()), F64(color.blue())) / 255.0
+}
+
+fn look(color: Color) -> Triple {
+  (light, redness, yellowness) = color.to_oklab()
+  vec3(light, redness, yellowness)
+}
+
 // How far apart two colours are, by their channels and by how they look.
 fn differences(one: Color, other: Color) -> [F64; 2] {
-  [a, b] = arrays.map([one, other], color => {
-    (light, redness, yellowness) = color.to_oklab()
-    (
-      vec3(F64(color.red()), F64(color.green()), F64(color.blue())),
-      vec3(light, redness, yellowness),
-    )
-  })
-
-  [(a.0 - b.0).length(), (a.1 - b.1).length()]
+  [(channels(one) - channels(other)).length(), (look(one) - look(other)).length()]
 }
 
 // The web's measure of how well a colour reads on white. Small type needs 4.5.
 fn contrast(color: Color) -> F64 {
-  light = vec3(F64(color.red()), F64(color.green()), F64(color.blue()))
-    .map(channel => colors.srgb_to_linear(channel / 255.0))
+  light = channels(color).map(channel => colors.srgb_to_linear(channel))
   1.05 / (light.dot(vec3(0.2126, 0.7152, 0.0722)) + 0.05)
 }
 
