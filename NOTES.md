@@ -1,10 +1,9 @@
 # Notes
 
 ## Open questions about the spec
-- **May a sheet's tints be written differently, if they look the same?** For now, a scene whose
-  blocks don't touch has to keep its sheet exactly. But a wall behind long, level rows of blocks is
-  cut into ever more slivers of no area, and two rows of 80 can take minutes. Dropping those would
-  change the file for most scenes, though not the picture.
+- **Should the key name more than five points?** It names the first five, as it always has. So the
+  sixth point of two crossing roofs, or the slopes of a turned house, have their colour and their
+  cross or ticks, but their pitch isn't printed.
 
 ## Rules that must always hold
 1. Nothing behind the camera is ever drawn.
@@ -17,6 +16,9 @@
 7. No part of any face carries two blocks' grids.
 8. Every crease in plain sight is drawn, and none that's hidden or behind the camera.
 9. Two vanishing points never share a colour unless I'm told.
+10. Every line that runs straight up a slope aims at that slope's vanishing point.
+11. A figure put on top never stands in the air or inside a solid.
+12. Whatever must hold for blocks holds for ramps, roofs and stairs.
 
 ## Other rules that a user would notice
 - A vanishing point within 4 mm of the paper's edge counts as off the sheet, since printers leave
@@ -24,19 +26,29 @@
 - Edges that stay parallel on paper get ticks, as if their point were infinitely far off the sheet.
 - A cross is printed over the caption, if that's where its point falls.
 - A horizon that's out of view isn't drawn, and is only named in the caption.
-- A camera inside a block is refused. Blocks are solid, and not rooms.
+- A camera inside a solid, or on its surface, is refused. Blocks are solid, and not rooms. One that's
+  over a slope or a tread is outside.
 - A point off the sheet gets from two to twelve pairs of ticks. Only its first two pairs may stand
   inside the picture, and only when the margin is full.
 - The level's three directions always get a cross or ticks. A turned block's get them only if one of
   its edges or grid lines in that direction is seen. Turns that agree to 0.001° share their points.
-- A face's grid counts from its block's corner, and the floor's from the level's origin.
+- An uphill direction gets a point only if an edge, a pitch line or a grid line that runs that way is
+  seen. Slopes share one if their pitches and their bearings round to the same 0.001°. A slope that
+  rounds to level or upright shares that direction's point.
+- A crease has the colour of any direction of either face that it follows to 0.001°.
+- A face's grid counts from its solid's corner, even on a roof's far slope, and the floor's from the
+  level's origin.
+- `top` goes by the figure's own spot, so a foot may overhang a rim or sink into a slope. A spot within
+  0.0001 mm of a rim is on it. A top that's over 1,000 km up is a mistake, as such a Z is.
 - A grid line ends where it would come within 1.6 mm of its neighbour on the paper.
 - Faces count as flush wherever they're less than 0.01 mm apart. Beyond that, the one in front hides
   the other.
-- Strokes under 0.1 mm, and anything less than 1 mm in front of the camera, aren't drawn.
+- Strokes under 0.1 mm, and anything less than 1 mm in front of the camera, aren't drawn. Nor are
+  slivers of a tint or a figure that are under 0.00001 mm wide in the level.
 - Figures face the camera, and the nearer covers the farther. Of two who stand so close that they
   touch, the one that's nearer on the level's plan is painted on top.
 - A figure that only other figures cover needs no note, and usually gets none.
 - The horizon and the crosses are drawn over everything.
 - `--out` is refused if it names any scene, even through a link. That's any file with a line that
-  begins with `title`, `paper`, `camera`, `grid`, `block` or `figure`. The shell's `>` isn't checked.
+  begins with `title`, `paper`, `camera`, `grid`, `block`, `ramp`, `roof`, `stairs` or `figure`. The
+  shell's `>` isn't checked.
