@@ -6,6 +6,10 @@ import ./view { Vector }
 // touch.
 pub const overlap = 1e-7
 
+// A part of a polygon that's no wider than this, in metres, is only left by rounding. Blocks in a
+// row cut a wall along the same plane over and over, and such slivers would multiply.
+const sliver = 1e-8
+
 // The points where `height` isn't negative.
 pub data HalfSpace { normal: Vector, offset: F64 = 0.0 }
 
@@ -72,6 +76,7 @@ pub fn Line.outside(self, region: Region, edit parts: List<Line>) {
 pub data Polygon { corners: List<Vector> }
 
 fn Polygon.cut(self, side: HalfSpace) -> Polygon? {
+  if not @corners.any(corner => side.height(corner) > sliver) { return none }
   var corners = List<Vector>(), previous = try @corners.last()
   for corner in @corners {
     (before, after) = (side.height(previous), side.height(corner))
@@ -83,7 +88,7 @@ fn Polygon.cut(self, side: HalfSpace) -> Polygon? {
     previous = corner
   }
 
-  if corners.is_empty() { none } else { Polygon { corners } }
+  Polygon { corners }
 }
 
 pub fn Polygon.inside(self, region: Region) -> Polygon? {
@@ -111,9 +116,8 @@ pub fn Polygon.shadows(self) -> List<Region> {
     normal = (b - a).cross(c - a)
     volume = normal.dot(a)
     if volume == 0.0 { continue }  // It has no area, or is seen edge on.
-    var sides: List<HalfSpace> = [
-      HalfSpace { normal: normal * volume.sign(), offset: -volume.abs() },
-    ]
+    away = normal.normalize_or_zero() * volume.sign()
+    var sides: List<HalfSpace> = [HalfSpace { normal: away, offset: -away.dot(a) }]
     for (from, to) in [(a, b), (b, c), (c, a)] {
       inward = from.cross(to).normalize_or_zero() * volume.sign()
       sides.push(HalfSpace { normal: inward, offset: overlap })

@@ -47,3 +47,13 @@ test "the parts of a polygon inside and outside a region add up to it" (
   if triangle.inside(Region { sides }) is some(part) { parts.push(part) }
   expect parts.sum(part => area(part)).is_near(15.0, 1e-9)
 }
+
+test "a region that only grazes a polygon leaves it whole, and cuts no sliver from it" {
+  triangle = Polygon { corners: [vec3(0.0, 0.0, 0.0), vec3(4.0, 0.0, 0.0), vec3(0.0, 3.0, 0.0)] }
+  rounding = each(-1e-12, 0.0, 1e-12)
+  var parts = List<Polygon>()
+  triangle.outside(slab(-1.0, rounding), edit parts)
+  expect parts == [triangle]
+  triangle.outside(slab(rounding, 2.0), edit parts)
+  expect parts.size == 2 and area(parts[1]).is_near(1.5, 1e-9)
+}

@@ -35,6 +35,12 @@ test "nothing shows through the seam between two blocks" {
   expect underlay.floor.all(line => max(line.stroke.from.depth, line.stroke.to.depth) < 10.001)
 }
 
+test "a wall behind a long, level fence is cut into a few parts for each post" {
+  posts = List.filled_by(120, index => "block at {1.0 + F64(index) / 4.0} -2 size 0.05 0.05 2")
+  wall = "camera at -3 -15 1.7 turn 50 lens 18\nblock at 0 0 size 32 10 7"
+  expect draw(scene_file.parse("{wall}\n{posts.join("\n")}")).faces.size < 6 * 120
+}
+
 // The wall lines that cross a rectangle of the plane Y = 0, as the X of each upright one and the Z
 // of each level one.
 fn lines_across(scene: Scene, low: Point, high: Point) -> (Text, Text) {
