@@ -1,7 +1,8 @@
 // What's drawn where the faces of two blocks meet.
 import ./convex { Line, Region, overlap }
+import ./face { Edge, Face, skin }
 import ./grid { Surface }
-import ./solid { Bounds, Edge, Face, Solid, skin }
+import ./solid { Bounds, Solid }
 
 // Faces that are closer than this, in metres, are flush. It's just under the depth at which one
 // would hide the other, so that rounding never leaves a face neither flush nor hidden.

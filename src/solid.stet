@@ -1,22 +1,13 @@
 // A block in camera space: the faces and edges that it turns to the camera, and what it hides.
-import ./convex { HalfSpace, Line, Polygon, Region, overlap }
+import ./convex { HalfSpace, Line, Region }
 import ./direction { Direction }
+import ./face { Edge, Face, is_shown, skin }
 import ./grid { Axis, Surface }
 import ./scene { Block }
 import ./span { Span }
 import ./view { Vector, View }
 
-// A face's plane has to pass this many metres from the eye, or the face is seen edge on.
-const edge_on = 1e-6
-
-// A shadow starts this far behind a face, so that it doesn't hide what's drawn on that face.
-pub const skin = 1e-5
-
 pub type Solid { corner: Vector, axes: [Axis; 3] }
-
-// The block is `behind` the face.
-pub data Face { surface: Surface, outline: Polygon, facing: Direction, behind: HalfSpace }
-pub data Edge { line: Line, direction: Direction, is_outline: Bool }
 
 // One of the six sides: the start or the end of an axis.
 data Side { axis: Int, is_end: Bool }
@@ -74,7 +65,7 @@ fn Solid.behind(self, side: Side) -> HalfSpace {
   HalfSpace { normal, offset: -normal.dot(@corner + @step_to(side)) }
 }
 
-fn Solid.shows(self, side: Side) -> Bool { @behind(side).offset < -edge_on }
+fn Solid.shows(self, side: Side) -> Bool { is_shown(@behind(side)) }
 
 fn sides_of(axis: Int) -> [Side; 2] { [Side { axis, is_end: false }, Side { axis, is_end: true }] }
 
@@ -84,33 +75,12 @@ fn Solid.shown_sides(self) -> List<Side> {
 
 pub fn Solid.holds_camera(self) -> Bool { @shown_sides().is_empty() }
 
-// Seen from outside, the corners of every face go around the same way.
 pub fn Solid.faces(self) -> List<Face> {
   @shown_sides().map(side => {
-    (first, second) = ((side.axis + 1) % 3, (side.axis + 2) % 3)
-    origin = @corner + @step_to(side)
-    (one, other) = (@length_of(first), @length_of(second))
-    var corners: List<Vector> = [origin, origin + one, origin + one + other, origin + other]
-    if not side.is_end { corners.reverse() }
-    Face {
-      surface: Surface { origin, first: @axes[first], second: @axes[second] },
-      outline: Polygon { corners },
-      facing: @axes[side.axis].way,
-      behind: @behind(side),
-    }
+    (first, second) = (@axes[(side.axis + 1) % 3], @axes[(side.axis + 2) % 3])
+    surface = Surface { origin: @corner + @step_to(side), first, second }
+    Face(surface, @axes[side.axis].way, @behind(side))
   })
-}
-
-// Returns the space that's straight behind a face, from one depth to another. A depth that's
-// negative is in front of it.
-pub fn Face.layer(self, from: F64, to: F64) -> Region {
-  var sides = @behind.slab(from, to)
-  for axis in [@surface.first, @surface.second] {
-    start = HalfSpace { normal: axis.direction, offset: -axis.direction.dot(@surface.origin) }
-    sides.append(start.slab(-overlap, axis.extent.to + overlap))
-  }
-
-  Region { sides }
 }
 
 // Returns each edge of the faces that the camera sees, once.
@@ -133,24 +103,6 @@ pub fn Solid.edges(self) -> List<Edge> {
   edges
 }
 
-// Returns all that's within the block's outline, and behind the faces that it shows. Unless
-// `hides_surface` is true, that leaves out the faces themselves.
 pub fn Solid.shadow(self, hides_surface: Bool = false) -> Region {
-  var sides = List<HalfSpace>()
-  for edge in @edges() {
-    if not edge.is_outline { continue }
-    normal = edge.line.through.cross(edge.line.along).normalize()
-      else panic("the eye isn't in line with an edge of a face that it sees")
-    sides.push(HalfSpace { normal: normal * normal.dot(@center()).sign(), offset: overlap })
-  }
-
-  for side in @shown_sides() {
-    face = @behind(side)
-    sides.push(HalfSpace {
-      ..face,
-      offset: face.offset + if hides_surface { overlap } else { -skin },
-    })
-  }
-
-  Region { sides }
+  face.shadow(@shown_sides().map(side => @behind(side)), @edges(), @center(), hides_surface)
 }
