@@ -65,32 +65,75 @@ pub fn in_block(block: Block, point: Triple) -> Triple {
   Vec3.of(turned_clockwise(offset.xy(), -block.turn), offset.z)
 }
 
-pub fn size_of(block: Block) -> Triple { vec3(block.width, block.depth, block.height) }
+fn size_of(block: Block) -> Triple { vec3(block.width, block.depth, block.height) }
 
 pub fn is_on_grid(from: F64, to: F64, spacing: F64) -> Bool {
   nearest = (from / spacing).round() * spacing
   from.is_near(nearest, 1e-4) and to.is_near(nearest, 1e-4)
 }
 
-// Returns the block's own axes that all of the points are at one end of. That's one axis for points
-// in a face, two for points on an edge, and none if any point is off the block.
-pub fn sides_holding(block: Block, points: [Triple], leeway: F64 = 1e-4) -> List<Int> {
-  (size, within) = (size_of(block), points.map(point => in_block(block, point)))
-  if within.any(point => (point - size).max(-point).max(Vec3.zero()).length() >= leeway) {
-    return []
-  }
-
-  [0, 1, 2].filter(axis => {
-    [0.0, size.component(axis)].any(end => {
-      within.all(point => point.component(axis).is_near(end, leeway))
-    })
-  })
+// Turns a direction from a block's own axes to the level's.
+pub fn turned_with(block: Block, own: Triple) -> Triple {
+  Vec3.of(turned_clockwise(own.xy(), block.turn), own.z)
 }
 
-// One of a block's own axes, in the level.
-pub fn axis_of(block: Block, axis: Int) -> Triple {
-  own = [vec3(1.0, 0.0, 0.0), vec3(0.0, 1.0, 0.0), vec3(0.0, 0.0, 1.0)][axis]
-  Vec3.of(turned_clockwise(own.xy(), block.turn), own.z)
+pub const axes = [vec3(1.0, 0.0, 0.0), vec3(0.0, 1.0, 0.0), vec3(0.0, 0.0, 1.0)]
+
+// A face in its block's own axes. It's the part of a plane that's in the block, and between `low`
+// and `high`. Its normal points outward.
+pub data Side { normal: Triple, offset: F64, low: Triple, high: Triple }
+
+pub fn Side.height(self, point: Triple) -> F64 { @normal.dot(point) - @offset }
+
+fn side_through(point: Triple, outward: Triple, block: Block) -> Side {
+  normal = outward.normalize_or_zero()
+  Side { normal, offset: normal.dot(point), low: Vec3.zero(), high: size_of(block) }
+}
+
+fn sides_of(block: Block) -> List<Side> {
+  axes.map(axis => side_through(Vec3.zero(), -axis, block))
+    + axes.map(axis => side_through(size_of(block), axis, block))
+}
+
+// Convex parts that fill a block, each as the sides that it's behind.
+pub fn parts_of(block: Block) -> List<List<Side>> { [sides_of(block)] }
+
+// The ends of each edge, in the level.
+pub fn edges_of(block: Block) -> List<(Triple, Triple)> {
+  (depth, height) = (block.depth, block.height)
+  west = [(0.0, 0.0), (0.0, height), (depth, height), (depth, 0.0)].map(((y, z)) => {
+    block.at.vector() + turned_with(block, vec3(0.0, y, z))
+  })
+
+  across = turned_with(block, axes[0]) * block.width
+  var edges = List<(Triple, Triple)>()
+  for index, corner in west {
+    next = west[(index + 1) % west.size]
+    edges.extend([(corner, corner + across), (corner, next), (corner + across, next + across)])
+  }
+
+  edges
+}
+
+fn Side.holds(self, point: Triple, leeway: F64) -> Bool {
+  @height(point).abs() <= leeway
+    and (point - @high).max(@low - point).max(Vec3.zero()).length() < leeway
+}
+
+// Returns the block's faces that hold all of the points. That's one for points in a face, two for
+// points on an edge, and none if any point is off the block.
+pub fn sides_holding(block: Block, points: [Triple], leeway: F64 = 1e-4) -> List<Side> {
+  within = points.map(point => in_block(block, point))
+  sides = sides_of(block).filter(side => within.all(point => side.holds(point, leeway)))
+  if sides.is_empty() { return [] }
+  parts = parts_of(block)
+  is_inside = within.all(point => parts.any(part => part.all(side => side.height(point) < leeway)))
+  if is_inside { sides } else { [] }
+}
+
+// Returns the normals of those faces, in the level.
+pub fn normals_holding(block: Block, points: [Triple], leeway: F64 = 1e-4) -> List<Triple> {
+  sides_holding(block, points, leeway).map(side => turned_with(block, side.normal))
 }
 
 pub fn is_parallel(a: Triple, b: Triple) -> Bool { a.cross(b).length() < 1e-9 }
@@ -98,7 +141,7 @@ pub fn is_parallel(a: Triple, b: Triple) -> Bool { a.cross(b).length() < 1e-9 }
 // Whether a point is in a face that's square to `normal`, of a block before the one at `index`.
 pub fn is_on_earlier_face(scene: Scene, index: Int, normal: Triple, point: Triple) -> Bool {
   scene.blocks[..index].any(block => {
-    sides_holding(block, [point], 1e-8).any(axis => is_parallel(axis_of(block, axis), normal))
+    normals_holding(block, [point], 1e-8).any(other => is_parallel(other, normal))
   })
 }
 
@@ -108,32 +151,39 @@ pub fn is_on_figure(figure: Figure, point: Triple) -> Bool {
   -1e-6 <= offset.z <= 1.0 + 1e-6 and offset.xy().length() < 0.165
 }
 
+// The two axes of its block along which a face's grid is counted.
+pub fn Side.counted_axes(self) -> List<Triple> { axes.filter(axis => axis.dot(@normal) == 0.0) }
+
 // Whether a stroke lies in one of a block's faces, at a whole multiple from its corner.
 pub fn is_ruled_on(block: Block, from: Triple, to: Triple, spacing: F64) -> Bool {
   (a, b) = (in_block(block, from), in_block(block, to))
-  is_within =
-    [a, b].all(end => (end - size_of(block)).max(-end).max(vec3(0.0, 0.0, 0.0)).length() < 1e-4)
-  is_within and [0, 1, 2].any(face => {
-    is_on_grid(a.component(face), b.component(face), size_of(block).component(face))
-      and [0, 1, 2].any(
-        axis => axis != face and is_on_grid(a.component(axis), b.component(axis), spacing)
-      )
+  sides_holding(block, [from, to]).any(side => {
+    side.counted_axes().any(axis => is_on_grid(a.dot(axis), b.dot(axis), spacing))
   })
 }
 
-// Where a ray goes into a block, in steps from its start, and the axis of the face that it meets.
-pub data Entry { steps: F64, axis: Int }
+// Where a ray goes into a block, in steps from its start, and the face that it meets.
+pub data Entry { steps: F64, side: Side }
 
-// The block is first made `growth` metres larger on every side.
+// The part is first made `growth` metres larger on every side. The ray is in its block's axes.
+pub fn entry_into_part(part: [Side], growth: F64, start: Triple, way: Triple) -> Entry? {
+  var entry = Entry { steps: 0.0, side: part[0] }, leaves = F64.infinity()
+  for side in part {
+    (height, rise) = (side.height(start) - growth, side.normal.dot(way))
+    if rise == 0.0 and height > 0.0 { return none }
+    if rise > 0.0 { leaves = min(leaves, -height / rise) }
+    if rise < 0.0 and -height / rise > entry.steps { entry = Entry { steps: -height / rise, side } }
+  }
+
+  if entry.steps < leaves { entry } else { none }
+}
+
 pub fn entry_into(block: Block, growth: F64, from: Triple, step: Triple) -> Entry? {
   start = in_block(block, from)
   way = in_block(block, from + step) - start
-  extra = vec3(growth, growth, growth)
-  (low, high) = ((-extra - start) / way, (size_of(block) + extra - start) / way)
-  (enters, leaves) = (low.min(high), low.max(high))
-  axis = [0, 1, 2].max_by(axis => enters.component(axis)) else panic("there are three")
-  steps = max(enters.component(axis), 0.0)
-  if steps < min(min(leaves.x, leaves.y), leaves.z) { Entry { steps, axis } } else { none }
+  parts_of(block)
+    .filter_map(part => entry_into_part(part, growth, start, way))
+    .min_by(entry => entry.steps)
 }
 
 // Whether the way from the eye to a point goes at least a millimetre deep into a block.

@@ -1,12 +1,12 @@
 // Whatever the second camera finds in plain sight has to be on the sheet.
 import vectors { vec2, vec3 }
 import ./model {
-  Entry, Triple, axis_of, entry_into, heading, in_block, in_picture, is_on_earlier_face,
-  is_parallel, ray, sides_holding, size_of,
+  Entry, Side, Triple, edges_of, entry_into, entry_into_part, heading, in_block, in_picture,
+  is_on_earlier_face, is_parallel, normals_holding, parts_of, ray, sides_holding, turned_with,
 }
 import ./paper { Point }
 import ./projection { Shape, Stroke }
-import ./scene { Block, Scene }
+import ./scene { Scene }
 import ./streets { Street, try_to_draw }
 
 // Points all over the picture. The odd offsets keep them off a square-on view's edges.
@@ -31,19 +31,19 @@ fn first_hit(scene: Scene, way: Triple) -> (Int, Entry)? {
   hits.first_where(((_, entry)) => entry.steps < nearest + 1e-9)
 }
 
-// Whether the way to a point stays `clearance` metres from each of the blocks.
-fn is_unblocked(scene: Scene, blocks: [Block], point: Triple, clearance: F64) -> Bool {
-  eye = scene.camera.at.vector()
-  not blocks.any(block => {
-    entry_into(block, clearance, eye, point - eye) is some(entry) and entry.steps < 1.0
-  })
-}
-
-// Whether the points are in a face that a block turns to the eye, so that it can't hide them.
-fn is_showing(scene: Scene, block: Block, points: [Triple]) -> Bool {
-  sides_holding(block, points, 1e-8).any(axis => {
-    is_end = in_block(block, points[0]).component(axis) > 1e-4
-    face_at(scene, block, axis, is_end).1
+// Whether the way to a point stays `clearance` metres from each convex part of a block. That
+// leaves out a part if a side of it has both the eye and all of `piece` in front, or on it.
+fn is_unblocked(scene: Scene, point: Triple, clearance: F64, piece: [Triple] = []) -> Bool {
+  scene.blocks.all(block => {
+    eye = in_block(block, scene.camera.at.vector())
+    ends = piece.map(end => in_block(block, end))
+    parts_of(block).all(part => {
+      entry = entry_into_part(part, clearance, eye, in_block(block, point) - eye) else return true
+      entry.steps >= 1.0
+        or not ends.is_empty() and part.any(side => {
+          side.height(eye) > 1e-5 and ends.all(end => side.height(end) > -1e-8)
+        })
+    })
   })
 }
 
@@ -51,10 +51,8 @@ fn is_showing(scene: Scene, block: Block, points: [Triple]) -> Bool {
 // it is in plain sight and it's long enough to print.
 fn seen_piece(scene: Scene, middle: Triple, half: Triple) -> [Point; 2]? {
   (from, to) = (try in_picture(scene, middle - half), try in_picture(scene, middle + half))
-  others =
-    scene.blocks.filter(block => not is_showing(scene, block, [middle - half, middle + half]))
-  is_seen =
-    (to - from).length() > 0.101 and is_unblocked(scene, others, middle, half.length() + 1e-3)
+  is_seen = (to - from).length() > 0.101
+    and is_unblocked(scene, middle, half.length() + 1e-3, [middle - half, middle + half])
   if is_seen { [from, to] } else { none }
 }
 
@@ -94,19 +92,8 @@ test "each part of the picture shows the face that its ray meets first, or none"
 
     if entry.steps < 0.001 { continue }  // It's too near the lens to be drawn.
     expect not painted.is_empty()
-    normal = axis_of(scene.blocks[index], entry.axis)
+    normal = turned_with(scene.blocks[index], entry.side.normal)
     expect painted.all(face => is_parallel(heading(face.facing), normal))
-  }
-}
-
-// How far a block's face at one end of an axis is from its corner, and whether the eye sees it.
-fn face_at(scene: Scene, block: Block, axis: Int, is_end: Bool) -> (Triple, Bool) {
-  eye = in_block(block, scene.camera.at.vector()).component(axis)
-  size = size_of(block).component(axis)
-  if is_end {
-    (axis_of(block, axis) * size, eye > size + 1e-5)
-  } else {
-    (Triple.zero(), eye < -1e-5)
   }
 }
 
@@ -114,25 +101,19 @@ test "each edge is drawn wherever it's in plain sight" (street: Street, seed: In
   scene = each(street.scene(), streets.busy(seed), streets.huddle(seed))
   underlay = try_to_draw(scene) else return
   for block in scene.blocks {
-    for edge in 0..12 {
-      axis = edge / 4
-      (one, is_one_seen) = face_at(scene, block, (axis + 1) % 3, edge % 2 == 0)
-      (other, is_other_seen) = face_at(scene, block, (axis + 2) % 3, edge % 4 < 2)
-      if not is_one_seen and not is_other_seen { continue }
-      along = axis_of(block, axis) * size_of(block).component(axis)
+    for (from, to) in edges_of(block) {
       for share in [0.01, 0.2, 0.4, 0.6, 0.8, 0.99] {
-        middle = block.at.vector() + one + other + along * share
-        piece = seen_piece(scene, middle, along * 0.01) else continue
+        piece = seen_piece(scene, from.mix(to, share), (to - from) * 0.01) else continue
         expect underlay.edges.any(drawn => runs_through(drawn.stroke, piece))
       }
     }
   }
 }
 
-// The block that's seen at a point on the paper, and the axis of its face.
-fn face_seen(scene: Scene, at: Point) -> (Int, Int)? {
+// The block that's seen at a point on the paper, and which face of it.
+fn face_seen(scene: Scene, at: Point) -> (Int, Side)? {
   (index, entry) = try first_hit(scene, ray(scene, at))
-  (index, entry.axis)
+  (index, entry.side)
 }
 
 // Returns a place between two points on the paper where one face gives way to another, or to none.
@@ -180,7 +161,8 @@ fn rulings_at(scene: Scene, way: Triple) -> (Triple, [Ruling; 2])? {
   eye = scene.camera.at.vector()
   if first_hit(scene, way) is some((index, entry)) {
     block = scene.blocks[index]
-    (along, across) = (axis_of(block, (entry.axis + 1) % 3), axis_of(block, (entry.axis + 2) % 3))
+    [along, across] =
+      entry.side.counted_axes().map(axis => turned_with(block, axis)) else panic("a face has two")
     one = Ruling { origin: block.at.vector(), along, across, block: index }
     return (eye + way * entry.steps, [one, Ruling { ..one, along: across, across: along }])
   }
@@ -195,17 +177,14 @@ fn rulings_at(scene: Scene, way: Triple) -> (Triple, [Ruling; 2])? {
 fn Ruling.reaches(self, scene: Scene, point: Triple) -> Bool {
   index = @block else return true
   if is_on_earlier_face(scene, index, @along.cross(@across), point) { return false }
-  block = scene.blocks[index]
-  (within, size) = (in_block(block, point), size_of(block))
-  [0, 1, 2].count(axis => 1e-4 < within.component(axis) < size.component(axis) - 1e-4) == 2
+  sides_holding(scene.blocks[index], [point]).size == 1
 }
 
 // How many faces of other blocks pass through a piece of a line. Each may have its own line there.
 fn Ruling.crossing_faces(self, scene: Scene, ends: [Triple]) -> Int {
   if @block is none { return 0 }
   scene.blocks.count(block => {
-    sides_holding(block, ends, 1e-8)
-      .any(axis => not is_parallel(axis_of(block, axis), @along.cross(@across)))
+    normals_holding(block, ends, 1e-8).any(normal => not is_parallel(normal, @along.cross(@across)))
   })
 }
 
@@ -279,7 +258,7 @@ test "each figure is drawn from head to foot, wherever it's in plain sight" (
     for (out, up) in body {
       point = figure.at.vector() + Triple.of(side * out, up) * figure.height
       at = in_picture(scene, point) else continue
-      if not is_unblocked(scene, scene.blocks, point, 1e-3) { continue }
+      if not is_unblocked(scene, point, 1e-3) { continue }
       depth = (point - scene.camera.at.vector()).length() / ray(scene, at).length()
       expect shapes.any(shape => covers(shape, at))
         or people.any(shape => depth_at(shape, at) is some(nearer) and nearer < depth)

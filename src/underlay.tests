@@ -1,7 +1,7 @@
 import vectors { vec2 }
 import ./model {
-  Triple, axis_of, heading, in_level, is_any_hidden, is_on_earlier_face, is_on_figure, is_parallel,
-  is_ruled_on, sides_holding,
+  Triple, heading, in_level, is_any_hidden, is_on_earlier_face, is_on_figure, is_parallel,
+  is_ruled_on, normals_holding, sides_holding,
 }
 import ./paper { Rect }
 import ./scene { Block, Camera }
@@ -260,10 +260,7 @@ test "each edge, traced back into the level, is where faces meet, runs its way a
     expect not is_any_hidden(scene, points)
 
     // The two faces may be one block's or two blocks', but they aren't flush.
-    normals = scene.blocks.flat_map(block => {
-      sides_holding(block, points).map(axis => axis_of(block, axis))
-    })
-
+    normals = scene.blocks.flat_map(block => normals_holding(block, points))
     expect normals.any(one => normals.any(other => {
       not is_parallel(one, other)
         and is_parallel(one.cross(other).normalize_or_zero(), heading(edge.direction))
@@ -282,8 +279,8 @@ test "each wall line, traced back into the level, is ruled by the first block wi
     points = [0.01, 0.2, 0.4, 0.6, 0.8, 0.99].map(share => from.mix(to, share))
     expect scene.blocks.any(block => {
       index = scene.blocks.find(block) else panic("it's one of them")
-      is_ruled_on(block, from, to, scene.spacing) and sides_holding(block, points).any(axis => {
-        not points.any(point => is_on_earlier_face(scene, index, axis_of(block, axis), point))
+      is_ruled_on(block, from, to, scene.spacing) and normals_holding(block, points).any(normal => {
+        not points.any(point => is_on_earlier_face(scene, index, normal, point))
       })
     })
   }
@@ -317,8 +314,7 @@ test "each face, traced back into the level, is a block's, faces its own way and
     points = traced(scene, face.shape)
     expect not is_any_hidden(scene, points)
     expect scene.blocks.any(block => {
-      sides_holding(block, points)
-        .any(axis => is_parallel(axis_of(block, axis), heading(face.facing)))
+      normals_holding(block, points).any(normal => is_parallel(normal, heading(face.facing)))
     })
   }
 }
