@@ -1,5 +1,5 @@
 // The words under the picture.
-import ./direction { Direction }
+import ./direction { Direction, degrees }
 import ./scene { Scene }
 import ./underlay { Underlay }
 import ./vanishing { VanishingPoint }
@@ -35,10 +35,11 @@ pub fn key_entry(point: VanishingPoint) -> Text {
 }
 
 table name(way: Direction) -> Text {
-  :upright        => "Upright"
-  :level(0)       => "North–south"
-  :level(90_000)  => "East–west"
-  :level(bearing) => "{F64(bearing) / 1000.0}°"
+  :upright                => "Upright"
+  :level(0)               => "North–south"
+  :level(90_000)          => "East–west"
+  :level(bearing)         => "{degrees(bearing)}°"
+  :uphill(pitch, bearing) => "Up {degrees(pitch)}° toward {degrees(bearing)}°"
 }
 
 pub const ruler_hint = "Edges share the colour of their vanishing point. To aim at one that's off the sheet, lay a ruler between two ticks with the same number."

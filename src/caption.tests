@@ -21,3 +21,9 @@ test "the key says where each direction's edges meet" {
     "52.5°: 51 cm off centre",
   ]
 }
+
+test name {
+  direction.uphill(14.0362, 0.0)  => "Up 14.036° toward 0°"
+  direction.uphill(33.69, -180.0) => "Up 33.69° toward 180°"
+  direction.uphill(0.001, -0.001) => "Up 0.001° toward 359.999°"
+}

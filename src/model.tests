@@ -47,6 +47,10 @@ pub fn heading(direction: Direction) -> Triple {
   match direction {
     :upright => vec3(0.0, 0.0, 1.0)
     :level(bearing) => Vec3.of(turned_clockwise(vec2(0.0, 1.0), F64(bearing) / 1000.0), 0.0)
+    :uphill(pitch, bearing) => {
+      raised = turned_clockwise(vec2(1.0, 0.0), -F64(pitch) / 1000.0)
+      heading(:level(bearing)) * raised.x + vec3(0.0, 0.0, raised.y)
+    }
   }
 }
 

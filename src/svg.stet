@@ -53,6 +53,7 @@ table tint(facing: Direction) -> Text {
   :upright                 => "#f7f9fb"
   :level(45_000..=134_999) => "#e2e9f0"
   :level(_)                => "#eff3f7"
+  :uphill(_, _)            => "#f3ece2"
 }
 
 pub fn render(scene: Scene, underlay: Underlay) -> Text {

@@ -28,3 +28,11 @@ test described {
   :upright, 0.0, -10.0               => "off by 0,2212"
   :upright, 0.0, -90.0               => "at 210,142"
 }
+
+// 390 tan 10° is 69. A slope that falls away from the camera vanishes below the horizon.
+test "a slope vanishes above or below its level direction" {
+  expect described(directions.uphill(10.0, 0.0), 0.0, 0.0) == "at 210,73"
+  expect described(directions.uphill(10.0, 180.0), 0.0, 0.0) == "at 210,211"
+  expect described(directions.uphill(45.0, 90.0), 90.0, 0.0) == "off by 0,-390"
+  expect described(directions.uphill(45.0, 90.0), 0.0, 0.0) == "parallel"
+}
