@@ -35,18 +35,19 @@ pub fn Layout.neighbours(self, index: Int) -> List<Neighbour> {
 
 // Returns the space in which the neighbour's grid takes the place of a face's own. Where they're
 // flush the earlier block's grid wins, and elsewhere that of the one in front.
-pub fn Neighbour.takes_from(self, face: Face) -> Region? {
-  if @face.behind.normal.dot(face.behind.normal) < same_way { return none }
+pub fn Neighbour.takes_from(self, face: Face) -> List<Region> {
+  if @face.behind.normal.dot(face.behind.normal) < same_way { return [] }
 
   // Any deeper than this, the neighbour's shadow has taken over.
   deepest = 2.0 * skin
   taken = @face.layer(if @is_earlier { -flush } else { flush }, deepest)
-  if taken.is_clear_of(face.outline.corners) { none } else { taken }
+  if taken.is_clear_of(face.outline.corners) { [] } else { @face.filled_parts(taken) }
 }
 
 // Returns the line along which two faces cut through each other. If one only reaches the other,
 // its own edge is there already.
 pub fn crease(one: Face, other: Face) -> Edge? {
+  if one.facing is :uphill(_, _) or other.facing is :uphill(_, _) { return none }
   if not passes_through(one, other) or not passes_through(other, one) { return none }
 
   // They aren't both level, so one is a wall. The other cuts it parallel to one of its sides.

@@ -28,6 +28,11 @@ pub fn HalfSpace.slab(self, low: F64, high: F64) -> List<HalfSpace> {
 // The points that are in all of its sides.
 pub data Region { sides: List<HalfSpace> }
 
+// Moves each side outward by this many metres.
+pub fn Region.grown(self, by: F64) -> Region {
+  Region { sides: @sides.map(side => HalfSpace { ..side, offset: side.offset + by }) }
+}
+
 // A quick test. If it's true, nothing that lies between the corners is in the region.
 pub fn Region.is_clear_of(self, corners: [Vector]) -> Bool {
   @sides.any(side => corners.all(corner => side.height(corner) < 0.0))

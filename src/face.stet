@@ -10,8 +10,19 @@ const edge_on = 1e-6
 // A shadow starts this far behind a face, so that it doesn't hide what's drawn on that face.
 pub const skin = 1e-5
 
-// The solid is `behind` the face.
-pub data Face { surface: Surface, outline: Polygon, facing: Direction, behind: HalfSpace }
+// The solid is `behind` the face, and `facing` is square to it. The outline is a rectangle, which a
+// face fills unless it has strips.
+pub data Face {
+  surface: Surface,
+  outline: Polygon,
+  facing: Direction,
+  behind: HalfSpace,
+  strips: List<Strip> = [],
+}
+
+// The upright part of a face that's under one slope.
+pub data Strip { front: HalfSpace, back: HalfSpace, top: HalfSpace }
+
 pub data Edge { line: Line, direction: Direction, is_outline: Bool }
 
 // Whether a face is turned to the camera.
@@ -28,8 +39,24 @@ pub fn Face.new(surface: Surface, facing: Direction, behind: HalfSpace) -> Face 
   Face { surface, outline: Polygon { corners }, facing, behind }
 }
 
-// Returns the space that's straight behind a face, from one depth to another. A depth that's
-// negative is in front of it.
+// Returns the parts of its outline that a face doesn't fill, and a margin around them.
+pub fn Face.gaps(self, margin: F64) -> List<Region> {
+  @strips.map(strip => {
+    Region { sides: [strip.front, strip.back, strip.top.opposite()] }.grown(margin)
+  })
+}
+
+// Returns the convex parts of a layer that are behind the face itself.
+pub fn Face.filled_parts(self, layer: Region) -> List<Region> {
+  if @strips.is_empty() { return [layer] }
+  @strips.map(strip => {
+    column = Region { sides: [strip.front, strip.back, strip.top] }.grown(overlap)
+    Region { sides: column.sides + layer.sides }
+  })
+}
+
+// Returns the space that's straight behind a face's outline, from one depth to another. A depth
+// that's negative is in front of it.
 pub fn Face.layer(self, from: F64, to: F64) -> Region {
   var sides = @behind.slab(from, to)
   for axis in [@surface.first, @surface.second] {

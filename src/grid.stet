@@ -21,8 +21,9 @@ const floor_reach = 1e9
 const edge_clearance = 1e-6
 
 // One of a surface's two directions, and how far the surface extends along it. `way` is the same
-// direction in the level.
-pub data Axis { direction: Vector, way: Direction, extent: Span }
+// direction in the level. A slope is ruled as seen from above, so its steps are `stretch` times as
+// long as the grid's.
+pub data Axis { direction: Vector, way: Direction, extent: Span, stretch: F64 = 1.0 }
 
 // A rectangle in camera space.
 pub data Surface { origin: Vector, first: Axis, second: Axis }
@@ -32,6 +33,8 @@ pub fn floor(view: View) -> Surface {
   claim identical(result.origin, view.point(vec3(0.0, 0.0, 0.0)))
     and identical(result.first.direction, view.direction(vec3(1.0, 0.0, 0.0)))
     and identical(result.second.direction, view.direction(vec3(0.0, 1.0, 0.0)))
+    and result.first.stretch == 1.0
+    and result.second.stretch == 1.0
 
   extent = Span { from: -floor_reach, to: floor_reach }
   Surface {
@@ -63,18 +66,18 @@ pub fn GridLine.weight(self) -> Weight {
 pub spec fn GridLine.is_set_out(
   self,
   origin: Vector,
-  along: Vector,
-  across: Vector,
+  along: Axis,
+  across: Axis,
   spacing: F64,
 ) -> Bool {
-  identical(@line.through, origin + across * (F64(@index) * spacing))
-    and identical(@line.along, along)
+  identical(@line.through, origin + across.direction * (F64(@index) * (spacing * across.stretch)))
+    and identical(@line.along, along.direction)
 }
 
 pub fn lines(view: View, surface: Surface, spacing: Length) -> List<GridLine> {
   claim every kept in result {
-    kept.is_set_out(surface.origin, surface.first.direction, surface.second.direction, spacing)
-      or kept.is_set_out(surface.origin, surface.second.direction, surface.first.direction, spacing)
+    kept.is_set_out(surface.origin, surface.first, surface.second, spacing)
+      or kept.is_set_out(surface.origin, surface.second, surface.first, spacing)
   }
 
   parallel_lines(view, surface.origin, surface.first, surface.second, spacing)
@@ -90,17 +93,16 @@ fn parallel_lines(
   spacing: Length,
 ) -> List<GridLine> {
   // Every line that's kept passes through a whole multiple of the original spacing.
-  claim every kept in result {
-    kept.is_set_out(origin, along.direction, across.direction, spacing)
-  }
+  claim every kept in result { kept.is_set_out(origin, along, across, spacing) }
 
   eye_height = origin.dot(along.direction.cross(across.direction)).abs()
   eye_offset = -origin.dot(across.direction)
   corner_ray = view.corner_ray()
   widest = max(-across.extent.from, across.extent.to)
+  finest = spacing * across.stretch
   var kept = List<GridLine>(), stride = 1
   loop {
-    step = F64(stride) * spacing
+    step = F64(stride) * finest
     is_last = 2.0 * step > widest
 
     // At a depth of z, lines that are `step` apart are room / (z * slant) narrowest gaps apart on
@@ -108,11 +110,11 @@ fn parallel_lines(
     // frame.
     room = view.focal_length * step * eye_height / narrowest_gap
     reach = (corner_ray * corner_ray * room).sqrt()
-    first = whole((max(eye_offset - reach, across.extent.from + edge_clearance) / spacing).ceil())
-    last = whole((min(eye_offset + reach, across.extent.to - edge_clearance) / spacing).floor())
+    first = whole((max(eye_offset - reach, across.extent.from + edge_clearance) / finest).ceil())
+    last = whole((min(eye_offset + reach, across.extent.to - edge_clearance) / finest).floor())
     for index in multiples(stride, first, last) {
       if index % (2 * stride) == 0 and not is_last { continue }  // It has a larger stride.
-      through = origin + across.direction * (F64(index) * spacing)
+      through = origin + across.direction * (F64(index) * finest)
       slant = through.cross(along.direction).xy().length()
       uncrowded = HalfSpace { normal: vec3(0.0, 0.0, -slant), offset: room }
       whole_line = Line { through, along: along.direction, span: along.extent }

@@ -75,6 +75,8 @@ const scene_lines = [
   "camera at 0 0 EYE",
   "grid 2",
   "block at 0 9 size 1 1 1",
+  "ramp at 0 9 size 1 1 1",
+  "roof at 0 0 3 size 8 6 2",
   "figure at 0 5",
 ]
 

@@ -95,8 +95,21 @@ fn side_through(point: Triple, outward: Triple, block: Block) -> Side {
 }
 
 fn sides_of(block: Block) -> List<Side> {
-  axes.map(axis => side_through(Vec3.zero(), -axis, block))
-    + axes.map(axis => side_through(size_of(block), axis, block))
+  (start, end) = (Vec3.zero<F64>(), size_of(block))
+  (east, north, up) = (axes[0], axes[1], axes[2])
+  rise = up * block.depth - north * block.height
+  others: List<(Triple, Triple)> = match block.form {
+    :box => [(start, -north), (end, north), (end, up)]
+    :ramp => [(start, rise), (end, north)]
+    :roof => [
+      (start, up * block.depth - north * 2.0 * block.height),
+      (north * block.depth, up * block.depth + north * 2.0 * block.height),
+    ]
+  }
+
+  ([(start, -east), (end, east), (start, -up)] + others).map(
+    ((point, outward)) => side_through(point, outward, block)
+  )
 }
 
 // Convex parts that fill a block, each as the sides that it's behind.
@@ -105,7 +118,13 @@ pub fn parts_of(block: Block) -> List<List<Side>> { [sides_of(block)] }
 // The ends of each edge, in the level.
 pub fn edges_of(block: Block) -> List<(Triple, Triple)> {
   (depth, height) = (block.depth, block.height)
-  west = [(0.0, 0.0), (0.0, height), (depth, height), (depth, 0.0)].map(((y, z)) => {
+  top: List<(F64, F64)> = match block.form {
+    :box => [(0.0, height), (depth, height)]
+    :ramp => [(depth, height)]
+    :roof => [(depth / 2.0, height)]
+  }
+
+  west = (top + [(depth, 0.0), (0.0, 0.0)]).map(((y, z)) => {
     block.at.vector() + turned_with(block, vec3(0.0, y, z))
   })
 
@@ -142,6 +161,12 @@ pub fn normals_holding(block: Block, points: [Triple], leeway: F64 = 1e-4) -> Li
 
 pub fn is_parallel(a: Triple, b: Triple) -> Bool { a.cross(b).length() < 1e-9 }
 
+// A slope's pitch is rounded to 0.001°, which moves it by up to 0.0000088 radians.
+pub fn runs_toward(way: Triple, direction: Direction) -> Bool {
+  leeway = if direction is :uphill(_, _) { 8.8e-6 } else { 1e-9 }
+  way.cross(heading(direction)).length() < leeway
+}
+
 // Whether a point is in a face that's square to `normal`, of a block before the one at `index`.
 pub fn is_on_earlier_face(scene: Scene, index: Int, normal: Triple, point: Triple) -> Bool {
   scene.blocks[..index].any(block => {
@@ -155,8 +180,10 @@ pub fn is_on_figure(figure: Figure, point: Triple) -> Bool {
   -1e-6 <= offset.z <= 1.0 + 1e-6 and offset.xy().length() < 0.165
 }
 
-// The two axes of its block along which a face's grid is counted.
-pub fn Side.counted_axes(self) -> List<Triple> { axes.filter(axis => axis.dot(@normal) == 0.0) }
+// The two axes of its block along which a face's grid is counted. Only a wall counts its height.
+pub fn Side.counted_axes(self) -> List<Triple> {
+  if @normal.z == 0.0 { axes.filter(axis => axis.dot(@normal) == 0.0) } else { axes[..2] }
+}
 
 // Whether a stroke lies in one of a block's faces, at a whole multiple from its corner.
 pub fn is_ruled_on(block: Block, from: Triple, to: Triple, spacing: F64) -> Bool {

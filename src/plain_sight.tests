@@ -1,8 +1,9 @@
 // Whatever the second camera finds in plain sight has to be on the sheet.
 import vectors { vec2, vec3 }
 import ./model {
-  Entry, Side, Triple, edges_of, entry_into, entry_into_part, heading, in_block, in_picture,
-  is_on_earlier_face, is_parallel, normals_holding, parts_of, ray, sides_holding, turned_with,
+  Entry, Side, Triple, edges_of, entry_into, entry_into_part, in_block, in_picture,
+  is_on_earlier_face, is_parallel, normals_holding, parts_of, ray, runs_toward, sides_holding,
+  turned_with,
 }
 import ./paper { Point }
 import ./projection { Shape, Stroke }
@@ -81,7 +82,7 @@ test "each part of the picture shows the face that its ray meets first, or none"
   street: Street,
   seed: Int,
 ) {
-  scene = each(street.scene(), streets.busy(seed))
+  scene = each(street.scene(), streets.busy(seed), streets.hillside(seed))
   underlay = try_to_draw(scene) else return
   for probe in probes(scene) {
     painted = underlay.faces.filter(face => covers(face.shape, probe))
@@ -93,12 +94,18 @@ test "each part of the picture shows the face that its ray meets first, or none"
     if entry.steps < 0.001 { continue }  // It's too near the lens to be drawn.
     expect not painted.is_empty()
     normal = turned_with(scene.blocks[index], entry.side.normal)
-    expect painted.all(face => is_parallel(heading(face.facing), normal))
+    expect painted.all(face => runs_toward(normal, face.facing))
   }
 }
 
 test "each edge is drawn wherever it's in plain sight" (street: Street, seed: Int) {
-  scene = each(street.scene(), streets.busy(seed), streets.huddle(seed))
+  scene = each(
+    street.scene(),
+    streets.busy(seed),
+    streets.huddle(seed),
+    streets.hillside(seed),
+    streets.rooftops(seed),
+  )
   underlay = try_to_draw(scene) else return
   for block in scene.blocks {
     for (from, to) in edges_of(block) {
@@ -153,24 +160,31 @@ test "wherever one face gives way to another, a line parts them" (street: Street
   }
 }
 
-// Lines that run `along` the floor or a block's face, and are counted `across` it from `origin`.
-data Ruling { origin: Triple, along: Triple, across: Triple, block: Int? }
+// Lines that run `along` the floor or a block's face, and are counted `across` it from `origin`. A
+// step across it goes a metre along `counted`, which on a slope is level.
+data Ruling { origin: Triple, along: Triple, across: Triple, counted: Triple, block: Int? }
 
 // Returns the point where a ray ends, and the two sets of lines on the surface there.
 fn rulings_at(scene: Scene, way: Triple) -> (Triple, [Ruling; 2])? {
   eye = scene.camera.at.vector()
   if first_hit(scene, way) is some((index, entry)) {
     block = scene.blocks[index]
-    [along, across] =
-      entry.side.counted_axes().map(axis => turned_with(block, axis)) else panic("a face has two")
-    one = Ruling { origin: block.at.vector(), along, across, block: index }
-    return (eye + way * entry.steps, [one, Ruling { ..one, along: across, across: along }])
+    normal = turned_with(block, entry.side.normal)
+    [one, other] = entry.side.counted_axes().map(axis => {
+      counted = turned_with(block, axis)
+      along = normal.cross(counted).normalize_or_zero()
+      aside = along.cross(normal)
+      across = aside / aside.dot(counted)
+      Ruling { origin: block.at.vector(), along, across, counted, block: index }
+    }) else panic("a face has two")
+
+    return (eye + way * entry.steps, [one, other])
   }
 
   if way.z > -1e-3 { return none }
   (east, north) = (vec3(1.0, 0.0, 0.0), vec3(0.0, 1.0, 0.0))
-  one = Ruling { origin: Triple.zero(), along: east, across: north, block: none }
-  (eye - way * (eye.z / way.z), [one, Ruling { ..one, along: north, across: east }])
+  one = Ruling { origin: Triple.zero(), along: east, across: north, counted: north, block: none }
+  (eye - way * (eye.z / way.z), [one, Ruling { ..one, along: north, across: east, counted: east }])
 }
 
 // A wall's lines stop at its edges and at an earlier block's face, and there's none along an edge.
@@ -204,13 +218,19 @@ test "each grid line is drawn where it's in plain sight and has room, and not wh
   street: Street,
   seed: Int,
 ) {
-  scene = each(street.scene(), streets.busy(seed), streets.huddle(seed))
+  scene = each(
+    street.scene(),
+    streets.busy(seed),
+    streets.huddle(seed),
+    streets.hillside(seed),
+    streets.rooftops(seed),
+  )
   underlay = try_to_draw(scene) else return
   for number, probe in probes(scene) {
     (hit, rulings) = rulings_at(scene, ray(scene, probe)) else continue
     for ruling in rulings {
       // The probes take the nearest line of all, or the nearest of every second, fourth or eighth.
-      (offset, stride) = ((hit - ruling.origin).dot(ruling.across), [1, 1, 2, 4, 8][number % 5])
+      (offset, stride) = ((hit - ruling.origin).dot(ruling.counted), [1, 1, 2, 4, 8][number % 5])
       strides = (offset / scene.spacing / F64(stride)).round().to_int() else panic("it's in sight")
       index = strides * stride
       middle = hit + ruling.across * (F64(index) * scene.spacing - offset)
@@ -247,7 +267,7 @@ test "each figure is drawn from head to foot, wherever it's in plain sight" (
   street: Street,
   seed: Int,
 ) {
-  scene = each(street.scene(), streets.busy(seed), streets.crowd(seed))
+  scene = each(street.scene(), streets.busy(seed), streets.crowd(seed), streets.hillside(seed))
   underlay = try_to_draw(scene) else return
   people = underlay.figures.flat_map(one => one.shapes)
   for figure in scene.figures {

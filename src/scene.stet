@@ -27,14 +27,19 @@ pub data Camera {
   lens: Lens = 35.0,
 }
 
-// A box. Before it's turned about `at`, that's its bottom south-west corner, its width runs east
-// and its depth north. `line` is its line in the scene file.
+// How much of its block a solid fills. Before it's turned, a ramp rises northward, and a roof's
+// ridge runs east.
+pub type Form = box | ramp | roof
+
+// A box, or a solid that fills part of one. Before it's turned about `at`, that's its bottom
+// south-west corner, its width runs east and its depth north. `line` is its line in the scene file.
 pub data Block {
   at: Place,
   width: Length,
   depth: Length,
   height: Length,
   turn: Angle = 0.0,
+  form: Form = :box,
   line: Int = 0,
 }
 

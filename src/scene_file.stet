@@ -1,7 +1,8 @@
 // Reads a scene file. README.md describes the format.
 import ./paper { Format, Orientation, Paper }
 import ./scene {
-  Angle, Block, Camera, Coordinate, Elevation, Figure, Length, Lens, Mistake, Place, Scene, Tilt,
+  Angle, Block, Camera, Coordinate, Elevation, Figure, Form, Length, Lens, Mistake, Place, Scene,
+  Tilt,
 }
 
 // A mistake whose line isn't known yet.
@@ -35,26 +36,30 @@ pub fn parse(text: Str) -> Scene {
   Scene { title, paper, camera: camera else fail no_camera, spacing, blocks, figures }
 }
 
+const keywords: List<Text> = ["title", "paper", "camera", "grid", "block", "ramp", "roof", "figure"]
+
 // Whether any line begins as a scene's would. The rest may be unfinished, or have mistakes.
 pub fn has_scene_line(text: Str) -> Bool {
-  text.lines().any(line => {
-    line.words().first() is some("title" | "paper" | "camera" | "grid" | "block" | "figure")
-  })
+  text.lines().any(line => line.words().first() is some(word) and keywords.has(word))
 }
 
 fn Draft.add(edit self, keyword: Str, words: [Str], line: Int) {
-  may_repeat = keyword is "block" | "figure"
-  if @keywords.has(keyword) and not may_repeat { fail complaint("`{keyword}` is given twice") }
+  is_setting = keyword is "title" | "paper" | "camera" | "grid"
+  if is_setting and @keywords.has(keyword) { fail complaint("`{keyword}` is given twice") }
   @keywords.add(keyword)
   match keyword {
     "title" => @title = words.join(" ")
     "paper" => @paper = read_paper(words)
     "camera" => @camera = read_camera(words)
     "grid" => @spacing = read_spacing(words)
-    "block" => @blocks.push(read_block(words, line))
+    "block" => @blocks.push(read_block(words, :box, line))
+    "ramp" => @blocks.push(read_block(words, :ramp, line))
+    "roof" => @blocks.push(read_block(words, :roof, line))
     "figure" => @figures.push(read_figure(words, line))
-    else =>
-      fail complaint("expected title, paper, camera, grid, block or figure, but found `{keyword}`")
+    else => {
+      others = keywords[..keywords.size - 1].join(", ")
+      fail complaint("expected {others} or {keywords[keywords.size - 1]}, but found `{keyword}`")
+    }
   }
 }
 
@@ -105,7 +110,7 @@ fn read_camera(words: [Str]) -> Camera {
   }
 }
 
-fn read_block(words: [Str], line: Int) -> Block {
+fn read_block(words: [Str], form: Form, line: Int) -> Block {
   fields = Fields(words, ["at", "size", "turn"])
   some([width, depth, height]) =
     fields.numbers.get("size") else fail complaint("expected `size WIDTH DEPTH HEIGHT`")
@@ -115,6 +120,7 @@ fn read_block(words: [Str], line: Int) -> Block {
     depth: length("size", depth),
     height: length("size", height),
     turn: fields.angle("turn"),
+    form,
     line,
   }
 }

@@ -40,7 +40,7 @@ test mistake_in {
   "block at 0 0 size 1 2"              => "1: expected `size WIDTH DEPTH HEIGHT`"
   "block at 0 0 size 1 -2 3"           => "1: `size` has to be from 0.001 to 1000000"
   "figure at 0 0 height 0"             => "1: `height` has to be from 0.001 to 1000000"
-  "lamp at 0 0"                        => "1: expected title, paper, camera, grid, block or figure, but found `lamp`"
+  "lamp at 0 0"                        => "1: expected title, paper, camera, grid, block, ramp, roof or figure, but found `lamp`"
 }
 
 test "a damaged scene is read, or refused on a line that it has" (position: u16, new_byte: u8?) {

@@ -1,26 +1,27 @@
-// A block in camera space: the faces and edges that it turns to the camera, and what it hides.
+// A solid in camera space: the faces and edges that it turns to the camera, and what it hides.
 import ./convex { HalfSpace, Line, Region }
 import ./direction { Direction }
 import ./face { Edge, Face, is_shown, skin }
 import ./grid { Axis, Surface }
+import ./prism { Frame, Prism }
 import ./scene { Block }
 import ./span { Span }
 import ./view { Vector, View }
 
-pub type Solid { corner: Vector, axes: [Axis; 3] }
+// A solid is its whole block, unless it has a prism that fills part of that.
+pub type Solid { corner: Vector, axes: [Axis; 3], prism: Prism? }
 
 // One of the six sides: the start or the end of an axis.
 data Side { axis: Int, is_end: Bool }
 
 pub fn Solid.new(block: Block, camera: View) -> Solid {
-  Solid {
-    corner: camera.point(block.at.vector()),
-    axes: [
-      level_axis(camera, block.turn + 90.0, block.width),
-      level_axis(camera, block.turn, block.depth),
-      axis_of(camera.direction(view.up), :upright, block.height),
-    ],
-  }
+  corner = camera.point(block.at.vector())
+  axes = [
+    level_axis(camera, block.turn + 90.0, block.width),
+    level_axis(camera, block.turn, block.depth),
+    axis_of(camera.direction(view.up), :upright, block.height),
+  ]
+  Solid { corner, axes, prism: prism.of(block, Frame { corner, axes, turn: block.turn }) }
 }
 
 fn level_axis(camera: View, degrees: F64, length: F64) -> Axis {
@@ -73,9 +74,12 @@ fn Solid.shown_sides(self) -> List<Side> {
   [0, 1, 2].filter_map(axis => sides_of(axis).first_where(side => @shows(side)))
 }
 
-pub fn Solid.holds_camera(self) -> Bool { @shown_sides().is_empty() }
+pub fn Solid.holds_camera(self) -> Bool {
+  @shown_sides().is_empty() and (@prism?.holds_camera() else true)
+}
 
 pub fn Solid.faces(self) -> List<Face> {
+  if @prism is some(shape) { return shape.faces() }
   @shown_sides().map(side => {
     (first, second) = (@axes[(side.axis + 1) % 3], @axes[(side.axis + 2) % 3])
     surface = Surface { origin: @corner + @step_to(side), first, second }
@@ -85,6 +89,7 @@ pub fn Solid.faces(self) -> List<Face> {
 
 // Returns each edge of the faces that the camera sees, once.
 pub fn Solid.edges(self) -> List<Edge> {
+  if @prism is some(shape) { return shape.edges() }
   var edges = List<Edge>()
   for index, axis in @axes {
     for one in sides_of((index + 1) % 3) {
@@ -103,6 +108,8 @@ pub fn Solid.edges(self) -> List<Edge> {
   edges
 }
 
-pub fn Solid.shadow(self, hides_surface: Bool = false) -> Region {
-  face.shadow(@shown_sides().map(side => @behind(side)), @edges(), @center(), hides_surface)
+// Returns all that the solid hides. Unless `hides_surface` is true, that leaves out its own faces.
+pub fn Solid.shadows(self, hides_surface: Bool = false) -> List<Region> {
+  if @prism is some(shape) { return shape.shadows(hides_surface) }
+  [face.shadow(@shown_sides().map(side => @behind(side)), @edges(), @center(), hides_surface)]
 }

@@ -39,6 +39,7 @@ test "a block hides just what's behind it or in it" (from: (i8, i8, u8), to: (i8
   }
 
   camera = view_from(eye.x, eye.y, eye.z)
-  is_hidden = not Solid(tower, camera).shadow().is_clear_of([camera.point(target)])
+  is_hidden =
+    Solid(tower, camera).shadows().any(shadow => not shadow.is_clear_of([camera.point(target)]))
   expect if is_hidden { deepest > -0.01 } else { deepest < 0.001 }
 }

@@ -1,7 +1,7 @@
 // Generated scenes, for the tests that measure whole sheets.
 import random { Rng }
 import ./paper { Format, Orientation, Paper }
-import ./scene { Block, Camera, Figure, Place, Scene }
+import ./scene { Block, Camera, Figure, Form, Place, Scene }
 import ./underlay { Underlay }
 
 // Generated floats are mostly tiny or huge, so scenes of a street's size are made from bytes.
@@ -121,6 +121,20 @@ pub fn huddle(seed: Int) -> Scene {
   Scene { camera, spacing: draw_between(edit rng, 0.3, 1.2), blocks }
 }
 
+fn with_any_forms(scene: Scene, seed: Int) -> Scene {
+  var rng = random.new(~seed)
+  blocks = scene.blocks.map(block => {
+    forms: List<Form> = [:box, :ramp, :roof]
+    Block { ..block, form: forms[rng.below(forms.size)] }
+  })
+
+  Scene { ..scene, blocks }
+}
+
+// A busy street and a huddle, with solids of every form.
+pub fn hillside(seed: Int) -> Scene { with_any_forms(busy(seed), seed) }
+pub fn rooftops(seed: Int) -> Scene { with_any_forms(huddle(seed), seed) }
+
 fn looking_at(target: Place, turn: F64, tilt: F64, distance: F64) -> Camera {
   back = -distance * tilt.to_radians().cos()
   at = Place {
@@ -160,7 +174,7 @@ pub fn crowd(seed: Int) -> Scene {
 // Returns none if the camera is inside a block. Any other mistake fails the test.
 pub fn try_to_draw(scene: Scene) -> Underlay? {
   underlay.draw(scene) catch e {
-    if e.message != "the camera is inside this block" { panic("{e.message}") }
+    if not e.message.starts_with("the camera is inside ") { panic("{e.message}") }
     return none
   }
 }

@@ -14,7 +14,7 @@ test "each grid line, traced back into the level, is on a whole multiple and in 
   street: Street,
   seed: Int,
 ) {
-  scene = each(street.scene(), streets.busy(seed))
+  scene = each(street.scene(), streets.busy(seed), streets.hillside(seed))
   underlay = try_to_draw(scene) else return
   for line in underlay.floor {
     (from, to) = (in_level(scene, line.stroke.from), in_level(scene, line.stroke.to))
@@ -61,7 +61,7 @@ test "every line and shape is printed whole, where it was worked out, and nothin
   street: Street,
   seed: Int,
 ) {
-  scene = each(street.scene(), streets.busy(seed))
+  scene = each(street.scene(), streets.busy(seed), streets.hillside(seed))
   underlay = try_to_draw(scene) else return
   sheet = read_sheet(render(scene, underlay))
   expect is_printed_at(sheet.size, scene.paper.sheet().size())
@@ -98,7 +98,7 @@ test "the printed horizon is at eye level from side to side, or the caption says
   street: Street,
   seed: Int,
 ) {
-  scene = each(street.scene(), streets.busy(seed))
+  scene = each(street.scene(), streets.busy(seed), streets.hillside(seed))
   sheet = read_sheet(render(scene, try_to_draw(scene) else return))
   frame = scene.paper.frame()
   corners = [
@@ -127,7 +127,7 @@ test "each vanishing point that's 4 mm inside the paper is printed as a cross, a
   street: Street,
   seed: Int,
 ) {
-  scene = each(street.scene(), streets.busy(seed))
+  scene = each(street.scene(), streets.busy(seed), streets.hillside(seed))
   underlay = try_to_draw(scene) else return
   sheet = read_sheet(render(scene, underlay))
   places = underlay.vanishing_points
@@ -142,7 +142,7 @@ test "each printed number appears twice, and its ruler aims at its vanishing poi
   street: Street,
   seed: Int,
 ) {
-  scene = each(street.scene(), streets.busy(seed))
+  scene = each(street.scene(), streets.busy(seed), streets.hillside(seed))
   underlay = try_to_draw(scene) else return
   pairs = read_sheet(render(scene, underlay)).ticks.group_by(tick => tick.label.text)
   expect pairs.size * 2 == underlay.ticks.all.size
@@ -168,7 +168,7 @@ test "a vanishing point's cross or ticks, its edges and its entry in the key sha
   street: Street,
   seed: Int,
 ) {
-  scene = each(street.scene(), streets.busy(seed))
+  scene = each(street.scene(), streets.busy(seed), streets.hillside(seed))
   underlay = try_to_draw(scene) else return
   sheet = read_sheet(render(scene, underlay))
   var colors = Map<Direction, Text>()
@@ -269,7 +269,7 @@ test "grid lines are heavier just where the caption says that they are" (
   street: Street,
   seed: Int,
 ) {
-  scene = each(street.scene(), streets.busy(seed))
+  scene = each(street.scene(), streets.busy(seed), streets.hillside(seed))
   underlay = try_to_draw(scene) else return
   sheet = read_sheet(render(scene, underlay))
   steps = grid_steps(sheet)

@@ -1,12 +1,13 @@
 // Works out everything that goes on the sheet.
 import ./contact { Layout }
+import ./convex { overlap }
 import ./crowd
 import ./direction { Direction }
-import ./grid { Surface, Weight }
+import ./grid { Axis, Surface, Weight }
 import ./mannequin
 import ./paper { Point }
 import ./projection { Shape, Stroke }
-import ./scene { Figure, Length, Mistake, Place, Scene }
+import ./scene { Figure, Form, Length, Mistake, Place, Scene }
 import ./sight { Sight }
 import ./solid { Solid }
 import ./ticks { Ticks }
@@ -37,19 +38,24 @@ spec fn GridStroke.is_at_multiple(
   self,
   view: View,
   origin: Vector,
-  along: Vector,
-  across: Vector,
+  along: Axis,
+  across: Axis,
   spacing: F64,
 ) -> Bool {
   any steps: Int {
-    sight.lies_on(@stroke, view, origin + across * (F64(steps) * spacing), along)
+    sight.lies_on(
+      @stroke,
+      view,
+      origin + across.direction * (F64(steps) * (spacing * across.stretch)),
+      along.direction,
+    )
       and (@weight == :heavy) == (steps % 16 == 0)
       and (@weight == :fine) == (steps % 4 != 0)
   }
 }
 
 spec fn GridStroke.is_ruled_on(self, surface: Surface, view: View, spacing: F64) -> Bool {
-  (first, second) = (surface.first.direction, surface.second.direction)
+  (first, second) = (surface.first, surface.second)
   @is_at_multiple(view, surface.origin, first, second, spacing)
     or @is_at_multiple(view, surface.origin, second, first, spacing)
 }
@@ -116,11 +122,12 @@ pub fn draw(scene: Scene) -> Underlay {
   view = View(scene.camera, scene.paper.frame())
   solids = scene.blocks.map(block => Solid(block, view))
   if solids.find_where(solid => solid.holds_camera()) is some(index) {
-    fail Mistake { line: scene.blocks[index].line, message: "the camera is inside this block" }
+    block = scene.blocks[index]
+    fail Mistake { line: block.line, message: "the camera is inside {named(block.form)}" }
   }
 
   nearest_first = solids.sorted_by(solid => solid.center().length())
-  sight = Sight(view, nearest_first.map(solid => solid.shadow()))
+  sight = Sight(view, nearest_first.flat_map(solid => solid.shadows()))
   var underlay = Underlay {
     horizon: view.horizon(),
     floor: rule(sight, grid.floor(view), scene.spacing),
@@ -132,7 +139,7 @@ pub fn draw(scene: Scene) -> Underlay {
   }
 
   // A figure isn't drawn on a block's face, so it's hidden even where it's flush with one.
-  figure_sight = Sight(view, nearest_first.map(solid => solid.shadow(hides_surface: true)))
+  figure_sight = Sight(view, nearest_first.flat_map(solid => solid.shadows(hides_surface: true)))
   figures = crowd.back_to_front(scene.figures, scene.camera.at)
   for index, figure in figures {
     underlay.add_figure(figure_sight, figure, figures[..index], scene.camera.at)
@@ -150,6 +157,12 @@ pub fn draw(scene: Scene) -> Underlay {
   }
 
   underlay
+}
+
+table named(form: Form) -> Str {
+  :box  => "this block"
+  :ramp => "this ramp"
+  :roof => "this roof"
 }
 
 // The level's own three directions come first, and then those of any turned blocks that are seen.
@@ -190,7 +203,10 @@ fn Underlay.add_block(
 
   faces = solid.faces()
   sight = whole_sight.narrowed_to(faces.flat_map(face => face.outline.corners))
-  seen = faces.map(face => sight.shapes(face.outline))
+  seen = faces.map(face => {
+    if face.strips.is_empty() { return sight.shapes(face.outline) }
+    sight.with_shadows(face.gaps(overlap)).shapes(face.outline)
+  })
 
   // The search is slow in a large level, where most blocks are out of sight.
   neighbours = if seen.all(shapes => shapes.is_empty()) { [] } else { layout.neighbours(place) }
@@ -198,8 +214,8 @@ fn Underlay.add_block(
   for index, face in faces {
     if seen[index].is_empty() { continue }
     @faces.append(seen[index].map(shape => Patch { shape, facing: face.facing }))
-    taken = neighbours.filter_map(neighbour => neighbour.takes_from(face))
-    @walls.append(rule(sight.with_shadows(taken), face.surface, spacing))
+    unruled = face.gaps(overlap) + neighbours.flat_map(neighbour => neighbour.takes_from(face))
+    @walls.append(rule(sight.with_shadows(unruled), face.surface, spacing))
     for neighbour in neighbours {
       // The later of two blocks draws their crease.
       if neighbour.is_earlier and contact.crease(face, neighbour.face) is some(crease) {

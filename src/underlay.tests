@@ -1,7 +1,7 @@
 import vectors { vec2 }
 import ./model {
   Triple, heading, in_level, is_any_hidden, is_on_earlier_face, is_on_figure, is_parallel,
-  is_ruled_on, normals_holding, sides_holding,
+  is_ruled_on, normals_holding, runs_toward, sides_holding,
 }
 import ./paper { Rect }
 import ./scene { Block, Camera }
@@ -263,7 +263,7 @@ test "each edge, traced back into the level, is where faces meet, runs its way a
     normals = scene.blocks.flat_map(block => normals_holding(block, points))
     expect normals.any(one => normals.any(other => {
       not is_parallel(one, other)
-        and is_parallel(one.cross(other).normalize_or_zero(), heading(edge.direction))
+        and runs_toward(one.cross(other).normalize_or_zero(), edge.direction)
     }))
   }
 }
@@ -272,7 +272,7 @@ test "each wall line, traced back into the level, is ruled by the first block wi
   street: Street,
   seed: Int,
 ) {
-  scene = each(street.scene(), streets.huddle(seed))
+  scene = each(street.scene(), streets.huddle(seed), streets.rooftops(seed))
   underlay = try_to_draw(scene) else return
   for line in underlay.walls {
     (from, to) = (in_level(scene, line.stroke.from), in_level(scene, line.stroke.to))
@@ -293,7 +293,7 @@ test "each line that's drawn, traced back into the level, runs to one of the van
   // A long lens leaves a block's edges out of the picture.
   busy = streets.busy(seed)
   close_up = Scene { ..busy, camera: Camera { ..busy.camera, lens: 300.0 } }
-  scene = each(street.scene(), busy, close_up, streets.huddle(seed))
+  scene = each(street.scene(), busy, close_up, streets.huddle(seed), streets.hillside(seed))
   underlay = try_to_draw(scene) else return
   grids = (underlay.floor + underlay.walls).map(line => line.stroke)
   for stroke in grids + underlay.edges.map(edge => edge.stroke) {
@@ -308,13 +308,13 @@ test "each face, traced back into the level, is a block's, faces its own way and
   street: Street,
   seed: Int,
 ) {
-  scene = each(street.scene(), streets.busy(seed))
+  scene = each(street.scene(), streets.busy(seed), streets.hillside(seed))
   underlay = try_to_draw(scene) else return
   for face in underlay.faces {
     points = traced(scene, face.shape)
     expect not is_any_hidden(scene, points)
     expect scene.blocks.any(block => {
-      normals_holding(block, points).any(normal => is_parallel(normal, heading(face.facing)))
+      normals_holding(block, points).any(normal => runs_toward(normal, face.facing))
     })
   }
 }
@@ -323,7 +323,7 @@ test "each figure, traced back into the level, stands on its spot and isn't hidd
   street: Street,
   seed: Int,
 ) {
-  scene = each(street.scene(), streets.busy(seed))
+  scene = each(street.scene(), streets.busy(seed), streets.hillside(seed))
   underlay = try_to_draw(scene) else return
   for silhouette in underlay.figures {
     figure = scene.figures.first_where(figure => figure.height == silhouette.height)

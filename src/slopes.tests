@@ -1,0 +1,131 @@
+// Ramps, roofs and stairs, on scenes whose answers were worked out by hand.
+import ./caption
+import ./direction { Direction }
+import ./model { in_level }
+import ./printed { Printed, read_sheet }
+import ./projection { Stroke }
+import ./scene { Mistake, Scene }
+import ./scene_file
+import ./svg
+import ./underlay { Underlay, draw }
+
+data Drawing { scene: Scene, underlay: Underlay, sheet: Printed }
+
+// On A4, a 24 mm lens has a focal length of 178 mm.
+fn drawn(camera: Str, lines: Str) -> Drawing {
+  scene = scene_file.parse("paper a4\ncamera at {camera} lens 24\n{lines}")
+  underlay = draw(scene)
+  Drawing { scene, underlay, sheet: read_sheet(svg.render(scene, underlay)) }
+}
+
+// A stroke's two ends in the level, to a millimetre.
+fn Drawing.ends(self, stroke: Stroke) -> Text {
+  places = [stroke.from, stroke.to].map(spot => {
+    point = in_level(@scene, spot)
+    [point.x, point.y, point.z].map(at => "{(at * 1000.0).round() / 1000.0 + 0.0}").join(",")
+  })
+
+  places.sorted().join(" ")
+}
+
+fn Drawing.grid_lines(self, way: Direction) -> List<Text> {
+  @underlay.walls.filter(line => line.direction == way).map(line => @ends(line.stroke)).sorted()
+}
+
+// The names of the points that come after the level's own.
+fn Drawing.added_points(self) -> List<Text> {
+  @underlay.vanishing_points[3..].map(point => copy caption.key_entry(point).cut(':').0).sorted()
+}
+
+fn Drawing.says(self, entry: Str) -> Bool {
+  @sheet.caption.any(words => words.text.contains(entry))
+}
+
+// How far the only other cross is above the north–south one, in millimetres.
+fn Drawing.rise_of_cross(self) -> Text {
+  [level, slope] = @sheet.crosses else panic("expected two crosses")
+  if level.at.x != slope.at.x { panic("one isn't straight above the other") }
+  (level.at.y - slope.at.y).to_fixed(2)
+}
+
+const ramp = "ramp at 0 0 size 4 12 3"
+const hill = "ramp at 0 0 size 6 40 10"
+const house = "block at 0 0 size 8 6 3\nroof at 0 0 3 size 8 6 2"
+
+test "a ramp's cross is above the level's, and the key gives its pitch and bearing" {
+  drawing = drawn("-3 -8 1.7", ramp)
+  expect drawing.says("Up 14.036° toward 0°: at the cross") and drawing.rise_of_cross() == "44.50"
+}
+
+test "looking downhill from over a ramp, its cross is below the level's" {
+  expect drawn("3 20 6.7 turn 180", hill).rise_of_cross() == "-44.50"
+}
+
+test "a camera is refused within a ramp or a roof, or on it, and nowhere else in its block" {
+  expect drawn(each("3 30 6.7", "3 20 5", "0 20 4"), hill) fails Mistake {
+    line: 3,
+    message: "the camera is inside this ramp",
+  }
+
+  expect drawn(each("4 3 4.9", "4 3 5", "4 5 3.5"), house) fails Mistake {
+    line: 4,
+    message: "the camera is inside this roof",
+  }
+}
+
+test "a camera beside a ridge, or level with the toe of a very thin ramp, is outside" {
+  expect drawn(each("4 1 4", "4 5 4"), house) succeeds
+  expect not drawn("1 -0.5 2", "ramp at 0 0 2 size 2 1000 0.001").underlay.floor.is_empty()
+}
+
+test "a roof has ticks for both slopes, and its level lines meet the gable's upright ones" {
+  drawing = drawn("-9 -10 1.7 turn 50", house)
+  for bearing in [0, 180] {
+    expect drawing.says("Up 33.69° toward {bearing}°")
+    expect drawing.underlay.ticks.all.count(
+      tick => tick.direction == :uphill(33_690, bearing * 1000)
+    ) >= 4
+  }
+
+  expect drawing.grid_lines(direction.east_west)
+    == ["0,0,1 8,0,1", "0,0,2 8,0,2", "0,1,3.667 8,1,3.667", "0,2,4.333 8,2,4.333"]
+  expect drawing.grid_lines(:upright).has("0,1,3 0,1,3.667")
+    and drawing.grid_lines(:upright).has("0,3,3 0,3,5")
+  expect drawing.grid_lines(direction.north_south).has("0,1.5,4 0,4.5,4")
+}
+
+test "a roof's far slope is ruled from the solid's corner, and not from its ridge or its eave" {
+  expect drawn("1 12 6 turn 180 tilt -25", "roof at 0 0 size 2 5.6 2.8")
+      .grid_lines(direction.east_west)
+    == ["0,3,2.6 2,3,2.6", "0,4,1.6 2,4,1.6", "0,5,0.6 2,5,0.6"]
+}
+
+test "slopes share a point if they're parallel, and get none unless a line up them is seen" {
+  others = """
+    ramp at 5 0 size 1 4 1.00001
+    roof at 9 4 size 2 8 1 turn 180
+    ramp at 0 -20 size 1 1 1
+    ramp at -4 2 size 1 2 2 turn -90
+    """
+  expect drawn("4 -10 1.7", "{ramp}\n{others}").added_points()
+    == ["Up 14.036° toward 0°", "Up 14.036° toward 180°", "Up 45° toward 270°"]
+
+  // From behind, a ramp is a wall.
+  expect drawn("2 20 1.7 turn 180", ramp).added_points().is_empty()
+}
+
+test "slopes have a pale tint of their own" {
+  sheet = drawn("-9 -10 9 turn 50 tilt -20", "{house}\nblock at 0 -3 size 2 2 2").sheet
+  expect Set.of(sheet.faces.map(fill => fill.color))
+    == Set.of(["#e2e9f0", "#eff3f7", "#f7f9fb", "#f3ece2"])
+}
+
+test "a slope that two ramps share has the first one's grid" {
+  other = "ramp at 0.5 2.4 0.6 size 3 4 1"
+  expect drawn("2 -6 5 tilt -20", "{ramp}\n{other}").underlay.walls
+    == drawn("2 -6 5 tilt -20", ramp).underlay.walls
+  expect drawn("2 -6 5 tilt -20", "{other}\n{ramp}")
+      .grid_lines(direction.east_west)
+      .filter(line => line.contains(",3,") or line.contains(",3.4,"))
+    == ["0,3,0.75 0.5,3,0.75", "0.5,3.4,0.85 3.5,3.4,0.85", "3.5,3,0.75 4,3,0.75"]
+}
