@@ -1,8 +1,11 @@
 // What's drawn where the faces of two blocks meet.
 import ./convex { Line, Region, overlap }
+import ./direction { Direction }
 import ./face { Edge, Face, skin }
-import ./grid { Surface }
+import ./grid { Axis, Surface }
 import ./solid { Bounds, Solid }
+import ./span { Span }
+import ./view { Vector }
 
 // Faces that are closer than this, in metres, are flush. It's just under the depth at which one
 // would hide the other, so that rounding never leaves a face neither flush nor hidden.
@@ -10,6 +13,9 @@ const flush = skin - overlap
 
 // The cosine of about 1°. Faces that cross at a wider angle are flush for a millimetre or so.
 const same_way = 0.9999
+
+// The sine of 0.001°. A crease that's this close to one of a face's directions runs that way.
+const parallel = 1.745e-5
 
 // Each block's bounds and the faces that it shows, in the scene's order.
 pub type Layout { bounds: List<Bounds>, faces: List<List<Face>> }
@@ -44,25 +50,42 @@ pub fn Neighbour.takes_from(self, face: Face) -> List<Region> {
   if taken.is_clear_of(face.outline.corners) { [] } else { @face.filled_parts(taken) }
 }
 
-// Returns the line along which two faces cut through each other. If one only reaches the other,
+// Returns the lines along which two faces cut through each other. If one only reaches the other,
 // its own edge is there already.
-pub fn crease(one: Face, other: Face) -> Edge? {
-  if one.facing is :uphill(_, _) or other.facing is :uphill(_, _) { return none }
-  if not passes_through(one, other) or not passes_through(other, one) { return none }
+pub fn creases(one: Face, other: Face) -> List<Edge> {
+  if not passes_through(one, other) or not passes_through(other, one) { return [] }
 
-  // They aren't both level, so one is a wall. The other cuts it parallel to one of its sides.
-  (wall, cutter) = if one.facing == :upright { (other, one) } else { (one, other) }
-  Surface { origin, first, second } = wall.surface
-  (along, across) = if (first.way == :upright) == (cutter.facing == :upright) {
-    (second, first)
-  } else {
-    (first, second)
+  // They aren't both level. The crease is measured on one that isn't, along the nearer of its axes.
+  (base, cutter) = if one.facing == :upright { (other, one) } else { (one, other) }
+  Surface { origin, first, second } = base.surface
+  normal = cutter.behind.normal
+  is_along_first = normal.dot(first.direction).abs() < normal.dot(second.direction).abs()
+  (along, across) = if is_along_first { (first, second) } else { (second, first) }
+  distance = -cutter.behind.height(origin) / normal.dot(across.direction)
+  drift = -normal.dot(along.direction) / normal.dot(across.direction)
+  length = drift.hypot(1.0)
+  whole = Line {
+    through: origin + across.direction * distance,
+    along: (along.direction + across.direction * drift) / length,
+    span: Span { from: along.extent.from * length, to: along.extent.to * length },
   }
 
-  distance = -cutter.behind.height(origin) / cutter.behind.normal.dot(across.direction)
-  through = origin + across.direction * distance
-  line = Line { through, along: along.direction, span: along.extent }
-  Edge { line: try line.inside(cutter.layer(-skin, skin)), direction: along.way, is_outline: false }
+  on_both = whole.inside(base.layer(-skin, skin))?.inside(cutter.layer(-skin, skin)) else return []
+  var parts: List<Line> = [on_both]
+  for gap in base.gaps(flush) + cutter.gaps(flush) {
+    var rest = List<Line>()
+    for part in parts { part.outside(gap, edit rest) }
+    parts = rest
+  }
+
+  way = way_among([along, cutter.surface.first, cutter.surface.second], whole.along)
+  parts.map(line => Edge { line, direction: way, is_outline: false })
+}
+
+// A valley between roofs follows none of their axes.
+fn way_among(axes: [Axis], course: Vector) -> Direction? {
+  nearest = try axes.min_by(axis => axis.direction.cross(course).length())
+  if nearest.direction.cross(course).length() < parallel { nearest.way } else { none }
 }
 
 // Whether a face has corners on both sides of another's plane.

@@ -23,7 +23,8 @@ pub data Face {
 // The upright part of a face that's under one slope.
 pub data Strip { front: HalfSpace, back: HalfSpace, top: HalfSpace }
 
-pub data Edge { line: Line, direction: Direction, is_outline: Bool }
+// An edge has no direction if it runs to no vanishing point.
+pub data Edge { line: Line, direction: Direction?, is_outline: Bool }
 
 // Whether a face is turned to the camera.
 pub fn is_shown(behind: HalfSpace) -> Bool { behind.offset < -edge_on }

@@ -138,7 +138,13 @@ fn border_between(scene: Scene, from: Point, to: Point) -> Point? {
 
 // This knows nothing of edges or creases. It only follows what's seen across the picture.
 test "wherever one face gives way to another, a line parts them" (street: Street, seed: Int) {
-  scene = each(street.scene(), streets.busy(seed), streets.huddle(seed))
+  scene = each(
+    street.scene(),
+    streets.busy(seed),
+    streets.huddle(seed),
+    streets.hillside(seed),
+    streets.rooftops(seed),
+  )
   underlay = try_to_draw(scene) else return
   for probe in probes(scene) {
     for way in [vec2(0.5, 0.0), vec2(0.0, 0.4)] {

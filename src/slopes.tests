@@ -32,6 +32,10 @@ fn Drawing.grid_lines(self, way: Direction) -> List<Text> {
   @underlay.walls.filter(line => line.direction == way).map(line => @ends(line.stroke)).sorted()
 }
 
+fn Drawing.edges(self, way: Direction?) -> List<Text> {
+  @underlay.edges.filter(edge => edge.direction == way).map(edge => @ends(edge.stroke)).sorted()
+}
+
 // The names of the points that come after the level's own.
 fn Drawing.added_points(self) -> List<Text> {
   @underlay.vanishing_points[3..].map(point => copy caption.key_entry(point).cut(':').0).sorted()
@@ -128,4 +132,35 @@ test "a slope that two ramps share has the first one's grid" {
       .grid_lines(direction.east_west)
       .filter(line => line.contains(",3,") or line.contains(",3.4,"))
     == ["0,3,0.75 0.5,3,0.75", "0.5,3.4,0.85 3.5,3.4,0.85", "3.5,3,0.75 4,3,0.75"]
+}
+
+test "the valleys between two roofs are black, and get no point" {
+  drawing =
+    drawn("4 -14 12 turn 5 tilt -35", "roof at 0 0 size 12 6 3\nroof at 4 3 size 7 4 2 turn 90")
+  expect drawing.edges(none) == ["4,0,0 6,2,2", "6,2,2 8,0,0"]
+  expect drawing.sheet.edges.count(line => line.color == "#000000") == 2
+  expect drawing.added_points() == ["Up 45° toward 0°", "Up 45° toward 270°", "Up 45° toward 90°"]
+}
+
+test "a chimney's creases run along the roof and up it, unless it's turned" {
+  (camera, roof) = ("-4 -9 6 turn 30 tilt -15", "roof at 0 0 size 8 6 3")
+  square = drawn(camera, "{roof}\nblock at 2 1 size 1 1 4")
+  expect square.edges(direction.east_west).has("2,1,1 3,1,1")
+  expect square.edges(:uphill(45_000, 0)).has("2,1,1 2,2,2") and square.edges(none).is_empty()
+  expect drawn(camera, "{roof}\nblock at 2 1 size 1 1 4 turn 45")
+    .edges(none)
+    .has("2,1,1 2.707,0.293,0.293")
+}
+
+// The turned ramp rises 1 in 1 at 60° to the other, so it rises 1 in 2 northward, as that does.
+test "a crease between slopes that runs straight up one of them has that one's point" {
+  lines: List<Text> = ["ramp at 0 0 size 9 6 3", "ramp at 0.5 2.598076211 size 6 6 6 turn 60"]
+  drawing = drawn("-2 -9 9 tilt -30", each(lines, lines.reversed()).join("\n"))
+  expect drawing.edges(:uphill(26_565, 0)).has("2,0,0 2,3.464,1.732")
+}
+
+test "a crease across a gable stops at the slopes" {
+  drawing = drawn("-9 3 5 turn 90 tilt -20", "roof at 0 0 size 8 6 3\nblock at -2 -1 size 3 8 1")
+  expect drawing.edges(direction.north_south).filter(edge => edge.starts_with("0,"))
+    == ["0,1,1 0,5,1"]
 }

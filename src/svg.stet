@@ -7,7 +7,7 @@ import ./paper { Point, Rect }
 import ./projection { Shape, Stroke }
 import ./scene { Scene }
 import ./ticks { Tick }
-import ./underlay { GridStroke, Patch, Silhouette, Underlay }
+import ./underlay { EdgeStroke, GridStroke, Patch, Silhouette, Underlay }
 
 const ink = "#3c4654"
 
@@ -20,11 +20,14 @@ const horizon_ink = "#e08a1e"
 // north-south and upright.
 const level_inks: List<Text> = ["#c4553f", "#3c8c5a", "#3e68ad"]
 
-// Turned blocks' points take these in turn.
+// The points of turned blocks and of slopes take these in turn.
 const turned_inks: List<Text> = [
   "#8e5bb5", "#1f9a9a", "#a0742c", "#c75a9e", "#7f8f24", "#5a5f6b",
   "#0032f0", "#e6005a", "#780096", "#6e3c28", "#3c460a", "#820a3c",
 ]
+
+// A crease that runs to no vanishing point is black.
+const valley_ink = "#000000"
 
 // A sheet with more vanishing points than this repeats their colors.
 pub const ink_count = level_inks.size + turned_inks.size
@@ -109,12 +112,16 @@ fn face_layer(faces: [Patch]) -> Html {
 fn edge_layer(underlay: Underlay) -> Html {
   var parts = List<Html>()
   for index, point in underlay.vanishing_points {
-    edges = underlay.edges.filter(edge => edge.direction == point.direction)
-    pen = Pen { color: point_ink(index), width: 0.32 }
-    parts.push(path(edges.map(edge => edge.stroke), pen))
+    parts.push(edge_paths(underlay.edges, point.direction, point_ink(index)))
   }
 
+  parts.push(edge_paths(underlay.edges, none, valley_ink))
   layer("edges", parts)
+}
+
+fn edge_paths(all: [EdgeStroke], way: Direction?, color: Str) -> Html {
+  edges = all.filter(edge => edge.direction == way)
+  path(edges.map(edge => edge.stroke), Pen { color, width: 0.32 })
 }
 
 fn vanishing_layer(underlay: Underlay) -> Html {

@@ -2,7 +2,8 @@
 import colors { Color }
 import vectors { vec2, vec3 }
 import ./model {
-  Triple, focal_length, heading, in_level, is_behind, is_on_grid, is_ruled_on, ray, vanishing_place,
+  Triple, focal_length, heading, in_level, is_behind, is_on_grid, is_ruled_on, normals_holding, ray,
+  runs_toward, vanishing_place,
 }
 import ./paper { Paper }
 import ./printed { Fill, Printed, read_sheet }
@@ -193,11 +194,38 @@ test "a vanishing point's cross or ticks, its edges and its entry in the key sha
   expect Set.of(colors.values()).size == min(colors.size, 15)
   expect colors.values()[3..].all(color => not colors.values()[..3].has(color))
   for color in colors.values() {
-    edges = underlay.edges.filter(edge => colors[edge.direction] == color)
+    edges = underlay.edges.filter(edge => edge.direction is some(way) and colors[way] == color)
     expect are_lines_of(
       sheet.edges.filter(line => line.color == color),
       edges.map(edge => edge.stroke),
     )
+  }
+}
+
+// This goes by where each printed line lies in the level, and not by the direction that it's given.
+test "each line that runs straight up a slope aims at that slope's point, and has its colour" (
+  seed: Int,
+) {
+  scene = each(streets.hillside(seed), streets.rooftops(seed))
+  underlay = try_to_draw(scene) else return
+  edges = read_sheet(render(scene, underlay)).edges
+  for stroke in underlay.walls.map(line => line.stroke) + underlay.edges.map(edge => edge.stroke) {
+    (from, to) = (in_level(scene, stroke.from), in_level(scene, stroke.to))
+    course = (to - from).normalize_or_zero()
+    is_up_slope = scene.blocks.flat_map(block => normals_holding(block, [from, to])).any(normal => {
+      0.0 < normal.z < 1.0
+        and normal.cross(course).z.abs() < 1e-7
+        and normal.dot(course).abs() < 1e-7
+    })
+
+    if not is_up_slope { continue }
+    index = underlay.vanishing_points.find_where(point => runs_toward(course, point.direction))
+      else panic("no point for {course}")
+    if underlay.edges.any(edge => edge.stroke == stroke) {
+      expect edges.any(line => {
+        is_line_of(line, stroke.from.at, stroke.to.at) and line.color == point_ink(index)
+      })
+    }
   }
 }
 

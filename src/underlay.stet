@@ -15,7 +15,7 @@ import ./vanishing { VanishingPoint }
 import ./view { Vector, View }
 
 pub data GridStroke { stroke: Stroke, weight: Weight, direction: Direction }
-pub data EdgeStroke { stroke: Stroke, direction: Direction }
+pub data EdgeStroke { stroke: Stroke, direction: Direction? }
 pub data Patch { shape: Shape, facing: Direction }
 
 pub data Silhouette { shapes: List<Shape>, height: Length }
@@ -66,12 +66,14 @@ spec fn Underlay.has_point_for(self, way: Direction) -> Bool {
 
 pub fn draw(scene: Scene) -> Underlay {
   // The level's three directions have a vanishing point, and so has every edge and wall line
-  // that's drawn.
+  // that's drawn, except for a crease that has no direction.
   claim if succeeds {
     result.has_point_for(direction.east_west)
       and result.has_point_for(direction.north_south)
       and result.has_point_for(:upright)
-      and every edge in result.edges { result.has_point_for(edge.direction) }
+      and every edge in result.edges {
+        if edge.direction is some(way) { result.has_point_for(way) }
+      }
       and every line in result.walls { result.has_point_for(line.direction) }
   }
 
@@ -145,7 +147,8 @@ pub fn draw(scene: Scene) -> Underlay {
     underlay.add_figure(figure_sight, figure, figures[..index], scene.camera.at)
   }
 
-  drawn = underlay.edges.map(edge => edge.direction) + underlay.walls.map(line => line.direction)
+  drawn =
+    underlay.edges.filter_map(edge => edge.direction) + underlay.walls.map(line => line.direction)
   underlay.vanishing_points =
     with_level_directions(drawn).map(way => vanishing.locate(way, view, scene.paper.sheet()))
   underlay.ticks = ticks.place(underlay.vanishing_points, view.frame) catch _ {
@@ -165,7 +168,8 @@ table named(form: Form) -> Str {
   :roof => "this roof"
 }
 
-// The level's own three directions come first, and then those of any turned blocks that are seen.
+// The level's own three directions come first, and then those of any turned blocks and slopes that
+// are seen.
 fn with_level_directions(drawn: [Direction]) -> List<Direction> {
   claim result.has(direction.east_west)
     and result.has(direction.north_south)
@@ -218,9 +222,7 @@ fn Underlay.add_block(
     @walls.append(rule(sight.with_shadows(unruled), face.surface, spacing))
     for neighbour in neighbours {
       // The later of two blocks draws their crease.
-      if neighbour.is_earlier and contact.crease(face, neighbour.face) is some(crease) {
-        edges.push(crease)
-      }
+      if neighbour.is_earlier { edges.append(contact.creases(face, neighbour.face)) }
     }
   }
 

@@ -93,9 +93,9 @@ test "walls that cross at a thousandth of a degree have one grid where they're f
 }
 
 // The edges that are on no one block's own edge, each as its ends in the level and its direction.
-fn creases(lines: Str) -> List<(Text, Direction)> {
+fn creases(lines: Str) -> List<(Text, Direction?)> {
   scene = scene_file.parse(lines)
-  var found = List<(Text, Direction)>()
+  var found = List<(Text, Direction?)>()
   for edge in (try_to_draw(scene) else panic("the camera is outside")).edges {
     points = [edge.stroke.from, edge.stroke.to].map(spot => in_level(scene, spot))
     if scene.blocks.any(block => sides_holding(block, points).size == 2) { continue }
@@ -249,11 +249,22 @@ fn traced(scene: Scene, shape: Shape) -> List<Triple> {
   shape.corners.map(spot => in_level(scene, spot))
 }
 
+// Whether a line in a face is square to the face's level lines.
+fn is_straight_up(course: Triple, normal: Triple) -> Bool {
+  normal.xy().cross(course.xy()).abs() < 1e-9
+}
+
 test "each edge, traced back into the level, is where faces meet, runs its way and isn't hidden" (
   street: Street,
   seed: Int,
 ) {
-  scene = each(street.scene(), streets.busy(seed), streets.huddle(seed))
+  scene = each(
+    street.scene(),
+    streets.busy(seed),
+    streets.huddle(seed),
+    streets.hillside(seed),
+    streets.rooftops(seed),
+  )
   underlay = try_to_draw(scene) else return
   for edge in underlay.edges {
     points = [edge.stroke.from, edge.stroke.to].map(spot => in_level(scene, spot))
@@ -262,8 +273,13 @@ test "each edge, traced back into the level, is where faces meet, runs its way a
     // The two faces may be one block's or two blocks', but they aren't flush.
     normals = scene.blocks.flat_map(block => normals_holding(block, points))
     expect normals.any(one => normals.any(other => {
-      not is_parallel(one, other)
-        and runs_toward(one.cross(other).normalize_or_zero(), edge.direction)
+      course = one.cross(other).normalize_or_zero()
+      not is_parallel(one, other) and match edge.direction {
+        some(way) => runs_toward(course, way)
+        none => course.z.abs() > 1e-9
+          and not is_straight_up(course, one)
+          and not is_straight_up(course, other)
+      }
     }))
   }
 }
@@ -286,7 +302,7 @@ test "each wall line, traced back into the level, is ruled by the first block wi
   }
 }
 
-test "each line that's drawn, traced back into the level, runs to one of the vanishing points" (
+test "each line but a valley, traced back into the level, runs to one of the vanishing points" (
   street: Street,
   seed: Int,
 ) {
@@ -296,7 +312,8 @@ test "each line that's drawn, traced back into the level, runs to one of the van
   scene = each(street.scene(), busy, close_up, streets.huddle(seed), streets.hillside(seed))
   underlay = try_to_draw(scene) else return
   grids = (underlay.floor + underlay.walls).map(line => line.stroke)
-  for stroke in grids + underlay.edges.map(edge => edge.stroke) {
+  colored = underlay.edges.filter(edge => edge.direction is not none)
+  for stroke in grids + colored.map(edge => edge.stroke) {
     along = (in_level(scene, stroke.to) - in_level(scene, stroke.from)).normalize_or_zero()
     expect underlay.vanishing_points.any(
       point => along.cross(heading(point.direction)).length() < 1e-5
