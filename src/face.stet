@@ -20,7 +20,7 @@ pub data Face {
   strips: List<Strip> = [],
 }
 
-// The upright part of a face that's under one slope.
+// The upright part of a face that's under one slope or tread.
 pub data Strip { front: HalfSpace, back: HalfSpace, top: HalfSpace }
 
 // An edge has no direction if it runs to no vanishing point.

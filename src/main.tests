@@ -77,6 +77,7 @@ const scene_lines = [
   "block at 0 9 size 1 1 1",
   "ramp at 0 9 size 1 1 1",
   "roof at 0 0 3 size 8 6 2",
+  "stairs at 0 9 size 1 1 1 steps 5",
   "figure at 0 5",
 ]
 

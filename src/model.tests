@@ -105,15 +105,35 @@ fn sides_of(block: Block) -> List<Side> {
       (start, up * block.depth - north * 2.0 * block.height),
       (north * block.depth, up * block.depth + north * 2.0 * block.height),
     ]
+    :stairs(_) => [(end, north)]
   }
 
-  ([(start, -east), (end, east), (start, -up)] + others).map(
-    ((point, outward)) => side_through(point, outward, block)
-  )
+  planes: List<(Triple, Triple)> = [(start, -east), (end, east), (start, -up)]
+  (planes + others).map(((point, outward)) => side_through(point, outward, block))
+    + risers_and_treads(block)
+}
+
+// Where a step's riser ends and its tread begins, at the west side. The first step is 0.
+pub fn nose_of(block: Block, count: Int, step: Int) -> Triple {
+  vec3(0.0, F64(step) * block.depth / F64(count), F64(step + 1) * block.height / F64(count))
+}
+
+fn risers_and_treads(block: Block) -> List<Side> {
+  :stairs(count) = block.form else return []
+  (across, going, rise) =
+    (axes[0] * block.width, axes[1] * block.depth / F64(count), axes[2] * block.height / F64(count))
+  List.filled_by(count, step => nose_of(block, count, step)).flat_map(nose => [
+    Side { normal: -axes[1], offset: -nose.y, low: nose - rise, high: nose + across },
+    Side { normal: axes[2], offset: nose.z, low: nose, high: nose + across + going },
+  ])
 }
 
 // Convex parts that fill a block, each as the sides that it's behind.
-pub fn parts_of(block: Block) -> List<List<Side>> { [sides_of(block)] }
+pub fn parts_of(block: Block) -> List<List<Side>> {
+  sides = sides_of(block)
+  :stairs(count) = block.form else return [sides]
+  List.filled_by(count, step => sides[..4] + sides[4 + 2 * step..6 + 2 * step])
+}
 
 // The ends of each edge, in the level.
 pub fn edges_of(block: Block) -> List<(Triple, Triple)> {
@@ -122,6 +142,7 @@ pub fn edges_of(block: Block) -> List<(Triple, Triple)> {
     :box => [(0.0, height), (depth, height)]
     :ramp => [(depth, height)]
     :roof => [(depth / 2.0, height)]
+    :stairs(_) => risers_and_treads(block).map(side => (side.high.y, side.high.z))
   }
 
   west = (top + [(depth, 0.0), (0.0, 0.0)]).map(((y, z)) => {
@@ -168,9 +189,13 @@ pub fn runs_toward(way: Triple, direction: Direction) -> Bool {
 }
 
 // Whether a point is in a face that's square to `normal`, of a block before the one at `index`.
+// A face that butts against that one still shows for 0.01 mm inside its edges.
 pub fn is_on_earlier_face(scene: Scene, index: Int, normal: Triple, point: Triple) -> Bool {
   scene.blocks[..index].any(block => {
-    normals_holding(block, [point], 1e-8).any(other => is_parallel(other, normal))
+    normals_holding(block, [point], 1e-8).any(other => {
+      is_parallel(other, normal)
+        and (other.dot(normal) > 0.0 or sides_holding(block, [point]).size == 1)
+    })
   })
 }
 

@@ -2,8 +2,7 @@
 import vectors { vec2, vec3 }
 import ./model {
   Entry, Side, Triple, edges_of, entry_into, entry_into_part, in_block, in_picture,
-  is_on_earlier_face, is_parallel, normals_holding, parts_of, ray, runs_toward, sides_holding,
-  turned_with,
+  is_on_earlier_face, is_parallel, normals_holding, parts_of, ray, runs_toward, turned_with,
 }
 import ./paper { Point }
 import ./projection { Shape, Stroke }
@@ -168,7 +167,14 @@ test "wherever one face gives way to another, a line parts them" (street: Street
 
 // Lines that run `along` the floor or a block's face, and are counted `across` it from `origin`. A
 // step across it goes a metre along `counted`, which on a slope is level.
-data Ruling { origin: Triple, along: Triple, across: Triple, counted: Triple, block: Int? }
+data Ruling {
+  origin: Triple,
+  normal: Triple,
+  along: Triple,
+  across: Triple,
+  counted: Triple,
+  block: Int?,
+}
 
 // Returns the point where a ray ends, and the two sets of lines on the surface there.
 fn rulings_at(scene: Scene, way: Triple) -> (Triple, [Ruling; 2])? {
@@ -181,7 +187,7 @@ fn rulings_at(scene: Scene, way: Triple) -> (Triple, [Ruling; 2])? {
       along = normal.cross(counted).normalize_or_zero()
       aside = along.cross(normal)
       across = aside / aside.dot(counted)
-      Ruling { origin: block.at.vector(), along, across, counted, block: index }
+      Ruling { origin: block.at.vector(), normal, along, across, counted, block: index }
     }) else panic("a face has two")
 
     return (eye + way * entry.steps, [one, other])
@@ -189,22 +195,30 @@ fn rulings_at(scene: Scene, way: Triple) -> (Triple, [Ruling; 2])? {
 
   if way.z > -1e-3 { return none }
   (east, north) = (vec3(1.0, 0.0, 0.0), vec3(0.0, 1.0, 0.0))
-  one = Ruling { origin: Triple.zero(), along: east, across: north, counted: north, block: none }
+  one = Ruling {
+    origin: Triple.zero(),
+    normal: east.cross(north),
+    along: east,
+    across: north,
+    counted: north,
+    block: none,
+  }
+
   (eye - way * (eye.z / way.z), [one, Ruling { ..one, along: north, across: east, counted: east }])
 }
 
 // A wall's lines stop at its edges and at an earlier block's face, and there's none along an edge.
 fn Ruling.reaches(self, scene: Scene, point: Triple) -> Bool {
   index = @block else return true
-  if is_on_earlier_face(scene, index, @along.cross(@across), point) { return false }
-  sides_holding(scene.blocks[index], [point]).size == 1
+  if is_on_earlier_face(scene, index, @normal, point) { return false }
+  normals_holding(scene.blocks[index], [point]) == [@normal]
 }
 
 // How many faces of other blocks pass through a piece of a line. Each may have its own line there.
 fn Ruling.crossing_faces(self, scene: Scene, ends: [Triple]) -> Int {
   if @block is none { return 0 }
   scene.blocks.count(block => {
-    normals_holding(block, ends, 1e-8).any(normal => not is_parallel(normal, @along.cross(@across)))
+    normals_holding(block, ends, 1e-8).any(normal => not is_parallel(normal, @normal))
   })
 }
 

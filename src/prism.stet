@@ -5,7 +5,7 @@ import ./direction { Direction }
 import ./face { Edge, Face, Strip, is_shown }
 import ./grid { Axis, Surface }
 import ./paper { Point }
-import ./scene { Block }
+import ./scene { Block, Steps }
 import ./span { Span }
 import ./view { Vector }
 
@@ -62,7 +62,9 @@ fn Panel.new(frame: Frame, from: Point, to: Point) -> Panel {
   Panel { from, to, origin: frame.point(origin), along, facing, behind }
 }
 
-pub type Prism { frame: Frame, panels: List<Panel> }
+// A shadow has to be convex. So stairs cast theirs by `steps`, which are boxes that each reach from
+// a nose to the back and the bottom. They overlap, and leave no seam for anything to show through.
+pub type Prism { frame: Frame, panels: List<Panel>, steps: List<Prism> = [] }
 
 // Returns none for a block that's full.
 pub fn of(block: Block, frame: Frame) -> Prism? {
@@ -71,9 +73,22 @@ pub fn of(block: Block, frame: Frame) -> Prism? {
     :box => return none
     :ramp => [vec2(depth, height)]
     :roof => [vec2(depth / 2.0, height)]
+    :stairs(count) => return stairs(frame, vec2(depth, height), count)
   }
 
   Prism(frame, [vec2(0.0, 0.0)] + skyline + [vec2(depth, 0.0)])
+}
+
+fn stairs(frame: Frame, size: Point, count: Steps) -> Prism {
+  var corners = List<Point>(), steps = List<Prism>()
+  for step in 0..count {
+    foot = size * (F64(step) / F64(count))
+    nose = vec2(foot.x, size.y * (F64(step + 1) / F64(count)))
+    corners.extend([foot, nose])
+    steps.push(Prism(frame, [vec2(nose.x, 0.0), nose, vec2(size.x, nose.y), vec2(size.x, 0.0)]))
+  }
+
+  Prism { ..Prism(frame, corners + [size, vec2(size.x, 0.0)]), steps }
 }
 
 // The profile's corners go from front to back over its top.
@@ -150,9 +165,12 @@ fn Prism.shown_sides(self) -> List<HalfSpace> {
   )
 }
 
-pub fn Prism.holds_camera(self) -> Bool { @shown_sides().is_empty() }
+pub fn Prism.holds_camera(self) -> Bool {
+  @shown_sides().is_empty() or @steps.any(step => step.holds_camera())
+}
 
 pub fn Prism.shadows(self, hides_surface: Bool) -> List<Region> {
+  if not @steps.is_empty() { return @steps.flat_map(step => step.shadows(hides_surface)) }
   shown = @shown_sides()
   if shown.is_empty() { return [] }  // It's very thin, and the camera sees it edge on.
   var total: Point = Point.zero()

@@ -8,6 +8,7 @@ import ./paper { Paper }
 pub type Coordinate = F64 where -1_000_000.0 <= it <= 1_000_000.0
 pub type Elevation = F64 where 0.0 <= it <= 1_000_000.0
 pub type Length = F64 where 0.001 <= it <= 1_000_000.0
+pub type Steps = Int where 2 <= it <= 200
 pub type Angle = F64 where -360.0 <= it <= 360.0
 pub type Tilt = F64 where -90.0 <= it <= 90.0
 
@@ -27,9 +28,9 @@ pub data Camera {
   lens: Lens = 35.0,
 }
 
-// How much of its block a solid fills. Before it's turned, a ramp rises northward, and a roof's
-// ridge runs east.
-pub type Form = box | ramp | roof
+// How much of its block a solid fills. Before it's turned, ramps and stairs rise northward, and a
+// roof's ridge runs east.
+pub type Form = box | ramp | roof | stairs(Steps)
 
 // A box, or a solid that fills part of one. Before it's turned about `at`, that's its bottom
 // south-west corner, its width runs east and its depth north. `line` is its line in the scene file.

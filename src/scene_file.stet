@@ -2,7 +2,7 @@
 import ./paper { Format, Orientation, Paper }
 import ./scene {
   Angle, Block, Camera, Coordinate, Elevation, Figure, Form, Length, Lens, Mistake, Place, Scene,
-  Tilt,
+  Steps, Tilt,
 }
 
 // A mistake whose line isn't known yet.
@@ -36,7 +36,9 @@ pub fn parse(text: Str) -> Scene {
   Scene { title, paper, camera: camera else fail no_camera, spacing, blocks, figures }
 }
 
-const keywords: List<Text> = ["title", "paper", "camera", "grid", "block", "ramp", "roof", "figure"]
+const keywords: List<Text> = [
+  "title", "paper", "camera", "grid", "block", "ramp", "roof", "stairs", "figure",
+]
 
 // Whether any line begins as a scene's would. The rest may be unfinished, or have mistakes.
 pub fn has_scene_line(text: Str) -> Bool {
@@ -52,9 +54,10 @@ fn Draft.add(edit self, keyword: Str, words: [Str], line: Int) {
     "paper" => @paper = read_paper(words)
     "camera" => @camera = read_camera(words)
     "grid" => @spacing = read_spacing(words)
-    "block" => @blocks.push(read_block(words, :box, line))
-    "ramp" => @blocks.push(read_block(words, :ramp, line))
-    "roof" => @blocks.push(read_block(words, :roof, line))
+    "block" => @blocks.push(read_block(Fields(words, block_fields), :box, line))
+    "ramp" => @blocks.push(read_block(Fields(words, block_fields), :ramp, line))
+    "roof" => @blocks.push(read_block(Fields(words, block_fields), :roof, line))
+    "stairs" => @blocks.push(read_stairs(words, line))
     "figure" => @figures.push(read_figure(words, line))
     else => {
       others = keywords[..keywords.size - 1].join(", ")
@@ -110,8 +113,9 @@ fn read_camera(words: [Str]) -> Camera {
   }
 }
 
-fn read_block(words: [Str], form: Form, line: Int) -> Block {
-  fields = Fields(words, ["at", "size", "turn"])
+const block_fields = ["at", "size", "turn"]
+
+fn read_block(fields: Fields, form: Form, line: Int) -> Block {
   some([width, depth, height]) =
     fields.numbers.get("size") else fail complaint("expected `size WIDTH DEPTH HEIGHT`")
   Block {
@@ -123,6 +127,22 @@ fn read_block(words: [Str], form: Form, line: Int) -> Block {
     form,
     line,
   }
+}
+
+fn read_stairs(words: [Str], line: Int) -> Block {
+  fields = Fields(words, ["at", "size", "steps", "turn"])
+  number = fields.number("steps") else fail complaint("expected `steps N`")
+  bad_count = complaint("`steps` has to be a whole number from 2 to 200")
+  if number != number.floor() { fail bad_count }
+  steps = Steps.of(number.to_int() else fail bad_count) else fail bad_count
+  stairs = read_block(fields, :stairs(steps), line)
+
+  // Dividing the size instead could round a step of just 1 mm to less.
+  if min(stairs.depth, stairs.height) < number / 1000.0 {
+    fail complaint("each step has to be at least 0.001 high and deep")
+  }
+
+  stairs
 }
 
 fn read_figure(words: [Str], line: Int) -> Figure {

@@ -164,3 +164,36 @@ test "a crease across a gable stops at the slopes" {
   expect drawing.edges(direction.north_south).filter(edge => edge.starts_with("0,"))
     == ["0,1,1 0,5,1"]
 }
+
+// Each step is 1 m deep and 0.5 m high, so that grid lines fall on its edges.
+const flight = "stairs at 0 0 size 2 3 1.5 steps 3"
+
+test "the side of stairs is one face, whose grid lines run unbroken and stop at its edges" {
+  drawing = drawn("-6 1.5 0.25 turn 90", "{flight}\ngrid 0.5")
+  expect drawing.grid_lines(direction.north_south) == ["0,1,0.5 0,3,0.5", "0,2,1 0,3,1"]
+  expect drawing.grid_lines(:upright).filter(line => line.starts_with("0,"))
+    == ["0,0.5,0 0,0.5,0.5", "0,1,0 0,1,0.5", "0,1.5,0 0,1.5,1", "0,2,0 0,2,1", "0,2.5,0 0,2.5,1.5"]
+  expect drawing.edges(:upright).filter(edge => edge.starts_with("0,"))
+    == ["0,0,0 0,0,0.5", "0,1,0.5 0,1,1", "0,2,1 0,2,1.5", "0,3,0 0,3,1.5"]
+}
+
+test "treads and risers are ruled from the corner of the stairs" {
+  expect drawn("1 -4 4 tilt -30", "{flight}\ngrid 0.8").grid_lines(direction.east_west)
+    == ["0,0.8,0.5 2,0.8,0.5", "0,1,0.8 2,1,0.8", "0,1.6,1 2,1.6,1", "0,2.4,1.5 2,2.4,1.5"]
+}
+
+test "a camera is refused within stairs or on them, and not over a tread" {
+  expect drawn(each("1 0.5 0.4", "1 1 0.5", "1 1 0.7", "1 2.5 1.5"), flight) fails Mistake {
+    line: 3,
+    message: "the camera is inside these stairs",
+  }
+
+  expect drawn(each("1 0.5 0.6", "1 1.9 1.4"), flight) succeeds
+}
+
+test "a crease in the side of stairs runs unbroken, and isn't drawn over a step's own edge" {
+  edges = drawn("-6 1.5 3 turn 90 tilt -20", "{flight}\nblock at -2 -1 size 3 5 0.5")
+    .edges(direction.north_south)
+  expect edges.filter(edge => edge.starts_with("0,"))
+    == ["0,0,0.5 0,1,0.5", "0,1,0.5 0,3,0.5", "0,1,1 0,2,1", "0,2,1.5 0,3,1.5"]
+}

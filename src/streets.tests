@@ -124,7 +124,7 @@ pub fn huddle(seed: Int) -> Scene {
 fn with_any_forms(scene: Scene, seed: Int) -> Scene {
   var rng = random.new(~seed)
   blocks = scene.blocks.map(block => {
-    forms: List<Form> = [:box, :ramp, :roof]
+    forms: List<Form> = [:box, :ramp, :roof, :stairs(rng.between(2, 6))]
     Block { ..block, form: forms[rng.below(forms.size)] }
   })
 

@@ -163,9 +163,10 @@ pub fn draw(scene: Scene) -> Underlay {
 }
 
 table named(form: Form) -> Str {
-  :box  => "this block"
-  :ramp => "this ramp"
-  :roof => "this roof"
+  :box       => "this block"
+  :ramp      => "this ramp"
+  :roof      => "this roof"
+  :stairs(_) => "these stairs"
 }
 
 // The level's own three directions come first, and then those of any turned blocks and slopes that
