@@ -48,6 +48,8 @@ pub data Line { through: Vector, along: Vector, span: Span }
 
 pub fn Line.at(self, distance: F64) -> Vector { @through + @along * distance }
 
+pub fn Line.ends(self) -> List<Vector> { [@at(@span.from), @at(@span.to)] }
+
 // Cutting a line only ever changes its span.
 pub spec fn Line.runs_along(self, whole: Line) -> Bool {
   identical(@through, whole.through) and identical(@along, whole.along)

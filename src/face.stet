@@ -24,7 +24,7 @@ pub data Face {
 pub data Strip { front: HalfSpace, back: HalfSpace, top: HalfSpace }
 
 // An edge has no direction if it runs to no vanishing point.
-pub data Edge { line: Line, direction: Direction?, is_outline: Bool }
+pub data Edge { line: Line, direction: Direction?, is_outline: Bool, is_dashed: Bool = false }
 
 // Whether a face is turned to the camera.
 pub fn is_shown(behind: HalfSpace) -> Bool { behind.offset < -edge_on }

@@ -114,7 +114,7 @@ fn sides_of(block: Block) -> List<Side> {
 }
 
 // Where a step's riser ends and its tread begins, at the west side. The first step is 0.
-pub fn nose_of(block: Block, count: Int, step: Int) -> Triple {
+fn nose_of(block: Block, count: Int, step: Int) -> Triple {
   vec3(0.0, F64(step) * block.depth / F64(count), F64(step + 1) * block.height / F64(count))
 }
 
@@ -157,6 +157,16 @@ pub fn edges_of(block: Block) -> List<(Triple, Triple)> {
   }
 
   edges
+}
+
+// The ends of each pitch line, in the level.
+pub fn pitch_lines_of(block: Block) -> List<(Triple, Triple)> {
+  :stairs(count) = block.form else return []
+  [0.0, size_of(block).x].map(x => {
+    start = block.at.vector() + turned_with(block, axes[0] * x)
+    (first, last) = (nose_of(block, count, 0), nose_of(block, count, count - 1))
+    (start + turned_with(block, first), start + turned_with(block, last))
+  })
 }
 
 fn Side.holds(self, point: Triple, leeway: F64) -> Bool {

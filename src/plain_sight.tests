@@ -2,7 +2,8 @@
 import vectors { vec2, vec3 }
 import ./model {
   Entry, Side, Triple, edges_of, entry_into, entry_into_part, in_block, in_picture,
-  is_on_earlier_face, is_parallel, normals_holding, parts_of, ray, runs_toward, turned_with,
+  is_on_earlier_face, is_parallel, normals_holding, parts_of, pitch_lines_of, ray, runs_toward,
+  turned_with,
 }
 import ./paper { Point }
 import ./projection { Shape, Stroke }
@@ -97,7 +98,7 @@ test "each part of the picture shows the face that its ray meets first, or none"
   }
 }
 
-test "each edge is drawn wherever it's in plain sight" (street: Street, seed: Int) {
+test "each edge and pitch line is drawn wherever it's in plain sight" (street: Street, seed: Int) {
   scene = each(
     street.scene(),
     streets.busy(seed),
@@ -107,7 +108,7 @@ test "each edge is drawn wherever it's in plain sight" (street: Street, seed: In
   )
   underlay = try_to_draw(scene) else return
   for block in scene.blocks {
-    for (from, to) in edges_of(block) {
+    for (from, to) in edges_of(block) + pitch_lines_of(block) {
       for share in [0.01, 0.2, 0.4, 0.6, 0.8, 0.99] {
         piece = seen_piece(scene, from.mix(to, share), (to - from) * 0.01) else continue
         expect underlay.edges.any(drawn => runs_through(drawn.stroke, piece))

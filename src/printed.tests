@@ -3,7 +3,7 @@
 import vectors { vec2 }
 import ./paper { Point, Rect }
 
-pub data Line { from: Point, to: Point, color: Text, width: F64 }
+pub data Line { from: Point, to: Point, color: Text, width: F64, is_dashed: Bool }
 pub data Fill { outlines: List<List<Point>>, color: Text }
 pub data Cross { at: Point, color: Text }
 
@@ -104,7 +104,7 @@ fn lines_of(row: Str) -> List<Line> {
   (color, width) = (attribute(row, "stroke"), number(attribute(row, "stroke-width")))
   runs_of(row, "").map(run => {
     [from, to] = run else panic("a line has two ends")
-    Line { from, to, color, width }
+    Line { from, to, color, width, is_dashed: row.contains(" stroke-dasharray=") }
   })
 }
 

@@ -64,7 +64,8 @@ fn Panel.new(frame: Frame, from: Point, to: Point) -> Panel {
 
 // A shadow has to be convex. So stairs cast theirs by `steps`, which are boxes that each reach from
 // a nose to the back and the bottom. They overlap, and leave no seam for anything to show through.
-pub type Prism { frame: Frame, panels: List<Panel>, steps: List<Prism> = [] }
+// Their `pitch` is the slope from the first nose to the last, of which only the sides are drawn.
+pub type Prism { frame: Frame, panels: List<Panel>, steps: List<Prism> = [], pitch: Panel? = none }
 
 // Returns none for a block that's full.
 pub fn of(block: Block, frame: Frame) -> Prism? {
@@ -88,7 +89,8 @@ fn stairs(frame: Frame, size: Point, count: Steps) -> Prism {
     steps.push(Prism(frame, [vec2(nose.x, 0.0), nose, vec2(size.x, nose.y), vec2(size.x, 0.0)]))
   }
 
-  Prism { ..Prism(frame, corners + [size, vec2(size.x, 0.0)]), steps }
+  pitch = Panel(frame, corners[1], corners[corners.size - 1])
+  Prism { ..Prism(frame, corners + [size, vec2(size.x, 0.0)]), steps, pitch }
 }
 
 // The profile's corners go from front to back over its top.
@@ -134,7 +136,7 @@ pub fn Prism.faces(self) -> List<Face> {
   })
 }
 
-// Returns each edge of the faces that the camera sees, once.
+// Returns each edge of the faces that the camera sees, once, and any pitch lines.
 pub fn Prism.edges(self) -> List<Edge> {
   var edges = List<Edge>(), before = @panels[@panels.size - 1].behind
   flanks = @flanks()
@@ -145,6 +147,13 @@ pub fn Prism.edges(self) -> List<Edge> {
     }
 
     before = panel.behind
+  }
+
+  if @pitch is some(Panel { origin, along, .. }) {
+    for flank in flanks {
+      line = Line { through: origin + flank.step, along: along.direction, span: along.extent }
+      edges.push(Edge { line, direction: along.way, is_outline: false, is_dashed: true })
+    }
   }
 
   edges

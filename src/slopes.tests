@@ -197,3 +197,25 @@ test "a crease in the side of stairs runs unbroken, and isn't drawn over a step'
   expect edges.filter(edge => edge.starts_with("0,"))
     == ["0,0,0.5 0,1,0.5", "0,1,0.5 0,3,0.5", "0,1,1 0,2,1", "0,2,1.5 0,3,1.5"]
 }
+
+fn Drawing.pitch_lines(self) -> List<Text> {
+  @underlay.edges.filter(edge => edge.is_dashed).map(edge => @ends(edge.stroke)).sorted()
+}
+
+const stairs_and_ramp = "stairs at 0 0 size 2 3 1.5 steps 10\nramp at 3 0 size 2 4 2"
+
+test "pitch lines run from the first nose to the last, and share a cross with a ramp as steep" {
+  drawing = drawn("-2 -5 1.7", stairs_and_ramp)
+
+  // The east one starts outside the picture.
+  expect drawing.pitch_lines() == ["0,0,0.15 0,2.7,1.5", "2,0.333,0.317 2,2.7,1.5"]
+  expect drawing.added_points() == ["Up 26.565° toward 0°"] and drawing.rise_of_cross() == "89.00"
+  dashed = drawing.sheet.edges.filter(line => line.is_dashed)
+  expect dashed.map(line => line.color) == List.filled(2, drawing.sheet.crosses[1].color)
+}
+
+test "stairs get a point from their pitch lines, unless those are hidden" {
+  expect drawn("1 -5 1.7", flight).added_points() == ["Up 26.565° toward 0°"]
+  from_behind = drawn("1 9 0.5 turn 180", flight)
+  expect from_behind.pitch_lines().is_empty() and from_behind.added_points().is_empty()
+}

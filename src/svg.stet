@@ -43,7 +43,7 @@ claim every one in 0..15 {
   every other in 0..one { point_ink(one) != point_ink(other) }
 }
 
-data Pen { color: Text, width: F64 }
+data Pen { color: Text, width: F64, is_dashed: Bool = false }
 
 table grid_pen(weight: Weight) -> Pen {
   :fine   => Pen { color: "#a9c7de", width: 0.13 }
@@ -91,6 +91,10 @@ fn layer(name: Str, parts: [Html]) -> Html { "<g id=\"{name}\">\n{parts}</g>\n" 
 fn path(strokes: [Stroke], pen: Pen) -> Html {
   if strokes.is_empty() { return "" }
   steps = strokes.map(stroke => line_path(stroke.from.at, stroke.to.at)).join("")
+  if pen.is_dashed {
+    return "<path d=\"{steps}\" stroke=\"{pen.color}\" stroke-width=\"{pen.width}\" stroke-dasharray=\"2 1.2\"/>\n"
+  }
+
   "<path d=\"{steps}\" stroke=\"{pen.color}\" stroke-width=\"{pen.width}\"/>\n"
 }
 
@@ -112,16 +116,19 @@ fn face_layer(faces: [Patch]) -> Html {
 fn edge_layer(underlay: Underlay) -> Html {
   var parts = List<Html>()
   for index, point in underlay.vanishing_points {
-    parts.push(edge_paths(underlay.edges, point.direction, point_ink(index)))
+    parts.append(edge_paths(underlay.edges, point.direction, point_ink(index)))
   }
 
-  parts.push(edge_paths(underlay.edges, none, valley_ink))
+  parts.append(edge_paths(underlay.edges, none, valley_ink))
   layer("edges", parts)
 }
 
-fn edge_paths(all: [EdgeStroke], way: Direction?, color: Str) -> Html {
+fn edge_paths(all: [EdgeStroke], way: Direction?, color: Str) -> List<Html> {
   edges = all.filter(edge => edge.direction == way)
-  path(edges.map(edge => edge.stroke), Pen { color, width: 0.32 })
+  [false, true].map(is_dashed => {
+    strokes = edges.filter(edge => edge.is_dashed == is_dashed).map(edge => edge.stroke)
+    path(strokes, Pen { color, width: 0.32, is_dashed })
+  })
 }
 
 fn vanishing_layer(underlay: Underlay) -> Html {

@@ -72,6 +72,10 @@ test "every line and shape is printed whole, where it was worked out, and nothin
   expect are_lines_of(sheet.floor, underlay.floor.map(line => line.stroke))
   expect are_lines_of(sheet.walls, underlay.walls.map(line => line.stroke))
   expect are_lines_of(sheet.edges, underlay.edges.map(edge => edge.stroke))
+  expect are_lines_of(
+    (sheet.floor + sheet.walls + sheet.edges).filter(line => line.is_dashed),
+    underlay.edges.filter(edge => edge.is_dashed).map(edge => edge.stroke),
+  )
   expect are_fills_of(sheet.faces, underlay.faces.map(face => face.shape))
 
   // Their order matters, since a near figure is painted over a far one.

@@ -15,7 +15,7 @@ import ./vanishing { VanishingPoint }
 import ./view { Vector, View }
 
 pub data GridStroke { stroke: Stroke, weight: Weight, direction: Direction }
-pub data EdgeStroke { stroke: Stroke, direction: Direction? }
+pub data EdgeStroke { stroke: Stroke, direction: Direction?, is_dashed: Bool }
 pub data Patch { shape: Shape, facing: Direction }
 
 pub data Silhouette { shapes: List<Shape>, height: Length }
@@ -207,7 +207,11 @@ fn Underlay.add_block(
   }
 
   faces = solid.faces()
-  sight = whole_sight.narrowed_to(faces.flat_map(face => face.outline.corners))
+  var edges = solid.edges()
+
+  // A pitch line is the only edge that can lie beyond the faces that are shown.
+  pitch_ends = edges.filter(edge => edge.is_dashed).flat_map(edge => edge.line.ends())
+  sight = whole_sight.narrowed_to(faces.flat_map(face => face.outline.corners) + pitch_ends)
   seen = faces.map(face => {
     if face.strips.is_empty() { return sight.shapes(face.outline) }
     sight.with_shadows(face.gaps(overlap)).shapes(face.outline)
@@ -215,7 +219,6 @@ fn Underlay.add_block(
 
   // The search is slow in a large level, where most blocks are out of sight.
   neighbours = if seen.all(shapes => shapes.is_empty()) { [] } else { layout.neighbours(place) }
-  var edges = solid.edges()
   for index, face in faces {
     if seen[index].is_empty() { continue }
     @faces.append(seen[index].map(shape => Patch { shape, facing: face.facing }))
@@ -229,7 +232,7 @@ fn Underlay.add_block(
 
   for edge in edges {
     for stroke in sight.strokes(edge.line) {
-      @edges.push(EdgeStroke { stroke, direction: edge.direction })
+      @edges.push(EdgeStroke { stroke, direction: edge.direction, is_dashed: edge.is_dashed })
     }
   }
 }

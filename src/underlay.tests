@@ -1,7 +1,7 @@
 import vectors { vec2 }
 import ./model {
   Triple, heading, in_level, is_any_hidden, is_on_earlier_face, is_on_figure, is_parallel,
-  is_ruled_on, normals_holding, runs_toward, sides_holding,
+  is_ruled_on, normals_holding, pitch_lines_of, runs_toward, sides_holding,
 }
 import ./paper { Rect }
 import ./scene { Block, Camera }
@@ -249,12 +249,16 @@ fn traced(scene: Scene, shape: Shape) -> List<Triple> {
   shape.corners.map(spot => in_level(scene, spot))
 }
 
+fn is_between(point: Triple, from: Triple, to: Triple) -> Bool {
+  (point - from).length() + (to - point).length() < (to - from).length() + 1e-9
+}
+
 // Whether a line in a face is square to the face's level lines.
 fn is_straight_up(course: Triple, normal: Triple) -> Bool {
   normal.xy().cross(course.xy()).abs() < 1e-9
 }
 
-test "each edge, traced back into the level, is where faces meet, runs its way and isn't hidden" (
+test "each edge, traced back, is a pitch line or where faces meet, runs its way and isn't hidden" (
   street: Street,
   seed: Int,
 ) {
@@ -269,6 +273,15 @@ test "each edge, traced back into the level, is where faces meet, runs its way a
   for edge in underlay.edges {
     points = [edge.stroke.from, edge.stroke.to].map(spot => in_level(scene, spot))
     expect not is_any_hidden(scene, points)
+    if edge.is_dashed {
+      expect scene.blocks.flat_map(block => pitch_lines_of(block)).any(((from, to)) => {
+        points.all(point => is_between(point, from, to))
+          and edge.direction is some(way)
+          and runs_toward((to - from).normalize_or_zero(), way)
+      })
+
+      continue
+    }
 
     // The two faces may be one block's or two blocks', but they aren't flush.
     normals = scene.blocks.flat_map(block => normals_holding(block, points))
