@@ -1,4 +1,5 @@
 // Reads a scene file. README.md describes the format.
+import ./footing
 import ./paper { Format, Orientation, Paper }
 import ./scene {
   Angle, Block, Camera, Coordinate, Elevation, Figure, Form, Length, Lens, Mistake, Place, Scene,
@@ -10,6 +11,9 @@ data Complaint { message: Text }
 
 fn complaint(message: Str) -> Complaint { Complaint { message } }
 
+// One who's on top is on the ground until all of the solids have been read.
+data Person { figure: Figure, is_on_top: Bool }
+
 // A scene as far as it has been read.
 data Draft {
   title: Text = "",
@@ -17,7 +21,7 @@ data Draft {
   camera: Camera? = none,
   spacing: Length = 1.0,
   blocks: List<Block> = [],
-  figures: List<Figure> = [],
+  people: List<Person> = [],
   keywords: Set<Text> = Set(),
 }
 
@@ -32,7 +36,8 @@ pub fn parse(text: Str) -> Scene {
   }
 
   no_camera = Mistake { line: none, message: "there's no camera. Add `camera at 0 0 1.6`, say" }
-  Draft { title, paper, camera, spacing, blocks, figures, .. } = take draft
+  Draft { title, paper, camera, spacing, blocks, people, .. } = take draft
+  figures = people.map(person => person.standing_among(blocks))
   Scene { title, paper, camera: camera else fail no_camera, spacing, blocks, figures }
 }
 
@@ -58,7 +63,7 @@ fn Draft.add(edit self, keyword: Str, words: [Str], line: Int) {
     "ramp" => @blocks.push(read_block(Fields(words, block_fields), :ramp, line))
     "roof" => @blocks.push(read_block(Fields(words, block_fields), :roof, line))
     "stairs" => @blocks.push(read_stairs(words, line))
-    "figure" => @figures.push(read_figure(words, line))
+    "figure" => @people.push(read_person(words, line))
     else => {
       others = keywords[..keywords.size - 1].join(", ")
       fail complaint("expected {others} or {keywords[keywords.size - 1]}, but found `{keyword}`")
@@ -145,11 +150,33 @@ fn read_stairs(words: [Str], line: Int) -> Block {
   stairs
 }
 
-fn read_figure(words: [Str], line: Int) -> Figure {
-  fields = Fields(words, ["at", "height"])
+fn read_person(words: [Str], line: Int) -> Person {
+  fields = Fields(words, ["at", "height", "top"])
   plain = Figure { at: fields.place(), line }
-  Figure { ..plain, height: length("height", fields.number("height") else plain.height) }
+  top = fields.numbers.get("top")
+  if top is some(numbers) and (not numbers.is_empty() or fields.numbers["at"].size > 2) {
+    fail complaint("`top` finds the figure's Z, so it can't be given one")
+  }
+
+  height = length("height", fields.number("height") else plain.height)
+  Person { figure: Figure { ..plain, height }, is_on_top: top is not none }
 }
+
+fn Person.standing_among(self, blocks: [Block]) -> Figure {
+  // A figure that's put on top keeps its spot, and stands on the highest surface there.
+  claim if succeeds and @is_on_top {
+    result.at.x == @figure.at.x
+      and result.at.y == @figure.at.y
+      and result.at.z == footing.highest(blocks, @figure.at.x, @figure.at.y)
+  }
+
+  if not @is_on_top { return @figure }
+  z = Elevation.of(footing.highest(blocks, @figure.at.x, @figure.at.y))
+    else fail Mistake { line: @figure.line, message: bad_elevation }
+  Figure { ..@figure, at: Place { ..@figure.at, z } }
+}
+
+const bad_elevation = "Z has to be from 0, the ground, to 1000000"
 
 // The named numbers on a line, such as `at 0 0 1.6 lens 28`, in any order.
 type Fields { numbers: Map<Text, List<F64>> }
@@ -193,6 +220,6 @@ fn Fields.place(self) -> Place {
   Place {
     x: Coordinate.of(x) else fail too_far,
     y: Coordinate.of(y) else fail too_far,
-    z: Elevation.of(z) else fail complaint("Z has to be from 0, the ground, to 1000000"),
+    z: Elevation.of(z) else fail complaint(bad_elevation),
   }
 }

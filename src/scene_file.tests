@@ -46,6 +46,9 @@ test mistake_in {
   "stairs at 0 0 size 1 1 1 steps 201"  => "1: `steps` has to be a whole number from 2 to 200"
   "stairs at 0 0 size 1 1 1 steps 2.5"  => "1: `steps` has to be a whole number from 2 to 200"
   "stairs at 0 0 size 1 1 1 steps 1e30" => "1: `steps` has to be a whole number from 2 to 200"
+  "figure at 0 0 0 top"                 => "1: `top` finds the figure's Z, so it can't be given one"
+  "figure at 0 0 top 2"                 => "1: `top` finds the figure's Z, so it can't be given one"
+  "block at 0 0 top size 1 1 1"         => "1: expected a number or one of at, size, turn, but found `top`"
   "figure at 0 0 height 0"              => "1: `height` has to be from 0.001 to 1000000"
   "lamp at 0 0"                         => "1: expected title, paper, camera, grid, block, ramp, roof, stairs or figure, but found `lamp`"
 }
@@ -64,6 +67,7 @@ test "a damaged scene is read, or refused on a line that it has" (position: u16,
   whole = "title A\npaper a4 portrait\ncamera at 1 2 3 tilt -5\ngrid 2\n"
     + "block at 1 2 3 size 4 5 6 turn 7\nfigure at 8 9 height 1.5 # B\n"
     + "ramp at 0 0 size 1 2 3\nroof at 0 0 size 1 2 3\nstairs at 0 0 size 1 2 3 steps 12\n"
+    + "figure at 1 1 top height 2\n"
   var bytes = copy whole.bytes
   index = Int(position) % bytes.size
   if new_byte is some(byte) { bytes[index] = byte } else { bytes.truncate(index) }

@@ -219,3 +219,18 @@ test "stairs get a point from their pitch lines, unless those are hidden" {
   from_behind = drawn("1 9 0.5 turn 180", flight)
   expect from_behind.pitch_lines().is_empty() and from_behind.added_points().is_empty()
 }
+
+// The height of the lowest and the highest point that's drawn of the only figure.
+fn Drawing.feet_and_crown(self) -> (Text, Text) {
+  [figure] = @underlay.figures else panic("expected one figure")
+  heights = figure.shapes
+    .flat_map(shape => shape.corners.map(spot => in_level(@scene, spot).z))
+    .sorted_by(z => z)
+  (heights[0].to_fixed(3), heights[heights.size - 1].to_fixed(3))
+}
+
+test "a figure on top is drawn standing on the ramp, or on the higher of two steps" {
+  expect drawn("-3 -8 1.7", "figure at 2 6 top\n{ramp}").feet_and_crown() == ("1.500", "3.300")
+  expect drawn("-2 -5 1.7", "{stairs_and_ramp}\nfigure at 1 1.5 top height 1.6").feet_and_crown()
+    == ("0.900", "2.500")
+}
