@@ -120,6 +120,20 @@ test "a scene with too many turns for its ticks is refused, and costs no sheet" 
   })
 }
 
+test "a scene with too many slopes for its ticks is refused, with advice that fits" with scenarios {
+  ramps = List.filled_by(300, index => {
+    "ramp at {index % 20 - 10} 30 {index / 20} size 0.1 0.1 {0.2 + F64(index) / 1000.0}"
+  })
+
+  with_tool(() => {
+    expect run_command("-", input: "{street}paper a4\n{ramps.join("\n")}") == CommandResult {
+      exit_code: 1,
+      stderr: "underlay: there's no room for every vanishing point's ticks. "
+        + "Give more of the solids the same turn and pitch, or use larger paper\n",
+    }
+  })
+}
+
 test "a figure that can't be seen gets a note, and the sheet is still made" with scenarios {
   with_tool(() => {
     expect run_command("-", input: "{street}figure at 0 -5") == CommandResult {
@@ -181,6 +195,39 @@ test "a camera that's inside a block is refused, and no sheet is made" with scen
       }
 
     expect read_file("s.svg") is none
+  })
+}
+
+test "slopes count toward the fifteen colours" with scenarios {
+  count = each(12, 13)
+  ramps = List.filled_by(count, index => "ramp at {index - 6} 20 size 0.5 2 {index + 1}")
+  with_tool(() => {
+    run = run_command("-", input: "{street}{ramps.join("\n")}")
+    expect point_colors(run.stdout).size == 15
+    expect run.stderr == if count == 13 { repeat_note } else { "" }
+  })
+}
+
+test "a camera over a ramp gets a sheet, and one that's within it is refused" with scenarios {
+  hill = "paper a4\nramp at 0 0 size 6 40 10\ncamera turn 180 lens 24"
+  with_tool(() => {
+    expect run_command("- --out s.svg", input: "{hill} at 3 30 6.7") == CommandResult {
+      exit_code: 1,
+      stderr: "underlay: line 2: the camera is inside this ramp\n",
+    }
+
+    expect read_file("s.svg") is none
+    expect run_command("- --out s.svg", input: "{hill} at 3 20 6.7") == CommandResult {}
+  })
+}
+
+test "a file that holds only a ramp, a roof or stairs isn't replaced" with scenarios {
+  kept = "{each("ramp", "roof", "stairs")} at 0 0 3 size 8 6 2\n"
+  with_tool(() => {
+    write_file("roofs.scene", kept)
+    expect run_command("street --out roofs.scene")
+      == CommandResult { exit_code: 2, stderr: "underlay: --out is a scene file\n" }
+    expect read_file("roofs.scene") == kept
   })
 }
 

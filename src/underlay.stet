@@ -152,7 +152,9 @@ pub fn draw(scene: Scene) -> Underlay {
   underlay.vanishing_points =
     with_level_directions(drawn).map(way => vanishing.locate(way, view, scene.paper.sheet()))
   underlay.ticks = ticks.place(underlay.vanishing_points, view.frame) catch _ {
-    advice = "Give more of the blocks the same turn, or use larger paper"
+    has_slopes = underlay.vanishing_points.any(point => point.direction is :uphill(_, _))
+    alike = if has_slopes { "solids the same turn and pitch" } else { "blocks the same turn" }
+    advice = "Give more of the {alike}, or use larger paper"
     fail Mistake {
       line: none,
       message: "there's no room for every vanishing point's ticks. {advice}",
