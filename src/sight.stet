@@ -63,6 +63,8 @@ pub fn Sight.strokes(self, line: Line) -> List<Stroke> {
   for shadow in @shadows {
     invariant every part in parts { part.runs_along(line) }
 
+    // Most shadows miss, and then there's no need for a new list.
+    if parts.all(part => part.inside(shadow) is none) { continue }
     var rest = List<Line>()
     for part in parts { part.outside(shadow, edit rest) }
     if rest.is_empty() { return [] }
@@ -77,6 +79,7 @@ pub fn Sight.strokes(self, line: Line) -> List<Stroke> {
 pub fn Sight.shapes(self, polygon: Polygon) -> List<Shape> {
   var parts: List<Polygon> = [polygon.inside(@field) else return []]
   for shadow in @shadows {
+    if parts.all(part => shadow.is_clear_of(part.corners)) { continue }
     var rest = List<Polygon>()
     for part in take parts { part.outside(shadow, edit rest) }
     if rest.is_empty() { return [] }
