@@ -10,11 +10,14 @@ import ./view { Vector, View }
 
 // A solid is its whole block, unless it has a prism that fills part of that.
 pub type Solid { corner: Vector, axes: [Axis; 3], prism: Prism? }
+  claim every axis in @axes { axis.stretch == 1.0 }
 
 // One of the six sides: the start or the end of an axis.
 data Side { axis: Int, is_end: Bool }
 
 pub fn Solid.new(block: Block, camera: View) -> Solid {
+  claim (result.prism is none) == (block.form == :box)
+
   corner = camera.point(block.at.vector())
   axes = [
     level_axis(camera, block.turn + 90.0, block.width),
@@ -79,6 +82,13 @@ pub fn Solid.holds_camera(self) -> Bool {
 }
 
 pub fn Solid.faces(self) -> List<Face> {
+  // A box's grid steps are never stretched, as a slope's are.
+  claim if @prism is none {
+    every side in result {
+      side.surface.first.stretch == 1.0 and side.surface.second.stretch == 1.0
+    }
+  }
+
   if @prism is some(shape) { return shape.faces() }
   @shown_sides().map(side => {
     (first, second) = (@axes[(side.axis + 1) % 3], @axes[(side.axis + 2) % 3])
