@@ -1,7 +1,7 @@
 # underlay
 
 Draws a measured perspective grid for a chosen camera, as an SVG sheet to print and sketch over. It
-shows ruled floors and walls, the horizon, figures at their true size, and the vanishing points.
+shows ruled floors, walls and slopes, the horizon, figures at their true size, and the vanishing points.
 
     stet build                                        # writes tmp/main
     tmp/main examples/street.scene --out street.svg
@@ -14,17 +14,24 @@ shows ruled floors and walls, the horizon, figures at their true size, and the v
     camera at 0 -6 1.7 turn 25 tilt 5 lens 24
     grid 0.5
     block at 5 6 size 8 10 7  # the bakery
+    roof at 5 6 7 size 8 10 3
+    stairs at 2 4 size 2 3 1.5 steps 10
     figure at 3 3 height 1.65
+    figure at 3 5.5 top
 
 Lengths are in metres, with X east, Y north and Z up from the ground. Angles are in degrees. Only
-the camera is required, and there can be any number of blocks and figures. A comment begins with a
-`#` at the start of a line, or with one that stands by itself.
+the camera is required, and there can be any number of solids and figures. A comment begins with a
+`#` at the start of a line, or with one that stands by itself. There are two whole scenes in examples/.
 
 | Line | Meaning |
 |-|-|
 | `camera at X Y Z [turn A] [tilt A] [roll A] [lens MM]` | It looks north, turns and rolls clockwise, and tilts up. The lens is for film that's 36 mm along the picture's longer side, and is 35 unless you say. |
 | `block at X Y [Z] size WIDTH DEPTH HEIGHT [turn A]` | A solid box that runs east, north and up from its corner, and then turns clockwise about that corner. |
-| `figure at X Y [Z] [height H]` | A person, 1.8 tall unless you say. Give a Z to stand one on a roof. One that's out of sight gets a note. |
+| `ramp at X Y [Z] size WIDTH DEPTH HEIGHT [turn A]` | The part of that block under a slope that rises northward, before it's turned, from nothing to full height. |
+| `roof at X Y [Z] size WIDTH DEPTH HEIGHT [turn A]` | The part under a ridge that runs east, midway across its depth. Its gables are upright. |
+| `stairs at X Y [Z] size WIDTH DEPTH HEIGHT steps N [turn A]` | The part under N equal steps that climb northward, starting with a riser. N is from 2 to 200, and a step is at least 1 mm high and deep. |
+| `figure at X Y [Z] [height H]` | A person, 1.8 tall unless you say. One that's out of sight gets a note. |
+| `figure at X Y top [height H]` | A person on the highest surface at that spot, or on the ground. On a rim or between steps, that's the higher one. |
 | `grid SPACING` | The finest grid, 1 unless you say. |
 | `paper SIZE [landscape\|portrait]` | a4, a3, a2, letter or tabloid. It's a3 landscape unless you say. |
 | `title WORDS` | Printed under the picture, in smaller type if it's long. |
@@ -36,16 +43,22 @@ option or a scene that can't be read, and 3 if the sheet can't be written.
 ## Reading the sheet
 - **Grids** drop every other line as they recede, to 2, 4, 8 … times the spacing. Every fourth and
   sixteenth line is heavier.
-- Where blocks have flush walls, roofs or undersides, the part that they share has the grid of the
-  one that comes first in the scene. Each block keeps its edges.
-- Where a face of one block cuts through a face of another, the crease is drawn as an edge.
+- Slopes and treads are ruled as seen from above, so their level lines meet the upright lines on the
+  solid's sides. Slopes have a warm tint.
+- Stairs have a dashed pitch line along each side, from the first step's nose to the last.
+- Where solids have flush faces, the part that they share has the grid of the one that comes first
+  in the scene. Each solid keeps its edges.
+- Where a face of one solid cuts through a face of another, the crease is drawn as an edge. One that
+  slants and runs straight up neither face, like a valley between roofs, is black and has no point.
 - **The horizon** is the dashed orange line.
 - **Edges have the colour of their vanishing point.** A point on the sheet is a cross. For one that's
   off it, lay a ruler between two ticks with the same number, and it aims at that point.
-- Each different turn of a block adds two points. A sheet has room for twenty turns, and usually
-  many more. If the ticks can't all fit, the scene is refused.
-- Up to fifteen points, which is six turns, each have their own colour. With more, the sheet is still
-  made, and a note on standard error says that colours repeat. The key names the first five.
+- Each different turn of a solid adds two points, and each uphill direction adds one, which the key
+  names as in "Up 14.036° toward 0°". A sheet has room for twenty turns, and usually many more, but
+  slopes take some of that room. If the ticks can't all fit, the scene is refused.
+- Up to fifteen points, which is six turns of blocks, each have their own colour. With more, the
+  sheet is still made, and a note on standard error says that colours repeat. The key names the
+  first five.
 - Each layer is a named group in the SVG, so a drawing program can hide it.
 
 ## What's proved, and what's tested
@@ -58,36 +71,44 @@ Proved, for every input:
   depths from the camera's position and angles is only tested.
 - **Points land in perspective.** With any lens and paper, the ray from the eye through a projected
   point leads back to that point, if it's within a million km, and it's never mirrored. A line from
-  behind the camera is cut on its own course. Which points of a block or a figure are projected, and
+  behind the camera is cut on its own course. Which points of a solid or a figure are projected, and
   in what order, is only tested.
 - **Every vanishing point is marked.** The level's three directions have one each, and so has the
-  direction of each edge and wall line that's drawn. One that's at least 4 mm inside the paper is
-  set down for a cross and gets no ticks. Any other gets at least two pairs, or else the scene is
-  refused. Each tick's number belongs to exactly two ticks, both for the same point. Which way a
-  line runs, where the points and the ticks lie, and that ordinary scenes aren't refused are only
-  tested.
+  direction of each grid line and each edge that's drawn, apart from black creases. One that's at
+  least 4 mm inside the paper is set down for a cross and gets no ticks. Any other gets at least two
+  pairs, or else the scene is refused. Each tick's number belongs to exactly two ticks, both for the
+  same point. Which way a line runs, which edges are black, where the points and the ticks lie, and
+  that ordinary scenes aren't refused are only tested.
 - **Colours don't repeat without a note.** The first fifteen points have fifteen different inks, and
   a note is printed before any sheet with more is written. That edges, crosses and ticks are printed
   in their point's ink, and that the inks are easy to tell apart, is only tested.
-- **Grids keep their measure.** Each stroke of a floor or wall grid shows part of a line at a whole
-  multiple of the scene's spacing, from the level's origin or from the corner of a block's face.
-  Every fourth and sixteenth is set down as heavier, and no other. Which lines survive, where they
-  end and where a block's faces lie are only tested.
+- **Grids keep their measure.** Each stroke of a grid shows part of a line that's a whole number of
+  steps from the level's origin, or from where its face's grid starts. On the floor and on blocks, a
+  step is the scene's spacing. Every fourth and sixteenth is set down as heavier, and no other. That
+  the steps on ramps, roofs and stairs are the spacing too, as seen from above on a slope, is only
+  tested. So is which lines survive, where they end, and where faces lie and their grids start.
+- **A figure on top is given the highest footing.** Its Z is that of the ground or of one solid's top
+  at its spot, and no solid's top there is higher. Working out each solid's top, and that a line
+  with `top` is placed this way among all of the scene's solids, is only tested.
 - **A mistake costs no file.** No file is changed except by saving the sheet. That's only done once
   the whole sheet is ready, and never over the scene file that the command line names. Any other
   file is first searched for a scene's lines, and is kept if one is found. Finding them is only
   tested.
 
-Tested, on examples and on generated streets, against a second model of the camera that casts rays:
+Tested, on examples and on generated streets with every kind of solid, against a second model of the
+camera that casts rays:
 - Each grid line, edge, face and figure that's drawn is traced back to its place in the level, and
-  isn't behind a block. At sample points, all that's in plain sight is drawn, and crowded grid lines
+  isn't behind a solid. At sample points, all that's in plain sight is drawn, and crowded grid lines
   aren't. Where people overlap, the nearest is on top.
-- Where faces are flush, only the first block's grid is drawn. Wherever one face gives way to
+- Where faces are flush, only the first solid's grid is drawn. Wherever one face gives way to
   another in the picture, an edge or a crease parts them.
+- Each line that runs straight up a slope aims at that slope's point. A figure on top is on a face
+  or the ground, with nothing above it.
 - The SVG is read back. Every line, shape and tick is printed whole and in its place, rulers aim at
   their points, crosses are on theirs, and the horizon is at eye level from side to side. Colours
   match, lines are heavier where the caption says, and layers are in order.
 - Numbers don't overlap, titles fit, and mistakes in a scene are reported.
+- A wall behind a long fence, or beside 200 steps, makes a sheet of under 1 MB.
 - A save is all or nothing under simulated failures, and a scene that's piped or redirected in is
   never replaced by `--out`.
 

@@ -3,6 +3,7 @@ import server/scenarios { CommandResult, check_all_or_nothing, read_file, run_co
 import ./printed { read_sheet }
 
 const example: [u8] = embed "../examples/street.scene"
+const hill_example: [u8] = embed "../examples/hill.scene"
 const street = "title Fish & <chips>\ncamera at 0 0 1.6\n"
 
 fn with_tool(steps: fn()) {
@@ -21,9 +22,9 @@ test "a sheet is the same whether it's printed or saved, from a file or a pipe" 
   })
 }
 
-test "the example has every layer, and all of its figures are in sight" with scenarios {
+test "each example has every layer, and all of its figures are in sight" with scenarios {
   with_tool(() => {
-    run = run_command("-", input: example)
+    run = run_command("-", input: each(example, hill_example))
     expect run.exit_code == 0 and run.stderr == ""
     for name in ["faces", "floor", "walls", "edges", "figures", "vanishing-points", "caption"] {
       expect run.stdout.contains("<g id=\"{name}\">\n<")
