@@ -105,6 +105,7 @@ test "each edge and pitch line is drawn wherever it's in plain sight" (street: S
     streets.huddle(seed),
     streets.hillside(seed),
     streets.rooftops(seed),
+    streets.edge_on(seed),
   )
   underlay = try_to_draw(scene) else return
   for block in scene.blocks {
@@ -144,6 +145,7 @@ test "wherever one face gives way to another, a line parts them" (street: Street
     streets.huddle(seed),
     streets.hillside(seed),
     streets.rooftops(seed),
+    streets.edge_on(seed),
   )
   underlay = try_to_draw(scene) else return
   for probe in probes(scene) {
@@ -245,6 +247,7 @@ test "each grid line is drawn where it's in plain sight and has room, and not wh
     streets.huddle(seed),
     streets.hillside(seed),
     streets.rooftops(seed),
+    streets.edge_on(seed),
   )
   underlay = try_to_draw(scene) else return
   for number, probe in probes(scene) {

@@ -135,6 +135,28 @@ fn with_any_forms(scene: Scene, seed: Int) -> Scene {
 pub fn hillside(seed: Int) -> Scene { with_any_forms(busy(seed), seed) }
 pub fn rooftops(seed: Int) -> Scene { with_any_forms(huddle(seed), seed) }
 
+// Solids and a camera on one lattice, so that sides, treads and slopes are often seen just edge on.
+pub fn edge_on(seed: Int) -> Scene {
+  var rng = random.new(seed), blocks = List<Block>()
+  for _ in 0..3 {
+    blocks.push(Block {
+      at: Place { x: F64(rng.below(4)), y: F64(rng.below(4)), z: F64(rng.below(2)) },
+      width: F64(rng.between(1, 3)),
+      depth: F64(rng.between(2, 4)),
+      height: F64(rng.between(1, 3)),
+      turn: 90.0 * F64(rng.below(4)),
+    })
+  }
+
+  at = Place {
+    x: F64(rng.between(-2, 6)),
+    y: F64(rng.between(-5, 0)),
+    z: F64(rng.between(1, 8)) / 2.0,
+  }
+
+  with_any_forms(Scene { camera: Camera { at, lens: 20.0 }, spacing: 0.5, blocks }, seed)
+}
+
 fn looking_at(target: Place, turn: F64, tilt: F64, distance: F64) -> Camera {
   back = -distance * tilt.to_radians().cos()
   at = Place {

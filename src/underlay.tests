@@ -268,6 +268,7 @@ test "each edge, traced back, is a pitch line or where faces meet, runs its way 
     streets.huddle(seed),
     streets.hillside(seed),
     streets.rooftops(seed),
+    streets.edge_on(seed),
   )
   underlay = try_to_draw(scene) else return
   for edge in underlay.edges {
@@ -301,7 +302,7 @@ test "each wall line, traced back into the level, is ruled by the first block wi
   street: Street,
   seed: Int,
 ) {
-  scene = each(street.scene(), streets.huddle(seed), streets.rooftops(seed))
+  scene = each(street.scene(), streets.huddle(seed), streets.rooftops(seed), streets.edge_on(seed))
   underlay = try_to_draw(scene) else return
   for line in underlay.walls {
     (from, to) = (in_level(scene, line.stroke.from), in_level(scene, line.stroke.to))
