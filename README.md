@@ -1,7 +1,8 @@
 # underlay
 
 Draws a measured perspective grid for a chosen camera, as an SVG sheet to print and sketch over. It
-shows ruled floors, walls and slopes, the horizon, figures at their true size, and the vanishing points.
+shows ruled floors, walls and slopes, the horizon, figures at their true size, and the vanishing
+points.
 
     stet build                                        # writes tmp/main
     tmp/main examples/street.scene --out street.svg
@@ -21,7 +22,8 @@ shows ruled floors, walls and slopes, the horizon, figures at their true size, a
 
 Lengths are in metres, with X east, Y north and Z up from the ground. Angles are in degrees. Only
 the camera is required, and there can be any number of solids and figures. A comment begins with a
-`#` at the start of a line, or with one that stands by itself. There are two whole scenes in examples/.
+`#` at the start of a line, or with one that stands by itself. There are two whole scenes in
+examples/.
 
 | Line | Meaning |
 |-|-|
