@@ -1,9 +1,11 @@
 # Notes
 
 ## Open questions about the spec
-- **Should the key name more than five points?** It names the first five, as it always has. So the
-  sixth point of two crossing roofs, or the slopes of a turned house, have their colour and their
-  cross or ticks, but their pitch isn't printed.
+- **What should `ticks N` do when N is too few to go round?** A point off the sheet has to be replaced
+  by ticks (rule 2), and it takes two pairs to fix where it is. So no point is thinned below two:
+  once turned solids and slopes are down to two each, the level's points lose pairs. If N is less
+  than two for each point off the sheet, the scene is refused, and the message gives the least N
+  that would do. The other choice is to let such points go with one pair or none.
 
 ## Rules that must always hold
 1. Nothing behind the camera is ever drawn.
@@ -19,6 +21,8 @@
 10. Every line that runs straight up a slope aims at that slope's vanishing point.
 11. A figure put on top never stands in the air or inside a solid.
 12. Whatever must hold for blocks holds for ramps, roofs and stairs.
+13. A sheet never has more pairs of ticks than I allow.
+14. A limit never moves a tick, or changes anything but the ticks.
 
 ## Other rules that a user would notice
 - A vanishing point within 4 mm of the paper's edge counts as off the sheet, since printers leave
@@ -30,6 +34,10 @@
   over a slope or a tread is outside.
 - A point off the sheet gets from two to twelve pairs of ticks. Only its first two pairs may stand
   inside the picture, and only when the margin is full.
+- The pairs that a point keeps under `ticks` are evenly spaced among those that it had.
+- A scene whose ticks can't all fit is refused even with `ticks`, which only thins a finished sheet.
+- The key stops at the first point that might not fit. That's judged by generous widths for the
+  letters, as a title's size is, so some of the line stays blank.
 - The level's three directions always get a cross or ticks. A turned block's get them only if one of
   its edges or grid lines in that direction is seen. Turns that agree to 0.001° share their points.
 - An uphill direction gets a point only if an edge, a pitch line or a grid line that runs that way is
@@ -50,5 +58,5 @@
 - A figure that only other figures cover needs no note, and usually gets none.
 - The horizon and the crosses are drawn over everything.
 - `--out` is refused if it names any scene, even through a link. That's any file with a line that
-  begins with `title`, `paper`, `camera`, `grid`, `block`, `ramp`, `roof`, `stairs` or `figure`. The
-  shell's `>` isn't checked.
+  begins with `title`, `paper`, `camera`, `grid`, `ticks`, `block`, `ramp`, `roof`, `stairs` or
+  `figure`. The shell's `>` isn't checked.
