@@ -59,8 +59,8 @@ option or a scene that can't be read, and 3 if the sheet can't be written.
   names as in "Up 14.036° toward 0°". A sheet has room for twenty turns, and usually many more, but
   slopes take some of that room. If the ticks can't all fit, the scene is refused.
 - Up to fifteen points, which is six turns of blocks, each have their own colour. With more, the
-  sheet is still made, and a note on standard error says that colours repeat. The key names the
-  first five.
+  sheet is still made, and a note on standard error says that colours repeat. The key names as
+  many points as fit on its line without smaller type, and at least the first five.
 - Each layer is a named group in the SVG, so a drawing program can hide it.
 
 ## What's proved, and what's tested

@@ -46,6 +46,9 @@ pub fn read_sheet(svg: Str) -> Printed {
   sheet
 }
 
+// The key is the caption's third line.
+pub fn Printed.key(self) -> List<Words> { @caption.chunks_by(words => words.at.y)[2] }
+
 fn Printed.add(edit self, layer: Str, row: Str) {
   @layers.push_unique(if layer == "" { attribute(row, "id") } else { layer })
   match layer {

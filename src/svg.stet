@@ -194,22 +194,29 @@ fn border(frame: Rect) -> Html {
 // A run of words in one color.
 data Phrase { words: Text, color: Text = ink }
 
-// The key lists this many vanishing points. Any others are known by their colors alone.
-const longest_key = 5
+// The key names this many vanishing points even if that takes smaller type.
+const shortest_key = 5
+const key_size = 2.5
 
 fn caption_layer(scene: Scene, underlay: Underlay) -> Html {
-  var key = List<Phrase>()
-  for index, point in underlay.vanishing_points.first_items(longest_key) {
-    key.push(Phrase { words: caption.key_entry(point), color: point_ink(index) })
-  }
-
   frame = scene.paper.frame()
   layer("caption", [
     text_line([Phrase { words: scene.title }], frame, 12.5, 3.8),
     text_line([Phrase { words: caption.details(scene, underlay) }], frame, 16.5, 2.5),
-    text_line(key, frame, 20.0, 2.5),
+    text_line(key(underlay, frame), frame, 20.0, key_size),
     text_line([Phrase { words: caption.ruler_hint }], frame, 23.5, 2.5),
   ])
+}
+
+// Names as many points as fit on a line. Any others are known by their colors alone.
+fn key(underlay: Underlay, frame: Rect) -> List<Phrase> {
+  var entries = List<Phrase>()
+  for index, point in underlay.vanishing_points {
+    entries.push(Phrase { words: caption.key_entry(point), color: point_ink(index) })
+    if index >= shortest_key and largest_size(entries, frame) < key_size { return entries[..index] }
+  }
+
+  entries
 }
 
 // The most that a letter takes up in Helvetica or Arial, for type of size 1. Japanese letters are
@@ -222,17 +229,31 @@ table widest(letter: Char) -> F64 {
   else                                   => 1.02
 }
 
+// A phrase's words, with the dot that parts it from the one before. `index` is its place on the
+// line.
+fn Phrase.spelled(self, index: Int) -> Text {
+  if index == 0 { @words } else { " · {@words}" }
+}
+
+// The largest type in which a line is sure to fit the frame's width.
+fn largest_size(phrases: [Phrase], frame: Rect) -> F64 {
+  var width = 0.0
+  for index, phrase in phrases {
+    width += phrase.spelled(index).char_list().sum(letter => widest(letter))
+  }
+
+  frame.size().x / width
+}
+
 // Writes a line that's `drop` below the frame, in smaller type if it might not fit the frame's
 // width.
 fn text_line(phrases: [Phrase], frame: Rect, drop: F64, size: F64) -> Html {
-  var spans = List<Html>(), width = 0.0
-  for phrase in phrases {
-    words: Text = if spans.is_empty() { phrase.words } else { " · {phrase.words}" }
-    spans.push("<tspan fill=\"{phrase.color}\">{words}</tspan>")
-    width += words.char_list().sum(letter => widest(letter))
+  var spans = List<Html>()
+  for index, phrase in phrases {
+    spans.push("<tspan fill=\"{phrase.color}\">{phrase.spelled(index)}</tspan>")
   }
 
-  fitted = min(size, frame.size().x / width)
+  fitted = min(size, largest_size(phrases, frame))
   (x, y) = (mm(frame.low.x), mm(frame.high.y + drop))
   "<text x=\"{x}\" y=\"{y}\" font-size=\"{mm(fitted)}\">{spans}</text>\n"
 }

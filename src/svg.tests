@@ -189,7 +189,7 @@ test "a vanishing point's cross or ticks, its edges and its entry in the key sha
 
     entries =
       sheet.caption.filter(words => words.text.trim_prefix(" · ") == caption.key_entry(point))
-    expect entries.size == if index < 5 { 1 } else { 0 }
+    expect entries.size == if index < max(5, sheet.key().size) { 1 } else { 0 }
     expect Set.of(marks + entries.map(words => words.color)).size == 1
     colors[point.direction] = marks[0]
   }
@@ -381,15 +381,19 @@ const letter_widths: List<(Int, Text)> = [
   (1015, "@"),
 ]
 
-// Returns how far a title reaches past the picture's right side, in millimetres.
-fn overhang(title: Str, paper: Paper) -> F64 {
-  scene = Scene { ..scene_file.parse("title {title}\ncamera at 0 0 2"), paper }
-  words = read_sheet(render(scene, try_to_draw(scene) else panic("there are no blocks"))).caption[0]
+fn printed_width(words: printed.Words) -> F64 {
   thousandths = words.text.char_list().sum(letter => {
     (letter_widths.first_where(row => row.1.char_list().has(letter)) else panic("{letter}?")).0
   })
 
-  words.at.x + words.size * F64(thousandths) / 1000.0 - paper.frame().high.x
+  words.size * F64(thousandths) / 1000.0
+}
+
+// Returns how far a title reaches past the picture's right side, in millimetres.
+fn overhang(title: Str, paper: Paper) -> F64 {
+  scene = Scene { ..scene_file.parse("title {title}\ncamera at 0 0 2"), paper }
+  words = read_sheet(render(scene, try_to_draw(scene) else panic("there are no blocks"))).caption[0]
+  words.at.x + printed_width(words) - paper.frame().high.x
 }
 
 test "a long title in capitals or in Japanese stays on the paper" {
@@ -409,6 +413,32 @@ test "a title of any letters fits under the picture" (
   letters = letter_widths.flat_map(row => row.1.char_list())
   pair = [first, second].map(pick => "{letters[Int(pick) % letters.size]}").join("")
   expect overhang("A{pair.repeat(Int(count) % 150)}", paper) < 2.0
+}
+
+test "the key names the first five points, and then as many as fit without smaller type" (
+  seed: Int,
+) {
+  scene = each(streets.busy(seed), streets.hillside(seed))
+  underlay = try_to_draw(scene) else return
+  named = read_sheet(render(scene, underlay)).key()
+  entries = underlay.vanishing_points.map(point => caption.key_entry(point))
+  room = scene.paper.frame().size().x
+  expect named.map(words => words.text).join("") == entries[..named.size].join(" · ")
+  expect named.size >= min(5, entries.size) and named.sum(words => printed_width(words)) <= room
+  if named.size > 5 { expect named[0].size == 2.5 }
+  if named.size < entries.size {
+    one_more = entries[..named.size + 1].join(" · ")
+    expect 2.5 * one_more.char_list().sum(letter => widest(letter)) > room
+  }
+}
+
+test "wider paper has a longer key, and the narrowest names five points in smaller type" {
+  (paper, count, size) =
+    each(("a4 portrait", 5, 2.4), ("a4", 6, 2.5), ("a3", 8, 2.5), ("a2", 11, 2.5))
+  ramps = List.filled_by(12, index => "ramp at {index - 6} 30 size 0.5 2 {index + 1}")
+  scene = scene_file.parse("paper {paper}\ncamera at 0 0 1.6\n{ramps.join("\n")}")
+  named = read_sheet(render(scene, underlay.draw(scene))).key()
+  expect (named.size, named[0].size) == (count, size)
 }
 
 test "a scene with any allowed numbers is drawn within its frame" (
