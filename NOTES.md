@@ -34,7 +34,8 @@
   over a slope or a tread is outside.
 - A point off the sheet gets from two to twelve pairs of ticks. Only its first two pairs may stand
   inside the picture, and only when the margin is full.
-- The pairs that a point keeps under `ticks` are evenly spaced among those that it had.
+- Under `ticks`, a point keeps its two outermost pairs, and others that are evenly spaced among those
+  that it had.
 - A scene whose ticks can't all fit is refused even with `ticks`, which only thins a finished sheet.
 - The key stops at the first point that might not fit. That's judged by generous widths for the
   letters, as a title's size is, so some of the line stays blank.

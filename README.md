@@ -35,6 +35,7 @@ examples/.
 | `figure at X Y [Z] [height H]` | A person, 1.8 tall unless you say. One that's out of sight gets a note. |
 | `figure at X Y top [height H]` | A person on the highest surface at that spot, or on the ground. On a rim or between steps, that's the higher one. |
 | `grid SPACING` | The finest grid, 1 unless you say. |
+| `ticks N` | The most pairs of ticks that the sheet may have, from 2 to 999. |
 | `paper SIZE [landscape\|portrait]` | a4, a3, a2, letter or tabloid. It's a3 landscape unless you say. |
 | `title WORDS` | Printed under the picture, in smaller type if it's long. |
 
@@ -58,6 +59,9 @@ option or a scene that can't be read, and 3 if the sheet can't be written.
 - Each different turn of a solid adds two points, and each uphill direction adds one, which the key
   names as in "Up 14.036° toward 0°". A sheet has room for twenty turns, and usually many more, but
   slopes take some of that room. If the ticks can't all fit, the scene is refused.
+- `ticks N` leaves pairs out until N remain, and renumbers the rest where they stand. Turned solids
+  and slopes lose theirs before the level does, and the point that has most loses first. Each point
+  keeps at least two pairs, and a limit that's too low for that is refused.
 - Up to fifteen points, which is six turns of blocks, each have their own colour. With more, the
   sheet is still made, and a note on standard error says that colours repeat. The key names as
   many points as fit on its line without smaller type, and at least the first five.

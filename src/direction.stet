@@ -9,6 +9,11 @@ pub type Direction = upright | level(bearing: Int) | uphill(pitch: Int, bearing:
 pub const north_south: Direction = :level(0)
 pub const east_west: Direction = :level(90_000)
 
+// Whether it's one of the level's own three directions, and not a turned solid's or a slope's.
+pub fn Direction.is_main(self) -> Bool {
+  self == east_west or self == north_south or self == :upright
+}
+
 fn thousandths(degrees: F64) -> Int {
   (degrees * 1000.0).round().to_int() else panic("an angle is a turn or two at most")
 }

@@ -75,6 +75,7 @@ const scene_lines = [
   "camera at 0 0 1.6",
   "camera at 0 0 EYE",
   "grid 2",
+  "ticks 20",
   "block at 0 9 size 1 1 1",
   "ramp at 0 9 size 1 1 1",
   "roof at 0 0 3 size 8 6 2",
@@ -229,6 +230,30 @@ test "a file that holds only a ramp, a roof or stairs isn't replaced" with scena
     expect run_command("street --out roofs.scene")
       == CommandResult { exit_code: 2, stderr: "underlay: --out is a scene file\n" }
     expect read_file("roofs.scene") == kept
+  })
+}
+
+test "a limit that's wrong, repeated or too low is reported, and costs no sheet" with scenarios {
+  (lines, message) = each(
+    ("ticks 12.5", "line 3: `ticks` takes one whole number from 2 to 999"),
+    ("ticks 1000", "line 3: `ticks` takes one whole number from 2 to 999"),
+    ("ticks 20\nticks 20", "line 4: `ticks` is given twice"),
+    (
+      "ticks 3",
+      "line 3: `ticks` has to be at least 4 here, since each point that's off the sheet needs two pairs",
+    ),
+  )
+  with_tool(() => {
+    expect run_command("- --out old.svg", input: "paper a4\ncamera at 0 0 1.7\n{lines}\n")
+      == CommandResult { exit_code: 1, stderr: "underlay: {message}\n" }
+    expect read_file("old.svg") == "old"
+  })
+}
+
+test "a file that holds only a limit on ticks isn't replaced" with scenarios {
+  with_tool(() => {
+    write_file("kept", "ticks 20\n")
+    expect run_command("street --out kept").exit_code == 2 and read_file("kept") == "ticks 20\n"
   })
 }
 

@@ -9,6 +9,7 @@ pub type Coordinate = F64 where -1_000_000.0 <= it <= 1_000_000.0
 pub type Elevation = F64 where 0.0 <= it <= 1_000_000.0
 pub type Length = F64 where 0.001 <= it <= 1_000_000.0
 pub type Steps = Int where 2 <= it <= 200
+pub type Pairs = Int where 2 <= it <= 999
 pub type Angle = F64 where -360.0 <= it <= 360.0
 pub type Tilt = F64 where -90.0 <= it <= 90.0
 
@@ -47,11 +48,15 @@ pub data Block {
 // Someone who stands with their feet at `at`.
 pub data Figure { at: Place, height: Length = 1.8, line: Int = 0 }
 
+// The most pairs of ticks that the sheet may have.
+pub data TickLimit { pairs: Pairs, line: Int = 0 }
+
 pub data Scene {
   title: Text = "",
   paper: Paper = Paper {},
   camera: Camera,
   spacing: Length = 1.0,
+  tick_limit: TickLimit? = none,
   blocks: List<Block> = [],
   figures: List<Figure> = [],
 }

@@ -2,8 +2,8 @@
 import ./footing
 import ./paper { Format, Orientation, Paper }
 import ./scene {
-  Angle, Block, Camera, Coordinate, Elevation, Figure, Form, Length, Lens, Mistake, Place, Scene,
-  Steps, Tilt,
+  Angle, Block, Camera, Coordinate, Elevation, Figure, Form, Length, Lens, Mistake, Pairs, Place,
+  Scene, Steps, TickLimit, Tilt,
 }
 
 // A mistake whose line isn't known yet.
@@ -20,6 +20,7 @@ data Draft {
   paper: Paper = Paper {},
   camera: Camera? = none,
   spacing: Length = 1.0,
+  tick_limit: TickLimit? = none,
   blocks: List<Block> = [],
   people: List<Person> = [],
   keywords: Set<Text> = Set(),
@@ -36,13 +37,13 @@ pub fn parse(text: Str) -> Scene {
   }
 
   no_camera = Mistake { line: none, message: "there's no camera. Add `camera at 0 0 1.6`, say" }
-  Draft { title, paper, camera, spacing, blocks, people, .. } = take draft
+  Draft { title, paper, camera, spacing, tick_limit, blocks, people, .. } = take draft
   figures = people.map(person => person.standing_among(blocks))
-  Scene { title, paper, camera: camera else fail no_camera, spacing, blocks, figures }
+  Scene { title, paper, camera: camera else fail no_camera, spacing, tick_limit, blocks, figures }
 }
 
 const keywords: List<Text> = [
-  "title", "paper", "camera", "grid", "block", "ramp", "roof", "stairs", "figure",
+  "title", "paper", "camera", "grid", "ticks", "block", "ramp", "roof", "stairs", "figure",
 ]
 
 // Whether any line begins as a scene's would. The rest may be unfinished, or have mistakes.
@@ -51,7 +52,7 @@ pub fn has_scene_line(text: Str) -> Bool {
 }
 
 fn Draft.add(edit self, keyword: Str, words: [Str], line: Int) {
-  is_setting = keyword is "title" | "paper" | "camera" | "grid"
+  is_setting = keyword is "title" | "paper" | "camera" | "grid" | "ticks"
   if is_setting and @keywords.has(keyword) { fail complaint("`{keyword}` is given twice") }
   @keywords.add(keyword)
   match keyword {
@@ -59,6 +60,7 @@ fn Draft.add(edit self, keyword: Str, words: [Str], line: Int) {
     "paper" => @paper = read_paper(words)
     "camera" => @camera = read_camera(words)
     "grid" => @spacing = read_spacing(words)
+    "ticks" => @tick_limit = TickLimit { pairs: read_pairs(words), line }
     "block" => @blocks.push(read_block(Fields(words, block_fields), :box, line))
     "ramp" => @blocks.push(read_block(Fields(words, block_fields), :ramp, line))
     "roof" => @blocks.push(read_block(Fields(words, block_fields), :roof, line))
@@ -93,6 +95,16 @@ fn read_spacing(words: [Str]) -> Length {
   usage = complaint("`grid` takes one number")
   [word] = words else fail usage
   length("grid", word.to_float() else fail usage)
+}
+
+fn read_pairs(words: [Str]) -> Pairs {
+  usage = complaint("`ticks` takes one whole number from 2 to 999")
+  [word] = words else fail usage
+  Pairs.of(whole(word.to_float() else fail usage) else fail usage) else fail usage
+}
+
+fn whole(number: F64) -> Int? {
+  if number == number.floor() { number.to_int() } else { none }
 }
 
 fn length(name: Str, metres: F64) -> Length {
@@ -138,8 +150,7 @@ fn read_stairs(words: [Str], line: Int) -> Block {
   fields = Fields(words, ["at", "size", "steps", "turn"])
   number = fields.number("steps") else fail complaint("expected `steps N`")
   bad_count = complaint("`steps` has to be a whole number from 2 to 200")
-  if number != number.floor() { fail bad_count }
-  steps = Steps.of(number.to_int() else fail bad_count) else fail bad_count
+  steps = Steps.of(whole(number) else fail bad_count) else fail bad_count
   stairs = read_block(fields, :stairs(steps), line)
 
   // Dividing the size instead could round a step of just 1 mm to less.

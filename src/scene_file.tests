@@ -37,6 +37,7 @@ test mistake_in {
   "paper a3 sideways"                   => "1: `paper` takes one of a4, a3, a2, letter, tabloid, and then landscape or portrait if you like"
   "grid 0"                              => "1: `grid` has to be from 0.001 to 1000000"
   "grid 1 m"                            => "1: `grid` takes one number"
+  "ticks 20\nticks 20"                  => "2: `ticks` is given twice"
   "block at 0 0 size 1 2"               => "1: expected `size WIDTH DEPTH HEIGHT`"
   "block at 0 0 size 1 -2 3"            => "1: `size` has to be from 0.001 to 1000000"
   "ramp at 0 0 size 1 1 1 steps 2"      => "1: expected a number or one of at, size, turn, but found `steps`"
@@ -50,7 +51,16 @@ test mistake_in {
   "figure at 0 0 top 2"                 => "1: `top` finds the figure's Z, so it can't be given one"
   "block at 0 0 top size 1 1 1"         => "1: expected a number or one of at, size, turn, but found `top`"
   "figure at 0 0 height 0"              => "1: `height` has to be from 0.001 to 1000000"
-  "lamp at 0 0"                         => "1: expected title, paper, camera, grid, block, ramp, roof, stairs or figure, but found `lamp`"
+  "lamp at 0 0"                         => "1: expected title, paper, camera, grid, ticks, block, ramp, roof, stairs or figure, but found `lamp`"
+}
+
+test "a limit on ticks is one whole number from 2 to 999" {
+  for pairs in [2, 36, 999] {
+    expect parse("camera at 0 0 1\nticks {pairs} # few").tick_limit == TickLimit { pairs, line: 2 }
+  }
+
+  words = each("", "1", "0", "-5", "1000", "12.5", "1e30", "nan", "few", "4 6", "4 pairs")
+  expect mistake_in("ticks {words}") == "1: `ticks` takes one whole number from 2 to 999"
 }
 
 test "any number of steps can be just 1 mm high and deep, and no less" {
@@ -67,7 +77,7 @@ test "a damaged scene is read, or refused on a line that it has" (position: u16,
   whole = "title A\npaper a4 portrait\ncamera at 1 2 3 tilt -5\ngrid 2\n"
     + "block at 1 2 3 size 4 5 6 turn 7\nfigure at 8 9 height 1.5 # B\n"
     + "ramp at 0 0 size 1 2 3\nroof at 0 0 size 1 2 3\nstairs at 0 0 size 1 2 3 steps 12\n"
-    + "figure at 1 1 top height 2\n"
+    + "figure at 1 1 top height 2\nticks 40\n"
   var bytes = copy whole.bytes
   index = Int(position) % bytes.size
   if new_byte is some(byte) { bytes[index] = byte } else { bytes.truncate(index) }

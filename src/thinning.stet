@@ -4,7 +4,7 @@
 pub const fewest_pairs = 2
 
 // How many pairs a point has, and whether it's one of the level's three.
-pub data Share { pairs: Size, is_level: Bool }
+pub data Share { pairs: Size, is_main: Bool }
 
 // Takes pairs away until `most` remain, or no point can spare one. `shares` is in the key's order.
 pub fn thin(take shares: List<Share>, most: Size) -> List<Share> {
@@ -29,12 +29,14 @@ fn next_to_lose(shares: [Share]) -> Int? {
 }
 
 fn Share.loses_before(self, other: Share) -> Bool {
-  if @is_level == other.is_level { @pairs > other.pairs } else { other.is_level }
+  if @is_main == other.is_main { @pairs > other.pairs } else { other.is_main }
 }
 
-// Cuts a row into `count` equal runs, and keeps the middle of each.
+// Keeps both ends of a row, and spaces the rest evenly between them. In a crowded margin a point's
+// inner rulers may be bunched, so only its outermost are sure to be far apart.
 pub fn spread<T: Copy>(row: [T], count: Size) -> List<T> {
-  require count <= row.size
+  require 2 <= count <= row.size
 
-  List.filled_by(count, run => row[(2 * run + 1) * row.size / (2 * count)])
+  gaps = count - 1
+  List.filled_by(count, index => row[(index * (row.size - 1) + gaps / 2) / gaps])
 }

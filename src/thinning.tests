@@ -1,6 +1,6 @@
 fn shares_of(level: [Size], turned: [Size]) -> List<Share> {
-  level.map(pairs => Share { pairs, is_level: true })
-    + turned.map(pairs => Share { pairs, is_level: false })
+  level.map(pairs => Share { pairs, is_main: true })
+    + turned.map(pairs => Share { pairs, is_main: false })
 }
 
 fn kept(level: [Size], turned: [Size], most: Size) -> Text {
@@ -24,10 +24,10 @@ test kept {
 // the level's points until they have all of theirs and then to the others.
 fn dealt(shares: [Share], most: Size) -> List<Share> {
   var hands = shares.map(share => Share { ..share, pairs: 2 }), left = most - 2 * shares.size
-  for is_level in [true, false] {
+  for is_main in [true, false] {
     for round in 3..=12 {
       for index, share in shares {
-        if left <= 0 or share.is_level != is_level or share.pairs < round { continue }
+        if left <= 0 or share.is_main != is_main or share.pairs < round { continue }
         hands[index].pairs = round
         left -= 1
       }
@@ -38,18 +38,20 @@ fn dealt(shares: [Share], most: Size) -> List<Share> {
 }
 
 test "thinning leaves what dealing the pairs out would" (points: List<(u8, Bool)>, pick: u16) {
-  shares = points.map(((pairs, is_level)) => Share { pairs: 2 + pairs % 11, is_level })
+  shares = points.map(((pairs, is_main)) => Share { pairs: 2 + pairs % 11, is_main })
   most = pick % (shares.sum(share => share.pairs) + 3)
   expect thin(shares, most) == dealt(shares, most)
 }
 
-expect spread(List.filled_by(12, index => index), 4) == [1, 4, 7, 10]
+expect spread(List.filled_by(12, index => index), 4) == [0, 4, 7, 11]
 
-test "what's kept of a row is in order, evenly spaced, and reaches over half of it" {
+test "what's kept of a row is in order, evenly spaced, and reaches both of its ends" {
   size = each(2..=12)
   count = each(2..=size)
   places = spread(List.filled_by(size, index => index), count)
-  gaps = List.filled_by(count - 1, index => places[index + 1] - places[index])
-  expect places.size == count and gaps.all(gap => size / count <= gap <= size.ceil_div(count))
-  expect places[0] <= size / count / 2 and 2 * gaps.sum() >= size - 1
+  expect places.size == count and places[0] == 0 and places[count - 1] == size - 1
+  for index in 1..count {
+    gap = places[index] - places[index - 1]
+    expect (size - 1) / (count - 1) <= gap <= (size - 1).ceil_div(count - 1)
+  }
 }

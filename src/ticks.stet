@@ -2,6 +2,7 @@
 import ./direction { Direction }
 import ./paper { Rect }
 import ./rulers { End, Margin, Ruler }
+import ./thinning { Share }
 import ./vanishing { Beyond, VanishingPoint }
 
 pub data Tick { number: Int, direction: Direction, end: End }
@@ -35,6 +36,9 @@ fn Ticks.add_pair(edit self, direction: Direction, ruler: Ruler) {
 // The sheet has no room for the ticks of so many points.
 pub data Crowded {}
 
+// The limit is under `least`, and would leave some point with too few pairs to fix where it is.
+pub data LimitTooLow { least: Int }
+
 // The rulers to one point.
 type Fan { direction: Direction, point: Beyond, rulers: List<Ruler> }
   claim @rulers.size >= 2
@@ -59,7 +63,8 @@ pub spec fn is_off_sheet(points: [VanishingPoint], direction: Direction) -> Bool
   }
 }
 
-pub fn place(points: [VanishingPoint], frame: Rect) -> Ticks {
+// `limit` is the most pairs that may be kept.
+pub fn place(points: [VanishingPoint], frame: Rect, limit: Size? = none) -> Ticks {
   // Every point that's off the sheet gets at least two pairs, which is enough to fix where it is.
   claim if succeeds {
     every point in points {
@@ -76,6 +81,7 @@ pub fn place(points: [VanishingPoint], frame: Rect) -> Ticks {
   var margin = Margin(frame, marked)
   var fans = start_fans(edit margin, points)
   share_out(edit margin, edit fans)
+  if limit is some(most) { fans = thinned(fans, most) }
   numbered(fans)
 }
 
@@ -120,6 +126,22 @@ fn share_out(edit margin: Margin, edit fans: List<Fan>) {
       if margin.add_ruler(fan.point, fan.rulers, 1) is some(ruler) { fan.rulers.push(ruler) }
     }
   }
+}
+
+fn thinned(fans: [Fan], most: Size) -> List<Fan> {
+  least = thinning.fewest_pairs * fans.size
+  if most < least { fail LimitTooLow { least } }
+  shares = thinning.thin(
+    fans.map(fan => Share { pairs: fan.rulers.size, is_main: fan.direction.is_main() }),
+    most,
+  )
+  List.filled_by(fans.size, index => fans[index].keeping(shares[index].pairs))
+}
+
+fn Fan.keeping(self, count: Size) -> Fan {
+  require 2 <= count <= @rulers.size
+
+  Fan { ..self, rulers: thinning.spread(@rulers.sorted_by(ruler => ruler.slot), count) }
 }
 
 // Each point's numbers run in order across the picture.

@@ -10,7 +10,7 @@ import ./projection { Shape, Stroke }
 import ./scene { Figure, Form, Length, Mistake, Place, Scene }
 import ./sight { Sight }
 import ./solid { Solid }
-import ./ticks { Ticks }
+import ./ticks { Crowded, LimitTooLow, Ticks }
 import ./vanishing { VanishingPoint }
 import ./view { Vector, View }
 
@@ -151,17 +151,25 @@ pub fn draw(scene: Scene) -> Underlay {
     underlay.edges.filter_map(edge => edge.direction) + underlay.walls.map(line => line.direction)
   underlay.vanishing_points =
     with_level_directions(drawn).map(way => vanishing.locate(way, view, scene.paper.sheet()))
-  underlay.ticks = ticks.place(underlay.vanishing_points, view.frame) catch _ {
-    has_slopes = underlay.vanishing_points.any(point => point.direction is :uphill(_, _))
-    alike = if has_slopes { "solids the same turn and pitch" } else { "blocks the same turn" }
-    advice = "Give more of the {alike}, or use larger paper"
-    fail Mistake {
-      line: none,
-      message: "there's no room for every vanishing point's ticks. {advice}",
+  limit = scene.tick_limit
+  underlay.ticks = ticks.place(underlay.vanishing_points, view.frame, limit?.pairs) catch e {
+    fail match e {
+      Crowded(_) => Mistake { line: none, message: no_room(underlay.vanishing_points) }
+      LimitTooLow(low) => Mistake { line: limit?.line, message: too_few(low.least) }
     }
   }
 
   underlay
+}
+
+fn no_room(points: [VanishingPoint]) -> Text {
+  has_slopes = points.any(point => point.direction is :uphill(_, _))
+  alike = if has_slopes { "solids the same turn and pitch" } else { "blocks the same turn" }
+  "there's no room for every vanishing point's ticks. Give more of the {alike}, or use larger paper"
+}
+
+fn too_few(least: Int) -> Text {
+  "`ticks` has to be at least {least} here, since each point that's off the sheet needs two pairs"
 }
 
 table named(form: Form) -> Str {
