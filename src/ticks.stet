@@ -45,6 +45,7 @@ type Fan { direction: Direction, point: Beyond, rulers: List<Ruler> }
 
 fn Ticks.add_fan(edit self, fan: Fan) {
   claim @count_for(fan.direction) >= 4
+  claim @all.size == (old @all).size + 2 * fan.rulers.size
   claim every way: Direction { @count_for(way) >= (old self).count_for(way) }
   claim every tick in @all {
     tick.direction == fan.direction or (old self).count_for(tick.direction) > 0
@@ -76,6 +77,8 @@ pub fn place(points: [VanishingPoint], frame: Rect, limit: Size? = none) -> Tick
   claim if succeeds {
     every tick in result.all { is_off_sheet(points, tick.direction) }
   }
+
+  claim if succeeds and limit is some(most) { result.all.size <= 2 * most }
 
   marked = points.filter_map(point => if point.location is :on_sheet(at) { at } else { none })
   var margin = Margin(frame, marked)
@@ -128,7 +131,21 @@ fn share_out(edit margin: Margin, edit fans: List<Fan>) {
   }
 }
 
+spec fn pairs_in(fans: [Fan]) -> Int { fans.sum(fan => fan.rulers.size) }
+
 fn thinned(fans: [Fan], most: Size) -> List<Fan> {
+  claim fails == (most < 2 * fans.size)
+  claim if succeeds { pairs_in(result) == min(pairs_in(fans), most) }
+
+  // Each point is left some of the very rulers that it had.
+  claim if succeeds {
+    result.size == fans.size and every index, fan in result {
+      fan.direction == fans[index].direction and every kept in fan.rulers {
+        any ruler in fans[index].rulers { identical(ruler, kept) }
+      }
+    }
+  }
+
   least = thinning.fewest_pairs * fans.size
   if most < least { fail LimitTooLow { least } }
   shares = thinning.thin(
@@ -146,6 +163,7 @@ fn Fan.keeping(self, count: Size) -> Fan {
 
 // Each point's numbers run in order across the picture.
 fn numbered(fans: [Fan]) -> Ticks {
+  claim result.all.size == 2 * pairs_in(fans)
   claim every fan in fans { result.count_for(fan.direction) >= 4 }
   claim every tick in result.all {
     any fan in fans { fan.direction == tick.direction }

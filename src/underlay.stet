@@ -105,6 +105,11 @@ pub fn draw(scene: Scene) -> Underlay {
     every tick in result.ticks.all { ticks.is_off_sheet(result.vanishing_points, tick.direction) }
   }
 
+  // A sheet never has more pairs of ticks than the scene allows.
+  claim if succeeds and scene.tick_limit is some(allowed) {
+    result.ticks.all.size <= 2 * allowed.pairs
+  }
+
   // However the grids are thinned, each line that's drawn is at a whole multiple of the spacing.
   spec camera = View(scene.camera, scene.paper.frame())
   claim if succeeds {
