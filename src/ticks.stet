@@ -27,6 +27,10 @@ pub spec fn Ticks.count_for(self, direction: Direction) -> Int {
   @all.count(tick => tick.direction == direction)
 }
 
+spec fn Ticks.has_end(self, direction: Direction, end: End) -> Bool {
+  any tick in @all { tick.direction == direction and identical(tick.end, end) }
+}
+
 fn Ticks.add_pair(edit self, direction: Direction, ruler: Ruler) {
   number = @all.size / 2 + 1
   @all.push(Tick { number, direction, end: ruler.first })
@@ -43,7 +47,19 @@ pub data LimitTooLow { least: Int }
 type Fan { direction: Direction, point: Beyond, rulers: List<Ruler> }
   claim @rulers.size >= 2
 
+spec fn Fan.has_end(self, direction: Direction, end: End) -> Bool {
+  @direction == direction and is_end_of(@rulers, end)
+}
+
+spec fn is_end_of(all: [Ruler], end: End) -> Bool {
+  any ruler in all { identical(ruler.first, end) or identical(ruler.second, end) }
+}
+
 fn Ticks.add_fan(edit self, fan: Fan) {
+  claim every way: Direction, end: End {
+    @has_end(way, end) == ((old self).has_end(way, end) or fan.has_end(way, end))
+  }
+
   claim @count_for(fan.direction) >= 4
   claim @all.size == (old @all).size + 2 * fan.rulers.size
   claim every way: Direction { @count_for(way) >= (old self).count_for(way) }
@@ -51,8 +67,14 @@ fn Ticks.add_fan(edit self, fan: Fan) {
     tick.direction == fan.direction or (old self).count_for(tick.direction) > 0
   }
 
-  for done, ruler in fan.rulers.sorted_by(ruler => ruler.slot) {
+  in_order = fan.rulers.sorted_by(ruler => ruler.slot)
+  for done, ruler in in_order {
     invariant @count_for(fan.direction) >= 2 * done
+    invariant every way: Direction, end: End {
+      @has_end(way, end)
+        == ((old self).has_end(way, end)
+          or (way == fan.direction and is_end_of(in_order[..done], end)))
+    }
 
     @add_pair(fan.direction, ruler)
   }
@@ -86,6 +108,15 @@ pub fn place(points: [VanishingPoint], frame: Rect, limit: Size? = none) -> Tick
   share_out(edit margin, edit fans)
   if limit is some(most) { fans = thinned(fans, most) }
   numbered(fans)
+}
+
+// A limit never moves a tick: each one is just where one for the same point would be without it.
+pub proof fn limit_moves_no_tick(points: [VanishingPoint], frame: Rect, most: Size) {
+  claim every way: Direction, end: End {
+    if (place(points, frame, most).has_end(way, end) catch _ { false }) {
+      place(points, frame).has_end(way, end) catch _ { false }
+    }
+  }
 }
 
 fn start_fans(edit margin: Margin, points: [VanishingPoint]) -> List<Fan> {
@@ -164,6 +195,10 @@ fn Fan.keeping(self, count: Size) -> Fan {
 // Each point's numbers run in order across the picture.
 fn numbered(fans: [Fan]) -> Ticks {
   claim result.all.size == 2 * pairs_in(fans)
+  claim every way: Direction, end: End {
+    result.has_end(way, end) == any fan in fans { fan.has_end(way, end) }
+  }
+
   claim every fan in fans { result.count_for(fan.direction) >= 4 }
   claim every tick in result.all {
     any fan in fans { fan.direction == tick.direction }
