@@ -60,8 +60,9 @@ option or a scene that can't be read, and 3 if the sheet can't be written.
   names as in "Up 14.036° toward 0°". A sheet has room for twenty turns, and usually many more, but
   slopes take some of that room. If the ticks can't all fit, the scene is refused.
 - `ticks N` leaves pairs out until N remain, and renumbers the rest where they stand. Turned solids
-  and slopes lose theirs before the level does, and the point that has most loses first. Each point
-  keeps at least two pairs, and a limit that's too low for that is refused.
+  and slopes lose theirs before the level does, and the point that has most loses first, or of
+  equals the latest in the key's order. Each point keeps at least two pairs, and a limit that's too
+  low for that is refused.
 - Up to fifteen points, which is six turns of blocks, each have their own colour. With more, the
   sheet is still made, and a note on standard error says that colours repeat. The key names as
   many points as fit on its line without smaller type, and at least the first five.
@@ -85,6 +86,12 @@ Proved, for every input:
   pairs, or else the scene is refused. Each tick's number belongs to exactly two ticks, both for the
   same point. Which way a line runs, which edges are black, where the points and the ticks lie, and
   that ordinary scenes aren't refused are only tested.
+- **A limit on ticks is kept, and moves none.** A sheet never has more pairs than its scene's limit.
+  For the same points and frame, each tick that's placed with a limit is just where one for that
+  point is placed without it. Thinning takes no more pairs than it has to, and takes them from the
+  points in the order that's given above. Reading the limit, which points count as the level's, the
+  spread and order of the pairs that stay, and that nothing else on the sheet changes are only
+  tested.
 - **Colours don't repeat without a note.** The first fifteen points have fifteen different inks, and
   a note is printed before any sheet with more is written. That edges, crosses and ticks are printed
   in their point's ink, and that the inks are easy to tell apart, is only tested.
@@ -113,7 +120,7 @@ camera that casts rays:
 - The SVG is read back. Every line, shape and tick is printed whole and in its place, rulers aim at
   their points, crosses are on theirs, and the horizon is at eye level from side to side. Colours
   match, lines are heavier where the caption says, and layers are in order.
-- Numbers don't overlap, titles fit, and mistakes in a scene are reported.
+- Numbers don't overlap, titles and the key fit, and mistakes in a scene are reported.
 - A wall behind a long fence, or beside 200 steps, makes a sheet of under 1 MB.
 - A save is all or nothing under simulated failures, and a scene that's piped or redirected in is
   never replaced by `--out`.
