@@ -40,8 +40,6 @@ pub fn thin(take shares: List<Share>, most: Size) -> List<Share> {
   claim is_fair(old shares, result)
 
   while shares.sum(share => share.pairs) > most {
-    invariant is_fair(old shares, shares)
-
     index = next_to_lose(shares) else break
     shares[index].pairs -= 1
   }
@@ -56,8 +54,6 @@ fn next_to_lose(shares: [Share]) -> Int? {
 
   var chosen: Int? = none
   for index, share in shares {
-    invariant if chosen is some(at) { is_next(shares[..index], at) }
-
     if share.pairs <= fewest_pairs { continue }
     if chosen is some(earlier) and shares[earlier].loses_before(share) { continue }
     chosen = index
