@@ -69,44 +69,42 @@ option or a scene that can't be read, and 3 if the sheet can't be written.
 - Each layer is a named group in the SVG, so a drawing program can hide it.
 
 ## What's proved, and what's tested
-The proofs about the picture end at `draw`, which works out the sheet that main then prints. They
-don't say what hides what, how the SVG is written, or that anything is drawn at all.
+The proofs about the picture stop before it's written as SVG. They don't say what hides what, or that
+anything is drawn at all. They also take it as given how far each point is ahead of the camera and
+to its side. Working that out from the scene's positions and angles is only tested.
 
 Proved, for every input:
-- **Nothing behind the camera is drawn.** Each end of a line and corner of a shape has a depth in
-  front of the camera, and a line or shape that's wholly behind it is dropped. Working out those
-  depths from the camera's position and angles is only tested.
-- **Points land in perspective.** With any lens and paper, the ray from the eye through a projected
-  point leads back to that point, if it's within a million km, and it's never mirrored. A line from
-  behind the camera is cut on its own course. Which points of a solid or a figure are projected, and
-  in what order, is only tested.
+- **Nothing behind the camera is drawn.** Each end of a line and corner of a shape is in front of the
+  camera, and a line or shape that's wholly behind it is dropped.
+- **Points land in perspective.** With any lens and paper, a point within a million km lands where
+  the ray from the eye to it meets the picture. A line that comes from behind the camera is cut
+  short without being bent. Which points make up a solid or a figure is only tested.
 - **Every vanishing point is marked.** The level's three directions have one each, and so has the
   direction of each grid line and each edge that's drawn, apart from black creases. One that's at
-  least 4 mm inside the paper is set down for a cross and gets no ticks. Any other gets at least two
-  pairs, or else the scene is refused. Each tick's number belongs to exactly two ticks, both for the
-  same point. Which way a line runs, which edges are black, where the points and the ticks lie, and
-  that ordinary scenes aren't refused are only tested.
-- **A limit on ticks is kept, and moves none.** A sheet never has more pairs than its scene's limit.
-  For the same points and frame, each tick that's placed with a limit is just where one for that
-  point is placed without it. Thinning takes no more pairs than it has to, and takes them from the
-  points in the order that's given above. Reading the limit, which points count as the level's, the
-  spread and order of the pairs that stay, and that nothing else on the sheet changes are only
-  tested.
+  least 4 mm inside the paper gets a cross and no ticks. Any other gets at least two pairs, or else
+  the scene is refused. Each number is on exactly two ticks, both for the same point. That a ruler
+  between them aims at that point is only tested. So is where the points lie, which point a line
+  belongs to, which creases are black, and that ordinary scenes aren't refused.
+- **A limit on ticks is kept, and moves none.** A sheet never has more pairs than its limit. Given the
+  same vanishing points and paper, each tick that stays is just where it would be with no limit. The
+  count of how many pairs each point should keep follows the order under "Reading the sheet", and
+  drops no more than it has to. That the sheet's ticks match that count is only tested. So is
+  reading the limit, which pairs stay, that each tick keeps its twin, and that nothing else changes.
 - **Colours don't repeat without a note.** The first fifteen points have fifteen different inks, and
   a note is printed before any sheet with more is written. That edges, crosses and ticks are printed
   in their point's ink, and that the inks are easy to tell apart, is only tested.
-- **Grids keep their measure.** Each stroke of a grid shows part of a line that's a whole number of
-  steps from the level's origin, or from where its face's grid starts. On the floor and on blocks, a
-  step is the scene's spacing. Every fourth and sixteenth is set down as heavier, and no other. That
-  the steps on ramps, roofs and stairs are the spacing too, as seen from above on a slope, is only
-  tested. So is which lines survive, where they end, and where faces lie and their grids start.
+- **Grids keep their measure.** Each grid line is a whole number of steps from the level's origin, or
+  from where its face's grid starts. Every fourth and sixteenth is heavier, and no other. On the
+  floor and on blocks, a step is the scene's spacing. On ramps, roofs and stairs, that's only tested.
+  So is which lines are kept, where they end, and where a face's grid starts.
 - **A figure on top is given the highest footing.** Its Z is that of the ground or of one solid's top
   at its spot, and no solid's top there is higher. Working out each solid's top, and that a line
   with `top` is placed this way among all of the scene's solids, is only tested.
-- **A mistake costs no file.** No file is changed except by saving the sheet. That's only done once
-  the whole sheet is ready, and never over the scene file that the command line names. Any other
-  file is first searched for a scene's lines, and is kept if one is found. Finding them is only
-  tested.
+- **With `--out`, a mistake costs no file.** The program changes no file except by saving the sheet.
+  That's only done once the whole sheet is ready, and never over the scene file that the command
+  line names. Any other file is first searched for a scene's lines, and is kept if one is found.
+  Finding them is only tested, and misses a scene that's saved as UTF-16. The shell's `>` has none of
+  this protection, since it empties the file before the program starts.
 
 Tested, on examples and on generated streets with every kind of solid, against a second model of the
 camera that casts rays:
