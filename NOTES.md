@@ -1,11 +1,7 @@
 # Notes
 
 ## Open questions about the spec
-- **What should `ticks N` do when N is too few to go round?** A point off the sheet has to be replaced
-  by ticks (rule 2), and it takes two pairs to fix where it is. So no point is thinned below two:
-  once turned solids and slopes are down to two each, the level's points lose pairs. If N is less
-  than two for each point off the sheet, the scene is refused, and the message gives the least N
-  that would do. The other choice is to let such points go with one pair or none.
+None.
 
 ## Rules that must always hold
 1. Nothing behind the camera is ever drawn.
@@ -23,6 +19,7 @@
 12. Whatever must hold for blocks holds for ramps, roofs and stairs.
 13. A sheet never has more pairs of ticks than I allow.
 14. A limit never moves a tick, or changes anything but the ticks.
+15. Each point off the sheet keeps two pairs of ticks, and a lower limit is refused.
 
 ## Other rules that a user would notice
 - A vanishing point within 4 mm of the paper's edge counts as off the sheet, since printers leave
@@ -36,6 +33,7 @@
   inside the picture, and only when the margin is full.
 - Under `ticks`, a point keeps its two outermost pairs, and others that are evenly spaced among those
   that it had.
+- The message that refuses a limit as too low gives the least that would do.
 - A scene whose ticks can't all fit is refused even with `ticks`, which only thins a finished sheet.
 - The key stops at the first point that might not fit. That's judged by generous widths for the
   letters, as a title's size is, so some of the line stays blank.
