@@ -96,6 +96,26 @@ test "no file that holds part of a scene is replaced, whichever scene is drawn" 
   })
 }
 
+const not_a_sheet = "underlay: --out isn't a sheet, and may be a scene\n"
+
+fn in_utf16(ascii: Str) -> List<u8> {
+  concat([[0xff, 0xfe], ascii.bytes.flat_map(byte => [byte, 0])])
+}
+
+test "a scene in capitals, with lone CRs or in UTF-16 isn't replaced" with scenarios {
+  kept = each(
+    copy "Paper a4\nCamera at 0 -10 1.6\nBlock at 0 0 size 4 4 3\n".bytes,
+    copy "# The lane\rcamera at 0 -10 1.6\rblock at 0 0 size 4 4 3\r".bytes,
+    in_utf16("camera at 0 -10 1.6\r\n"),
+  )
+  with_tool(() => {
+    write_file("lane.txt", kept)
+    expect run_command("street --out lane.txt")
+      == CommandResult { exit_code: 2, stderr: not_a_sheet }
+    expect scenarios.read_file_bytes("lane.txt") == kept
+  })
+}
+
 test "a sheet can always be replaced, whatever its title" (pick: u8) with scenarios {
   titled = "title {scene_lines[Int(pick) % scene_lines.size]}\ncamera at 0 0 2"
   with_tool(() => {
