@@ -72,6 +72,17 @@ fn read_scene(options: Options) -> List<u8> {
 
 // A scene that's piped in has no name to compare with --out, so this goes by what the file holds.
 fn holds_scene(path: Path) -> Bool {
+  // An ordinary file may be replaced just if it's empty, or begins as a sheet does.
+  claim every contents: List<u8> {
+    if succeeds and io.holds(path.display(), contents) {
+      any io.stat(asked) returned found {
+        asked == path
+          and result
+            == (found?.kind == :file and not (contents.is_empty() or contents.starts_with("<svg")))
+      }
+    }
+  }
+
   // Reading a pipe or a terminal would wait for input.
   if io.stat(path)?.kind != :file { return false }
   scene_file.has_scene_line(io.read(path).utf8_lossy())

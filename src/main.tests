@@ -116,6 +116,21 @@ test "a scene in capitals, with lone CRs or in UTF-16 isn't replaced" with scena
   })
 }
 
+test "a file is replaced just if it's empty or begins as a sheet does" (rest: List<u8>)
+    with scenarios {
+  had = concat([each("", "<", "<sv", "<svg", "<SVG", " <svg", "\u{feff}<svg", "<?xml?><svg"), rest])
+  with_tool(() => {
+    write_file("target", had)
+    run = run_command("{each("-", "street")} --out target", input: street)
+    if had.is_empty() or had.starts_with("<svg") {
+      expect run == CommandResult {} and read_file("target") == run_command("street").stdout
+    } else {
+      expect run == CommandResult { exit_code: 2, stderr: not_a_sheet }
+      expect scenarios.read_file_bytes("target") == had
+    }
+  })
+}
+
 test "a sheet can always be replaced, whatever its title" (pick: u8) with scenarios {
   titled = "title {scene_lines[Int(pick) % scene_lines.size]}\ncamera at 0 0 2"
   with_tool(() => {
