@@ -20,6 +20,7 @@ None.
 13. A sheet never has more pairs of ticks than I allow.
 14. A limit never moves a tick, or changes anything but the ticks.
 15. Each point off the sheet keeps two pairs of ticks, and a lower limit is refused.
+16. `--out` never replaces anything but a sheet or an empty file.
 
 ## Other rules that a user would notice
 - A vanishing point within 4 mm of the paper's edge counts as off the sheet, since printers leave
@@ -56,6 +57,5 @@ None.
   touch, the one that's nearer on the level's plan is painted on top.
 - A figure that only other figures cover needs no note, and usually gets none.
 - The horizon and the crosses are drawn over everything.
-- `--out` is refused if it names any scene, even through a link. That's any file with a line that
-  begins with `title`, `paper`, `camera`, `grid`, `ticks`, `block`, `ramp`, `roof`, `stairs` or
-  `figure`. The shell's `>` isn't checked.
+- `--out /dev/stdout` counts as a link to any ordinary file that the output goes to. A file that can't
+  be read isn't replaced, and the exit code is 3.

@@ -8,6 +8,10 @@ points.
     tmp/main examples/street.scene --out street.svg
     echo 'camera at 0 0 1.6 turn 30' | tmp/main - > plain.svg
 
+`--out` replaces an ordinary file only if it's empty or begins with `<svg`, as a sheet does. Any other
+may be a scene, so it's left untouched, even through a link, and the exit code is 2. New files, pipes
+and devices are written as usual.
+
 ## A scene
 
     title Market corner
@@ -102,9 +106,9 @@ Proved, for every input:
   with `top` is placed this way among all of the scene's solids, is only tested.
 - **With `--out`, a mistake costs no file.** The program changes no file except by saving the sheet.
   That's only done once the whole sheet is ready, and never over the scene file that the command
-  line names. Any other file is first searched for a scene's lines, and is kept if one is found.
-  Finding them is only tested, and misses a scene that's saved as UTF-16. The shell's `>` has none of
-  this protection, since it empties the file before the program starts.
+  line names. Any other ordinary file is kept unless it's empty or begins with `<svg`, provided that
+  no other program changes it meanwhile. The shell's `>` has none of this protection, since it
+  empties the file before the program starts.
 
 Tested, on examples and on generated streets with every kind of solid, against a second model of the
 camera that casts rays:

@@ -10,7 +10,8 @@ import ./underlay
 claim never uses files except [
   io.is_same_file,
   io.stat,
-  io.read,
+  io.open,
+  io.File.read_at,
   io.reader,
   io.Reader.read_all,
   io.read_stdin,
@@ -29,9 +30,9 @@ claim before io.save_or_print(out, _) {
   }
 }
 
-// Nor until the file that it would replace has been looked at, and no scene was found there.
+// Nor until the file that it would replace has been looked at, and found empty or a sheet.
 claim before io.save_or_print(out, _) {
-  if out is some(output) { last holds_scene(output) returned false }
+  if out is some(output) { last may_save_to(output) returned true }
 }
 
 // The sheet is rendered from just what `draw` returned, which is what its claims are about.
@@ -56,40 +57,43 @@ Options is cli.Cli { scene as "SCENE", out as "-o --out FILE" }
 
 type Failure = bad_scene(Text) | cannot_start(Text) | write_failed(Text)
 
-const out_is_scene = "--out is a scene file"
-
 const colors_repeat =
   "underlay: note: with more than {svg.ink_count} vanishing points, colours repeat"
 
 fn read_scene(options: Options) -> List<u8> {
   input = options.scene.path() else return io.read_stdin()
   if options.out is some(out) and io.is_same_file(input, out.path()) {
-    fail Failure.cannot_start(out_is_scene)
+    fail Failure.cannot_start("--out is a scene file")
   }
 
   io.reader(input).read_all()
 }
 
-// A scene that's piped in has no name to compare with --out, so this goes by what the file holds.
-fn holds_scene(path: Path) -> Bool {
+// Anything but a sheet may be a scene, even one that this program can't read.
+fn may_save_to(path: Path) -> Bool {
   // An ordinary file may be replaced just if it's empty, or begins as a sheet does.
   claim every contents: List<u8> {
     if succeeds and io.holds(path.display(), contents) {
       any io.stat(asked) returned found {
         asked == path
           and result
-            == (found?.kind == :file and not (contents.is_empty() or contents.starts_with("<svg")))
+            == (found?.kind != :file or contents.is_empty() or contents.starts_with("<svg"))
       }
     }
   }
 
   // Reading a pipe or a terminal would wait for input.
-  if io.stat(path)?.kind != :file { return false }
-  scene_file.has_scene_line(io.read(path).utf8_lossy())
+  if io.stat(path)?.kind != :file { return true }
+  var start: [u8; 4] = [0; 4]
+  size = io.open(path).read_at(0, edit start)
+  size == 0 or start[..size] == "<svg".bytes
 }
 
 fn save(sheet: Str, out: Path?) {
-  if out is some(path) and holds_scene(path) { fail Failure.cannot_start(out_is_scene) }
+  if out is some(path) and not may_save_to(path) {
+    fail Failure.cannot_start("--out isn't a sheet, and may be a scene")
+  }
+
   io.save_or_print(out, add => add(sheet))
 }
 

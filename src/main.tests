@@ -5,9 +5,11 @@ import ./printed { read_sheet }
 const example: [u8] = embed "../examples/street.scene"
 const hill_example: [u8] = embed "../examples/hill.scene"
 const street = "title Fish & <chips>\ncamera at 0 0 1.6\n"
+const old_sheet = "<svg>old</svg>"
+const not_a_sheet = "underlay: --out isn't a sheet, and may be a scene\n"
 
 fn with_tool(steps: fn()) {
-  files: List<(Str, [u8])> = [("street", street), ("bad", "\ncamera"), ("old.svg", "old")]
+  files: List<(Str, [u8])> = [("street", street), ("bad", "\ncamera"), ("old.svg", old_sheet)]
   scenarios.run(main, autostart: false, files: files, steps)
 }
 
@@ -56,14 +58,14 @@ test "a mistake is reported, and costs neither the scene nor the last sheet" wit
     expect run_command("street --out ./street")
       == CommandResult { exit_code: 2, stderr: "underlay: --out is a scene file\n" }
     expect run_command("street --out nowhere/new.svg").exit_code == 3
-    expect read_file("old.svg") == "old" and read_file("street") == street
+    expect read_file("old.svg") == old_sheet and read_file("street") == street
   })
 }
 
 test "a scene that comes through a pipe isn't replaced by its own sheet" with scenarios {
   with_tool(() => {
     expect run_command("- --out street", input: street)
-      == CommandResult { exit_code: 2, stderr: "underlay: --out is a scene file\n" }
+      == CommandResult { exit_code: 2, stderr: not_a_sheet }
     expect read_file("street") == street
   })
 }
@@ -95,8 +97,6 @@ test "no file that holds part of a scene is replaced, whichever scene is drawn" 
     expect read_file("kept") == kept
   })
 }
-
-const not_a_sheet = "underlay: --out isn't a sheet, and may be a scene\n"
 
 fn in_utf16(ascii: Str) -> List<u8> {
   concat([[0xff, 0xfe], ascii.bytes.flat_map(byte => [byte, 0])])
@@ -153,7 +153,7 @@ test "a scene with too many turns for its ticks is refused, and costs no sheet" 
           + "Give more of the blocks the same turn, or use larger paper\n",
       }
 
-    expect read_file("old.svg") == "old"
+    expect read_file("old.svg") == old_sheet
   })
 }
 
@@ -263,7 +263,7 @@ test "a file that holds only a ramp, a roof or stairs isn't replaced" with scena
   with_tool(() => {
     write_file("roofs.scene", kept)
     expect run_command("street --out roofs.scene")
-      == CommandResult { exit_code: 2, stderr: "underlay: --out is a scene file\n" }
+      == CommandResult { exit_code: 2, stderr: not_a_sheet }
     expect read_file("roofs.scene") == kept
   })
 }
@@ -281,7 +281,7 @@ test "a limit that's wrong, repeated or too low is reported, and costs no sheet"
   with_tool(() => {
     expect run_command("- --out old.svg", input: "paper a4\ncamera at 0 0 1.7\n{lines}\n")
       == CommandResult { exit_code: 1, stderr: "underlay: {message}\n" }
-    expect read_file("old.svg") == "old"
+    expect read_file("old.svg") == old_sheet
   })
 }
 

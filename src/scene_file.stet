@@ -46,11 +46,6 @@ const keywords: List<Text> = [
   "title", "paper", "camera", "grid", "ticks", "block", "ramp", "roof", "stairs", "figure",
 ]
 
-// Whether any line begins as a scene's would. The rest may be unfinished, or have mistakes.
-pub fn has_scene_line(text: Str) -> Bool {
-  text.lines().any(line => line.words().first() is some(word) and keywords.has(word))
-}
-
 fn Draft.add(edit self, keyword: Str, words: [Str], line: Int) {
   is_setting = keyword is "title" | "paper" | "camera" | "grid" | "ticks"
   if is_setting and @keywords.has(keyword) { fail complaint("`{keyword}` is given twice") }
