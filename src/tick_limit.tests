@@ -1,4 +1,5 @@
 // Sheets with a limit on their ticks, read back and compared with those that have none.
+import ./paper { Point }
 import ./printed { Printed, read_sheet }
 import ./scene { Mistake, Scene, TickLimit }
 import ./scene_file
@@ -124,5 +125,24 @@ test "the least limit leaves each point its two outermost pairs, and less is ref
   for way, ticks in had {
     expect kept.filter(tick => tick.direction == way).map(tick => tick.end)
       == (ticks.first_items(2) + ticks.last_items(2)).map(tick => tick.end)
+  }
+}
+
+// How many millimetres a place is to one side of the ruler between a pair of ticks.
+fn beside(pair: [printed.Tick], place: Point) -> F64 {
+  (from, to) = (pair[0].line.from, pair[1].line.from)
+  (to - from).normalize_or_zero().cross(place - from)
+}
+
+test "a point's last two rulers pass 4 to 12 cm from the centre, on opposite sides" {
+  scene = scene_file.parse(
+    "camera at 0 0 12 turn 45 tilt -35 lens 85\nblock at 10 10 size 5 5 5\nticks 6"
+  )
+  fans = pairs_of(svg_of(scene)).group_by(pair => pair[0].line.color)
+  expect fans.size == 3
+  for _, fan in fans {
+    [one, other] = fan.map(pair => beside(pair, scene.paper.frame().center())).sorted_by(mm => mm)
+      else panic("expected two rulers")
+    expect -120.0 <= one <= -40.0 and 40.0 <= other <= 120.0
   }
 }
