@@ -29,8 +29,10 @@ const nudges = [0.5, 0.4, 0.6, 0.3, 0.7, 0.2, 0.8, 0.1, 0.9]
 // A short stroke along a ruler line, and the middle of its number.
 pub data End { inner: Point, outer: Point, label: Point }
 
-// `slot` orders a point's rulers across the picture.
-pub data Ruler { slot: Int, first: End, second: End }
+// `slot` orders a point's rulers across the picture. `offset` is 0 for one through its centre,
+// and -1 or 1 for one that only touches a corner. So it's within a half for one that crosses the
+// middle, which is the centred rectangle of half the picture's width and height.
+pub data Ruler { slot: Int, offset: F64, first: End, second: End }
 
 pub fn End.footprint(self) -> Rect {
   Rect {
@@ -57,12 +59,14 @@ pub fn Margin.add_ruler(edit self, point: Beyond, earlier: [Ruler], lanes: Int) 
       along = (-point.toward).rotate(vec2(angle.cos(), angle.sin()))
 
       // Its nearest point to the centre is exact even if the vanishing point is very far away.
-      through = @frame.center() + along.perpendicular() * (point.distance * angle.sin())
+      aside = point.distance * angle.sin()
+      through = @frame.center() + along.perpendicular() * aside
       first = @free_end(through, -along, lanes) else continue
       second = @free_end(through, along, lanes) else continue
       if (first.inner - second.inner).length() < shortest_ruler { continue }
       @taken.extend([first.footprint(), second.footprint()])
-      return Ruler { slot, first, second }
+      farthest_corner = along.perpendicular().abs().dot(@frame.size() / 2.0)
+      return Ruler { slot, offset: aside / farthest_corner, first, second }
     }
   }
 

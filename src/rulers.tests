@@ -12,6 +12,7 @@ test "rulers to a point that's infinitely far to the left are level and evenly s
   expect found.size == 12
   for ruler in found {
     y = 15.0 + 254.0 * (F64(ruler.slot) + 0.5) / 12.0
+    expect (ruler.offset - (y - 142.0) / 127.0).abs() < 1e-5
     expect (ruler.first.inner - vec2(15.0, y)).length() < 1e-3
     expect (ruler.second.outer - vec2(408.0, y)).length() < 1e-3
   }

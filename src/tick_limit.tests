@@ -1,5 +1,6 @@
 // Sheets with a limit on their ticks, read back and compared with those that have none.
-import ./paper { Point }
+import vectors { vec2 }
+import ./paper { Point, Rect }
 import ./printed { Printed, read_sheet }
 import ./scene { Mistake, Scene, TickLimit }
 import ./scene_file
@@ -144,5 +145,49 @@ test "a point's last two rulers pass 4 to 12 cm from the centre, on opposite sid
     [one, other] = fan.map(pair => beside(pair, scene.paper.frame().center())).sorted_by(mm => mm)
       else panic("expected two rulers")
     expect -120.0 <= one <= -40.0 and 40.0 <= other <= 120.0
+  }
+}
+
+// Where a ruler lies between the corners that are farthest to each side of it, from 0 to 1.
+fn share_across(pair: [printed.Tick], area: Rect) -> F64 {
+  corners = [area.low, vec2(area.low.x, area.high.y), area.high, vec2(area.high.x, area.low.y)]
+  sides = corners.map(corner => beside(pair, corner)).sorted_by(mm => mm)
+  sides[3] / (sides[3] - sides[0])
+}
+
+// The widest of the parts that a point's rulers cut the picture into, as a share of it.
+fn widest_part(fan: [List<printed.Tick>], frame: Rect) -> F64 {
+  cuts = (fan.map(pair => share_across(pair, frame)) + [0.0, 1.0]).sorted_by(share => share)
+  List.filled_by(fan.size + 1, index => cuts[index + 1] - cuts[index]).max()
+    else panic("there's one")
+}
+
+test "a thinned point still has rulers in the middle and on each side, and they part it evenly" (
+  seed: Int,
+  pick: u8,
+) {
+  scene = each(streets.busy(seed), streets.hillside(seed))
+  underlay = try_to_draw(scene) else return
+  least = 2 * underlay.vanishing_points.count(point => point.location is :off_sheet(_))
+  most = max(2, least) + each(0, Int(pick) % (underlay.ticks.all.size / 2 + 1))
+  had = pairs_of(svg.render(scene, underlay))
+  kept = pairs_of(svg_of(Scene { ..scene, tick_limit: TickLimit { pairs: most } }))
+  frame = scene.paper.frame()
+  middle = Rect { low: frame.low.mix(frame.high, 0.25), high: frame.low.mix(frame.high, 0.75) }
+
+  // Colours may repeat, so a point's pairs are found by their numbers.
+  for _, ticks in underlay.ticks.all.group_by(tick => tick.direction) {
+    before = had[ticks[0].number - 1..ticks[ticks.size - 1].number]
+    after = before.filter(pair => kept.has(pair))
+
+    // The middle, and then each side. The leeway is for the sheet's two decimal places.
+    for (area, low, high) in [(middle, 0.0, 1.0), (frame, 0.0, 0.5), (frame, 0.5, 1.0)] {
+      if before.any(pair => low + 1e-3 < share_across(pair, area) < high - 1e-3) {
+        expect after.any(pair => low - 1e-3 < share_across(pair, area) < high + 1e-3)
+      }
+    }
+
+    // Rulers can't move, so a part may be over its share by one of the parts that there were.
+    expect widest_part(after, frame) <= 1.0 / F64(after.size + 1) + widest_part(before, frame)
   }
 }

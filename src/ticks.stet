@@ -164,6 +164,18 @@ fn share_out(edit margin: Margin, edit fans: List<Fan>) {
 
 spec fn pairs_in(fans: [Fan]) -> Int { fans.sum(fan => fan.rulers.size) }
 
+spec fn Fan.crosses_middle(self) -> Bool {
+  any ruler in @rulers { -0.5 < ruler.offset < 0.5 }
+}
+
+spec fn Fan.passes_before_center(self) -> Bool {
+  any ruler in @rulers { ruler.offset < 0.0 }
+}
+
+spec fn Fan.passes_after_center(self) -> Bool {
+  any ruler in @rulers { ruler.offset >= 0.0 }
+}
+
 fn thinned(fans: [Fan], most: Size) -> List<Fan> {
   claim fails == (most < 2 * fans.size)
   claim if succeeds { pairs_in(result) == min(pairs_in(fans), most) }
@@ -174,6 +186,16 @@ fn thinned(fans: [Fan], most: Size) -> List<Fan> {
       fan.direction == fans[index].direction and every kept in fan.rulers {
         any ruler in fans[index].rulers { identical(ruler, kept) }
       }
+    }
+  }
+
+  // A point that had a ruler through the middle still has one, and so on each side of the centre.
+  claim if succeeds {
+    every index, fan in result {
+      had = fans[index]
+      (fan.crosses_middle() or not had.crosses_middle())
+        and (fan.passes_before_center() or not had.passes_before_center())
+        and (fan.passes_after_center() or not had.passes_after_center())
     }
   }
 
