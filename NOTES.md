@@ -21,6 +21,7 @@ None.
 14. A limit never moves a tick, or changes anything but the ticks.
 15. Each point off the sheet keeps two pairs of ticks, and a lower limit is refused.
 16. `--out` never replaces anything but a sheet or an empty file.
+17. A thinned point that had a ruler through the middle still has one.
 
 ## Other rules that a user would notice
 - A vanishing point within 4 mm of the paper's edge counts as off the sheet, since printers leave
@@ -32,8 +33,8 @@ None.
   over a slope or a tread is outside.
 - A point off the sheet gets from two to twelve pairs of ticks. Only its first two pairs may stand
   inside the picture, and only when the margin is full.
-- Under `ticks`, a point keeps its two outermost pairs, and others that are evenly spaced among those
-  that it had.
+- Under `ticks`, evenness goes by how far each ruler passes from the centre, as a share of the way to
+  the farthest corner. The picture's rims count as the ends of the row, so two rulers part it in three.
 - The message that refuses a limit as too low gives the least that would do.
 - A scene whose ticks can't all fit is refused even with `ticks`, which only thins a finished sheet.
 - The key stops at the first point that might not fit. That's judged by generous widths for the

@@ -67,6 +67,9 @@ option or a scene that can't be read, and 3 if the sheet can't be written.
   and slopes lose theirs before the level does, and the point that has most loses first, or of
   equals the latest in the key's order. Each point keeps at least two pairs, and a limit that's too
   low for that is refused.
+- The rulers that a thinned point keeps divide the picture about evenly. If it had any through the
+  middle, which is the centred rectangle of half the picture's width and height, it keeps one. So it
+  does on each side of the centre.
 - Up to fifteen points, which is six turns of blocks, each have their own colour. With more, the
   sheet is still made, and a note on standard error says that colours repeat. The key names as
   many points as fit on its line without smaller type, and at least the first five.

@@ -1,4 +1,5 @@
 // Chooses the pairs of ticks that stay when a scene sets a limit on them.
+import ./rulers { Ruler }
 
 // It takes two rulers to fix where a point is.
 pub const fewest_pairs = 2
@@ -74,15 +75,75 @@ fn Share.loses_before(self, other: Share) -> Bool {
   if @is_main == other.is_main { @pairs > other.pairs } else { other.is_main }
 }
 
-// Keeps both ends of a row, and spaces the rest evenly between them. In a crowded margin a point's
-// inner rulers may be bunched, so only its outermost are sure to be far apart.
-pub fn spread<T: Copy>(row: [T], count: Size) -> List<T> {
+// Keeps the rulers that divide the picture most evenly, of those choices that leave no part of it
+// bare. `row` is in order across the picture, and has twelve at most, so every choice is tried.
+pub fn spread(row: [Ruler], count: Size) -> List<Ruler> {
   require 2 <= count <= row.size
-  claim result.size == count
-  claim every kept in result {
-    any item in row { identical(item, kept) }
+  claim result.size == count and parts_reached(result) == parts_reached(row)
+  claim is_from(row, result)
+
+  var best = first_choice(row, count)
+  for choice in choices_of(row, count) {
+    is_allowed = choice.size == count and parts_reached(choice) == parts_reached(row)
+    if is_allowed and unevenness(choice) < unevenness(best) { best = choice }
   }
 
-  gaps = count - 1
-  List.filled_by(count, index => row[(index * (row.size - 1) + gaps / 2) / gaps])
+  best
+}
+
+// Returns `count` rulers that reach every part that the row does, however unevenly.
+fn first_choice(row: [Ruler], count: Size) -> List<Ruler> {
+  require 2 <= count <= row.size
+  claim result.size == count and parts_reached(result) == parts_reached(row)
+  claim is_from(row, result)
+
+  // A ruler in the middle is also on one side, so of any three there's one to spare.
+  var kept = copy row
+  while kept.size > count {
+    kept.remove(if is_spare(kept, 0) { 0 } else if is_spare(kept, 1) { 1 } else { 2 })
+  }
+
+  kept
+}
+
+fn is_spare(row: [Ruler], index: Size) -> Bool {
+  parts_reached(row[..index] + row[index + 1..]) == parts_reached(row)
+}
+
+// Returns every way to keep up to `count` of the rulers.
+fn choices_of(row: [Ruler], count: Size) -> List<List<Ruler>> {
+  claim every choice in result { is_from(row, choice) }
+
+  var choices: List<List<Ruler>> = [[]]
+  for ruler in row {
+    choices += choices.filter(choice => choice.size < count).map(choice => choice + [ruler])
+  }
+
+  choices
+}
+
+spec fn is_from(row: [Ruler], choice: [Ruler]) -> Bool {
+  every kept in choice {
+    any ruler in row { identical(ruler, kept) }
+  }
+}
+
+// Whether any of the rulers crosses the middle, passes before the centre, and passes after it.
+fn parts_reached(row: [Ruler]) -> (Bool, Bool, Bool) {
+  (
+    row.any(ruler => ruler.offset.abs() < 0.5),
+    row.any(ruler => ruler.offset < 0.0),
+    row.any(ruler => ruler.offset >= 0.0),
+  )
+}
+
+// It's least when the gaps are equal, from one rim of the picture to the other.
+fn unevenness(row: [Ruler]) -> F64 {
+  var squares = 0.0, previous = -1.0
+  for ruler in row {
+    squares += (ruler.offset - previous).powi(2)
+    previous = ruler.offset
+  }
+
+  squares + (1.0 - previous).powi(2)
 }

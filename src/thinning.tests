@@ -1,3 +1,6 @@
+import ./paper { Point }
+import ./rulers { End }
+
 fn shares_of(level: [Size], turned: [Size]) -> List<Share> {
   level.map(pairs => Share { pairs, is_main: true })
     + turned.map(pairs => Share { pairs, is_main: false })
@@ -43,15 +46,35 @@ test "thinning leaves what dealing the pairs out would" (points: List<(u8, Bool)
   expect thin(shares, most) == dealt(shares, most)
 }
 
-expect spread(List.filled_by(12, index => index), 4) == [0, 4, 7, 11]
+// Returns the places in their row of the rulers that stay.
+fn staying(offsets: [F64], count: Size) -> List<Int> {
+  end = End { inner: Point.zero(), outer: Point.zero(), label: Point.zero() }
+  row = List.filled_by(offsets.size, slot => Ruler {
+    slot,
+    offset: offsets[slot],
+    first: end,
+    second: end,
+  })
 
-test "what's kept of a row is in order, evenly spaced, and reaches both of its ends" {
+  spread(row, count).map(ruler => ruler.slot)
+}
+
+// In the last, a more even choice would leave one side bare.
+test staying {
+  [-0.9, -0.3, 0.0, 0.3, 0.9], 2 => [1, 3]
+  [-0.9, -0.5, 0.0, 0.5, 0.9], 3 => [1, 2, 3]
+  [-0.5, -0.49, 0.5], 2          => [1, 2]
+  [-0.95, 0.0, 0.5], 2           => [0, 1]
+}
+
+test "what's kept of an even row is in order, and evenly spaced from rim to rim" {
   size = each(2..=12)
   count = each(2..=size)
-  places = spread(List.filled_by(size, index => index), count)
-  expect places.size == count and places[0] == 0 and places[count - 1] == size - 1
-  for index in 1..count {
+  row = List.filled_by(size, index => 2.0 * F64(index + 1) / F64(size + 1) - 1.0)
+  places = [-1] + staying(row, count) + [size]
+  expect places.size == count + 2
+  for index in 1..places.size {
     gap = places[index] - places[index - 1]
-    expect (size - 1) / (count - 1) <= gap <= (size - 1).ceil_div(count - 1)
+    expect (size + 1) / (count + 1) <= gap <= (size + 1).ceil_div(count + 1)
   }
 }

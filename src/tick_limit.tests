@@ -114,7 +114,7 @@ test "a limit leaves just so many pairs, in their places and their order, and ch
   expect kept.size == min(had.size, most) and kept == had.filter(pair => kept.has(pair))
 }
 
-test "the least limit leaves each point its two outermost pairs, and less is refused" (seed: Int) {
+test "the least limit leaves each point two of its pairs, and less is refused" (seed: Int) {
   scene = each(streets.busy(seed), streets.hillside(seed))
   whole = try_to_draw(scene) else return
   had = whole.ticks.all.group_by(tick => tick.direction)
@@ -124,8 +124,8 @@ test "the least limit leaves each point its two outermost pairs, and less is ref
 
   kept = draw(Scene { ..scene, tick_limit: TickLimit { pairs: 2 * had.size } }).ticks.all
   for way, ticks in had {
-    expect kept.filter(tick => tick.direction == way).map(tick => tick.end)
-      == (ticks.first_items(2) + ticks.last_items(2)).map(tick => tick.end)
+    ends = kept.filter(tick => tick.direction == way).map(tick => tick.end)
+    expect ends.size == 4 and ends.all(end => ticks.any(tick => tick.end == end))
   }
 }
 
