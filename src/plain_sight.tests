@@ -6,9 +6,13 @@ import ./model {
   turned_with,
 }
 import ./paper { Point }
+import ./printed { Printed, read_sheet }
 import ./projection { Shape, Stroke }
 import ./scene { Scene }
+import ./scene_file
 import ./streets { Street, try_to_draw }
+import ./svg
+import ./underlay { Underlay }
 
 // Points all over the picture. The odd offsets keep them off a square-on view's edges.
 fn probes(scene: Scene) -> List<Point> {
@@ -57,12 +61,13 @@ fn seen_piece(scene: Scene, middle: Triple, half: Triple) -> [Point; 2]? {
   if is_seen { [from, to] } else { none }
 }
 
+fn is_along(from: Point, to: Point, point: Point, leeway: F64) -> Bool {
+  share = ((point - from).dot(to - from) / (to - from).length_squared()).clamp(0.0, 1.0)
+  (from.mix(to, share) - point).length() < leeway
+}
+
 fn runs_through(stroke: Stroke, points: [Point], leeway: F64 = 1e-5) -> Bool {
-  along = stroke.to.at - stroke.from.at
-  points.all(point => {
-    share = ((point - stroke.from.at).dot(along) / along.length_squared()).clamp(0.0, 1.0)
-    (stroke.from.at + along * share - point).length() < leeway
-  })
+  points.all(point => is_along(stroke.from.at, stroke.to.at, point, leeway))
 }
 
 // A point is in a shape if the way to its left crosses the outline an odd number of times.
@@ -332,4 +337,36 @@ test "wherever people overlap, the one that's painted last is the nearest" (seed
       expect under.filter_map(shape => depth_at(shape, spot.at)).all(depth => depth > spot.depth)
     }
   }
+}
+
+// Whether a pitch line is printed over the last figure at a place, or none if no figure is there.
+fn is_over_figure(underlay: Underlay, sheet: Printed, at: Point) -> Bool? {
+  top = try underlay.figures.find_last_where(
+    figure => figure.shapes.any(shape => covers(shape, at))
+  )
+  sheet.overlays.any(over => over.after > top and is_along(over.line.from, over.line.to, at, 0.01))
+}
+
+// Says whether the west and the east pitch line are over the figure or under it, where they meet
+// it.
+fn pitch_lines_at(figure: Str) -> Text {
+  scene = scene_file.parse(
+    "paper a4\ncamera at -5 1.5 1.6 turn 90\nstairs at 0 0 size 2 3 1.5 steps 5\nfigure at {figure}"
+  )
+  underlay = try_to_draw(scene) else panic("the camera is outside")
+  sheet = read_sheet(svg.render(scene, underlay))
+  pitch_lines_of(scene.blocks[0])
+    .map(((from, to)) => {
+      places = List
+        .filled_by(200, index => from.mix(to, F64(index) / 200.0))
+        .filter_map(point => in_picture(scene, point))
+      found = places.filter_map(at => is_over_figure(underlay, sheet, at))
+      Set.of(found.map(is_over => if is_over { "over" } else { "under" })).keys().join(" and ")
+    })
+    .join(", ")
+}
+
+test pitch_lines_at {
+  "3 2"     => "over, over"
+  "1 1 top" => "over, under"
 }

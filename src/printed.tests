@@ -11,6 +11,9 @@ pub data Cross { at: Point, color: Text }
 pub data Words { text: Text, color: Text, at: Point, size: F64 }
 pub data Tick { line: Line, label: Words }
 
+// A line in the figures' layer, which is painted after this many figures.
+pub data Overlay { line: Line, after: Size }
+
 pub data Printed {
   size: Point,
   layers: List<Text> = [],  // those that have marks, in the order they're painted
@@ -20,6 +23,7 @@ pub data Printed {
   walls: List<Line> = [],
   edges: List<Line> = [],
   figures: List<Fill> = [],
+  overlays: List<Overlay> = [],
   horizon: List<Line> = [],
   crosses: List<Cross> = [],
   ticks: List<Tick> = [],
@@ -56,6 +60,8 @@ fn Printed.add(edit self, layer: Str, row: Str) {
     "floor" => @floor.append(lines_of(row))
     "walls" => @walls.append(lines_of(row))
     "edges" => @edges.append(lines_of(row))
+    "figures" if row.contains(" stroke=") =>
+      @overlays.append(lines_of(row).map(line => Overlay { line, after: @figures.size }))
     "figures" => @figures.push(fill_of(row))
     "vanishing-points" if row.starts_with(`<g class="tick">`) => @ticks.push(tick_of(row))
     "vanishing-points" => @crosses.push(cross_of(row))
