@@ -370,3 +370,32 @@ test pitch_lines_at {
   "3 2"     => "over, over"
   "1 1 top" => "over, under"
 }
+
+test "a pitch line in plain sight is over a figure just where it's the nearer" (seed: Int) {
+  scene = streets.stairway(seed)
+  underlay = try_to_draw(scene) else return
+  sheet = read_sheet(svg.render(scene, underlay))
+  people = underlay.figures.flat_map(figure => figure.shapes)
+  strokes = underlay.edges.filter(edge => edge.is_dashed).map(edge => edge.stroke)
+  for Stroke { from, to } in strokes {
+    length = (to.at - from.at).length()
+    for step in 1..40 {
+      // A stretch has to be long enough to print, and not be where two pitch lines cross.
+      shares = [-0.1, -0.05, 0.0, 0.05, 0.1].map(mm => F64(step) / 40.0 + mm / length)
+      middle = from.at.mix(to.at, shares[2])
+      if length < 4.0 or strokes.count(other => runs_through(other, [middle], 0.05)) > 1 {
+        continue
+      }
+
+      is_nearer = shares.map(share => {
+        depth = 1.0 / ((1.0 - share) / from.depth + share / to.depth)
+        depths = people.filter_map(shape => depth_at(shape, from.at.mix(to.at, share)))
+        depths.min().map(nearest => depth < nearest)
+      })
+
+      if is_nearer.all(answer => answer == is_nearer[0]) {
+        expect is_over_figure(underlay, sheet, middle) == is_nearer[0]
+      }
+    }
+  }
+}

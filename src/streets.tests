@@ -193,6 +193,26 @@ pub fn crowd(seed: Int) -> Scene {
   Scene { camera, spacing: 100.0, figures }
 }
 
+// A crowd with two narrow flights of stairs and a block among them.
+pub fn stairway(seed: Int) -> Scene {
+  var rng = random.new(~seed), blocks = List<Block>()
+  forms: List<Form> = [:stairs(3), :stairs(5), :box]
+  for form in forms {
+    turn = draw_between(edit rng, 0.0, 360.0)
+    (x, y) = (-1.5 * turn.to_radians().sin(), -1.5 * turn.to_radians().cos())
+    blocks.push(Block {
+      at: Place { ..place_near(edit rng, x, y, 1.0), z: draw_between(edit rng, 30.0, 32.0) },
+      width: draw_between(edit rng, 0.2, 1.0),
+      depth: 4.0,
+      height: draw_between(edit rng, 0.5, 3.0),
+      turn,
+      form,
+    })
+  }
+
+  Scene { ..crowd(seed), blocks }
+}
+
 // Returns none if the camera is inside a block. Any other mistake fails the test.
 pub fn try_to_draw(scene: Scene) -> Underlay? {
   underlay.draw(scene) catch e {
