@@ -56,6 +56,8 @@ None.
   slivers of a tint or a figure that are under 0.00001 mm wide in the level.
 - Figures face the camera, and the nearer covers the farther. Of two who stand so close that they
   touch, the one that's nearer on the level's plan is painted on top.
+- A pitch line that passes through a figure is covered where it's inside. The parts that show over
+  figures are repeated in the figures' layer, so they stay if only the edges' layer is hidden.
 - A figure that only other figures cover needs no note, and usually gets none.
 - The horizon and the crosses are drawn over everything.
 - `--out /dev/stdout` counts as a link to any ordinary file that the output goes to. A file that can't

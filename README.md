@@ -52,7 +52,8 @@ option or a scene that can't be read, and 3 if the sheet can't be written.
   sixteenth line is heavier.
 - Slopes and treads are ruled as seen from above, so their level lines meet the upright lines on the
   solid's sides. Slopes have a warm tint.
-- Stairs have a dashed pitch line along each side, from the first step's nose to the last.
+- Stairs have a dashed pitch line along each side, from the first step's nose to the last. It
+  shows over a figure where it's nearer the camera, and is whole if the figures' layer is hidden.
 - Where solids have flush faces, the part that they share has the grid of the one that comes first
   in the scene. Each solid keeps its edges.
 - Where a face of one solid cuts through a face of another, the crease is drawn as an edge. One that

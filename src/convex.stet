@@ -135,3 +135,8 @@ pub fn Polygon.shadows(self) -> List<Region> {
 
   shadows
 }
+
+// Returns all that lies between it and the eye. A shadow's first side is the triangle's own plane.
+pub fn Polygon.foregrounds(self) -> List<Region> {
+  @shadows().map(shadow => Region { sides: [shadow.sides[0].opposite()] + shadow.sides[1..] })
+}

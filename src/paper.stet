@@ -35,6 +35,12 @@ pub fn Rect.crossing(self, through: Point, along: Point) -> (Point, Point)? {
   (through + along * inside.from, through + along * inside.to)
 }
 
+// Whether the straight line from one point to another passes through the rectangle.
+pub fn Rect.meets(self, from: Point, to: Point) -> Bool {
+  @overlaps(Rect { low: from.min(to), high: from.max(to) })
+    and @crossing(from, to - from) is not none
+}
+
 pub table Format | short_side: F64 | long_side: F64 {
   a4             | 210.0           | 297.0
   a3             | 297.0           | 420.0

@@ -399,3 +399,20 @@ test "a pitch line in plain sight is over a figure just where it's the nearer" (
     }
   }
 }
+
+test "what's painted over a figure repeats a pitch line, in its ink and in step with its dashes" (
+  seed: Int,
+) {
+  scene = streets.stairway(seed)
+  sheet = read_sheet(svg.render(scene, try_to_draw(scene) else return))
+  expect sheet.edges
+    == read_sheet(svg.render(scene, try_to_draw(Scene { ..scene, figures: [] }) else return)).edges
+  for over in sheet.overlays {
+    expect sheet.edges.any(edge => {
+      edge.is_dashed
+        and edge == printed.Line { ..over.line, from: edge.from, to: edge.to }
+        and [over.line.from, over.line.to].all(end => is_along(edge.from, edge.to, end, 0.015))
+        and (over.line.from - edge.from).length().is_near(over.lead, 0.02)
+    })
+  }
+}

@@ -11,8 +11,9 @@ pub data Cross { at: Point, color: Text }
 pub data Words { text: Text, color: Text, at: Point, size: F64 }
 pub data Tick { line: Line, label: Words }
 
-// A line in the figures' layer, which is painted after this many figures.
-pub data Overlay { line: Line, after: Size }
+// A line in the figures' layer, which is painted after this many figures. Its dashes start `lead`
+// millimetres into their pattern.
+pub data Overlay { line: Line, after: Size, lead: F64 }
 
 pub data Printed {
   size: Point,
@@ -60,8 +61,7 @@ fn Printed.add(edit self, layer: Str, row: Str) {
     "floor" => @floor.append(lines_of(row))
     "walls" => @walls.append(lines_of(row))
     "edges" => @edges.append(lines_of(row))
-    "figures" if row.contains(" stroke=") =>
-      @overlays.append(lines_of(row).map(line => Overlay { line, after: @figures.size }))
+    "figures" if row.contains(" stroke=") => @overlays.push(overlay_of(row, @figures.size))
     "figures" => @figures.push(fill_of(row))
     "vanishing-points" if row.starts_with(`<g class="tick">`) => @ticks.push(tick_of(row))
     "vanishing-points" => @crosses.push(cross_of(row))
@@ -115,6 +115,16 @@ fn lines_of(row: Str) -> List<Line> {
     [from, to] = run else panic("a line has two ends")
     Line { from, to, color, width, is_dashed: row.contains(" stroke-dasharray=") }
   })
+}
+
+fn overlay_of(row: Str, after: Size) -> Overlay {
+  [line] = lines_of(row) else panic("an overlay is one line")
+  has_lead = row.contains(" stroke-dashoffset=")
+  Overlay {
+    line,
+    after,
+    lead: if has_lead { number(attribute(row, "stroke-dashoffset")) } else { 0.0 },
+  }
 }
 
 fn fill_of(row: Str) -> Fill {

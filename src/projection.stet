@@ -12,6 +12,11 @@ const nearest = 0.001
 pub type Spot { pub readonly at: Point, pub readonly depth: F64 }
   claim @depth > 0.0
 
+// The point in camera space that it shows.
+pub fn Spot.point(self, view: View) -> Vector {
+  Vector.of((@at - view.frame.center()) * (@depth / view.focal_length), @depth)
+}
+
 pub data Stroke { from: Spot, to: Spot }
 
 // A convex patch of paper.

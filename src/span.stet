@@ -20,6 +20,25 @@ pub fn Span.where_positive(self, value: F64, slope: F64) -> Span? {
   if part.from < part.to { part } else { none }
 }
 
+// Returns the same stretches in order, with any that overlap made into one.
+pub fn joined(spans: [Span]) -> List<Span> {
+  var whole = List<Span>()
+  for span in spans.sorted_by(span => span.from) {
+    if edit whole.last() is some(last) and span.from <= last.to {
+      last.to = max(last.to, span.to)
+    } else {
+      whole.push(span)
+    }
+  }
+
+  whole
+}
+
+test "spans that touch or hold each other are joined" {
+  spans = [(5.0, 6.0), (0.0, 3.0), (1.0, 2.0), (3.0, 4.0)].map(((from, to)) => Span { from, to })
+  expect joined(spans) == [Span { from: 0.0, to: 4.0 }, Span { from: 5.0, to: 6.0 }]
+}
+
 test "a span is cut on the side that's negative" {
   span = Span { from: 0.0, to: 10.0 }
   expect span.where_positive(-4.0, 2.0) == Span { from: 2.0, to: 10.0 }

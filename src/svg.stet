@@ -7,7 +7,7 @@ import ./paper { Point, Rect }
 import ./projection { Shape, Stroke }
 import ./scene { Scene }
 import ./ticks { Tick }
-import ./underlay { EdgeStroke, GridStroke, Patch, Silhouette, Underlay }
+import ./underlay { EdgeStroke, GridStroke, Overlay, Patch, Underlay }
 
 const ink = "#3c4654"
 
@@ -43,7 +43,11 @@ claim every one in 0..15 {
   every other in 0..one { point_ink(one) != point_ink(other) }
 }
 
-data Pen { color: Text, width: F64, is_dashed: Bool = false }
+// Dashes start `lead` millimetres into their pattern.
+data Pen { color: Text, width: F64, is_dashed: Bool = false, lead: F64 = 0.0 }
+
+const edge_width = 0.32
+const dashes = "2 1.2"
 
 table grid_pen(weight: Weight) -> Pen {
   :fine   => Pen { color: "#a9c7de", width: 0.13 }
@@ -67,7 +71,7 @@ pub fn render(scene: Scene, underlay: Underlay) -> Text {
     grid_layer("floor", underlay.floor),
     grid_layer("walls", underlay.walls),
     edge_layer(underlay),
-    figure_layer(underlay.figures),
+    figure_layer(underlay),
     horizon(underlay.horizon),
     border(scene.paper.frame()),
     vanishing_layer(underlay),
@@ -91,8 +95,12 @@ fn layer(name: Str, parts: [Html]) -> Html { "<g id=\"{name}\">\n{parts}</g>\n" 
 fn path(strokes: [Stroke], pen: Pen) -> Html {
   if strokes.is_empty() { return "" }
   steps = strokes.map(stroke => line_path(stroke.from.at, stroke.to.at)).join("")
+  if pen.is_dashed and pen.lead > 0.0 {
+    return "<path d=\"{steps}\" stroke=\"{pen.color}\" stroke-width=\"{pen.width}\" stroke-dasharray=\"{dashes}\" stroke-dashoffset=\"{mm(pen.lead)}\"/>\n"
+  }
+
   if pen.is_dashed {
-    return "<path d=\"{steps}\" stroke=\"{pen.color}\" stroke-width=\"{pen.width}\" stroke-dasharray=\"2 1.2\"/>\n"
+    return "<path d=\"{steps}\" stroke=\"{pen.color}\" stroke-width=\"{pen.width}\" stroke-dasharray=\"{dashes}\"/>\n"
   }
 
   "<path d=\"{steps}\" stroke=\"{pen.color}\" stroke-width=\"{pen.width}\"/>\n"
@@ -127,7 +135,7 @@ fn edge_paths(all: [EdgeStroke], way: Direction?, color: Str) -> List<Html> {
   edges = all.filter(edge => edge.direction == way)
   [false, true].map(is_dashed => {
     strokes = edges.filter(edge => edge.is_dashed == is_dashed).map(edge => edge.stroke)
-    path(strokes, Pen { color, width: 0.32, is_dashed })
+    path(strokes, Pen { color, width: edge_width, is_dashed })
   })
 }
 
@@ -160,13 +168,22 @@ fn crosshair(at: Point, color: Str) -> Html {
     """
 }
 
-fn figure_layer(figures: [Silhouette]) -> Html {
+// Pitch lines are whole in the edges' layer, so nothing is lost if this one is hidden.
+fn figure_layer(underlay: Underlay) -> Html {
   var parts = List<Html>()
-  for index, figure in figures {
+  for index, figure in underlay.figures {
     parts.push(filled(figure.shapes, figure_inks[index % figure_inks.size]))
+    parts.append(figure.overlays.map(overlay => overlay_path(overlay, underlay)))
   }
 
   layer("figures", parts)
+}
+
+fn overlay_path(overlay: Overlay, underlay: Underlay) -> Html {
+  index = underlay.vanishing_points.find_where(point => point.direction == overlay.direction)
+    else panic("a pitch line that's drawn has a vanishing point")
+  pen = Pen { color: point_ink(index), width: edge_width, is_dashed: true, lead: overlay.lead }
+  path([overlay.stroke], pen)
 }
 
 fn grid_layer(name: Str, lines: [GridStroke]) -> Html {

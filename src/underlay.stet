@@ -5,6 +5,7 @@ import ./crowd
 import ./direction { Direction }
 import ./grid { Axis, Surface, Weight }
 import ./mannequin
+import ./overlay { Foreground }
 import ./paper { Point }
 import ./projection { Shape, Stroke }
 import ./scene { Figure, Form, Length, Mistake, Place, Scene }
@@ -18,7 +19,11 @@ pub data GridStroke { stroke: Stroke, weight: Weight, direction: Direction }
 pub data EdgeStroke { stroke: Stroke, direction: Direction?, is_dashed: Bool }
 pub data Patch { shape: Shape, facing: Direction }
 
-pub data Silhouette { shapes: List<Shape>, height: Length }
+// A part of a pitch line that's in front of a figure. It starts `lead` millimetres along the stroke
+// that it repeats.
+pub data Overlay { stroke: Stroke, direction: Direction?, lead: F64 }
+
+pub data Silhouette { shapes: List<Shape>, height: Length, overlays: List<Overlay> }
 
 pub data Underlay {
   horizon: (Point, Point)?,
@@ -148,8 +153,11 @@ pub fn draw(scene: Scene) -> Underlay {
   // A figure isn't drawn on a block's face, so it's hidden even where it's flush with one.
   figure_sight = Sight(view, nearest_first.flat_map(solid => solid.shadows(hides_surface: true)))
   figures = crowd.back_to_front(scene.figures, scene.camera.at)
+
+  // Any other edge is on a solid, which hides the figures that are behind it.
+  pitch_lines = underlay.edges.filter(edge => edge.is_dashed)
   for index, figure in figures {
-    underlay.add_figure(figure_sight, figure, figures[..index], scene.camera.at)
+    underlay.add_figure(figure_sight, figure, figures[..index], scene.camera.at, pitch_lines)
   }
 
   drawn =
@@ -259,6 +267,7 @@ fn Underlay.add_figure(
   figure: Figure,
   earlier: [Figure],
   eye: Place,
+  pitch_lines: [EdgeStroke],
 ) {
   facets = mannequin.facets(figure, eye, whole_sight.view)
   in_front = earlier
@@ -270,7 +279,23 @@ fn Underlay.add_figure(
     .narrowed_to(corners)
   shapes = facets.flat_map(facet => sight.shapes(facet))
   if shapes.is_empty() { return @unseen_figures.push(figure) }
-  @figures.push(Silhouette { shapes, height: figure.height })
+  bounds = overlay.bounds(shapes)
+  near = pitch_lines.filter(line => bounds.meets(line.stroke.from.at, line.stroke.to.at))
+  overlays = if near.is_empty() {
+    []
+  } else {
+    overlays_of(near, Foreground(sight.view, facets, in_front))
+  }
+
+  @figures.push(Silhouette { shapes, height: figure.height, overlays })
+}
+
+fn overlays_of(lines: [EdgeStroke], foreground: Foreground) -> List<Overlay> {
+  lines.flat_map(line => foreground.parts_of(line.stroke).map(part => Overlay {
+    stroke: part,
+    direction: line.direction,
+    lead: (part.from.at - line.stroke.from.at).length(),
+  }))
 }
 
 fn rule(sight: Sight, surface: Surface, spacing: Length) -> List<GridStroke> {
