@@ -432,6 +432,19 @@ test "the key names the first five points, and then as many as fit without small
   }
 }
 
+test "a key names all six points when they take 226 mm of its 267" {
+  scene = scene_file.parse("""
+    paper a4
+    camera at -4 -6 3 turn 35 tilt -10 lens 24
+    ramp at 0 0 size 2 4 3
+    stairs at 3 -1 size 3 3 2 steps 8
+    roof at -4 3 size 3 3 3
+    """)
+  named = read_sheet(render(scene, underlay.draw(scene))).key()
+  expect (named.size, named[0].size) == (6, 2.5)
+  expect named.sum(words => printed_width(words)).is_near(226.0, 1.0)
+}
+
 test "wider paper has a longer key, and the narrowest names five points in smaller type" {
   (paper, count, size) =
     each(("a4 portrait", 5, 2.4), ("a4", 6, 2.5), ("a3", 8, 2.5), ("a2", 11, 2.5))
