@@ -5,7 +5,7 @@ import ./model {
   Triple, focal_length, heading, in_level, is_behind, is_on_grid, is_ruled_on, normals_holding, ray,
   runs_toward, vanishing_place,
 }
-import ./paper { Paper }
+import ./paper { Format, Orientation, Paper }
 import ./printed { Fill, Printed, read_sheet }
 import ./scene { Block, Camera, Figure, Length }
 import ./scene_file
@@ -400,10 +400,9 @@ test "a long title in capitals or in Japanese stays on the paper" {
   capitals =
     "THE OLD HARBOUR, MARKET SQUARE AND CUSTOMS HOUSE, FROM THE WOOL WHARF AT DAWN, CAMERA B"
   expect overhang(each(capitals, "港町".repeat(30)), Paper { format: :a4, orientation: :portrait })
-    < 1.0
+    <= 0.0
 }
 
-// Rounding the type's size to 0.01 mm can add up to 2 mm to the longest of these.
 test "a title of any letters fits under the picture" (
   paper: Paper,
   first: u8,
@@ -412,23 +411,29 @@ test "a title of any letters fits under the picture" (
 ) {
   letters = letter_widths.flat_map(row => row.1.char_list())
   pair = [first, second].map(pick => "{letters[Int(pick) % letters.size]}").join("")
-  expect overhang("A{pair.repeat(Int(count) % 150)}", paper) < 2.0
+  expect overhang("A{pair.repeat(Int(count) % 150)}", paper) <= 0.0
 }
 
-test "the key names the first five points, and then as many as fit without smaller type" (
+test "the key never overruns, and leaves out only points that would fill over 95% of its line" (
   seed: Int,
 ) {
-  scene = each(streets.busy(seed), streets.hillside(seed))
+  scene = each(streets.busy(seed), streets.hillside(seed), streets.rooftops(seed))
   underlay = try_to_draw(scene) else return
-  named = read_sheet(render(scene, underlay)).key()
+  paper = Paper { format: each(Format.all), orientation: each(Orientation.all) }
+  points_only = Underlay { horizon: none, floor: [], vanishing_points: underlay.vanishing_points }
+  named = read_sheet(render(Scene { ..scene, paper }, points_only)).key()
   entries = underlay.vanishing_points.map(point => caption.key_entry(point))
-  room = scene.paper.frame().size().x
-  expect named.map(words => words.text).join("") == entries[..named.size].join(" · ")
-  expect named.size >= min(5, entries.size) and named.sum(words => printed_width(words)) <= room
+  texts = named.map(words => copy words.text.trim_prefix(" · "))
+  expect texts == entries.filter(entry => texts.has(entry))
+    and texts.first_items(5) == entries.first_items(5)
+  expect named.map(words => words.text).join("") == texts.join(" · ")
+
+  room = paper.frame().size().x
+  expect named.sum(words => printed_width(words)) <= room
   if named.size > 5 { expect named[0].size == 2.5 }
-  if named.size < entries.size {
-    one_more = entries[..named.size + 1].join(" · ")
-    expect 2.5 * one_more.char_list().sum(letter => widest(letter)) > room
+  for entry in entries.filter(entry => not texts.has(entry)) {
+    longer = printed.Words { ..named[0], text: (texts + [entry]).join(" · "), size: 2.5 }
+    expect printed_width(longer) > 0.95 * room
   }
 }
 
