@@ -37,8 +37,7 @@ None.
   the farthest corner. The picture's rims count as the ends of the row, so two rulers part it in three.
 - The message that refuses a limit as too low gives the least that would do.
 - A scene whose ticks can't all fit is refused even with `ticks`, which only thins a finished sheet.
-- The key stops at the first point that might not fit. That's judged by generous widths for the
-  letters, as a title's size is, so some of the line stays blank.
+- The key passes over a point that doesn't fit, and still names a later, shorter one that does.
 - The level's three directions always get a cross or ticks. A turned block's get them only if one of
   its edges or grid lines in that direction is seen. Turns that agree to 0.001° share their points.
 - An uphill direction gets a point only if an edge, a pitch line or a grid line that runs that way is

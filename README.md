@@ -73,7 +73,8 @@ option or a scene that can't be read, and 3 if the sheet can't be written.
   does on each side of the centre.
 - Up to fifteen points, which is six turns of blocks, each have their own colour. With more, the
   sheet is still made, and a note on standard error says that colours repeat. The key names as
-  many points as fit on its line without smaller type, and at least the first five.
+  many points as fit on its line without smaller type, and at least the first five. The fit is judged
+  by Helvetica's and Arial's widths.
 - Each layer is a named group in the SVG, so a drawing program can hide it.
 
 ## What's proved, and what's tested

@@ -230,18 +230,26 @@ fn key(underlay: Underlay, frame: Rect) -> List<Phrase> {
   var entries = List<Phrase>()
   for index, point in underlay.vanishing_points {
     entries.push(Phrase { words: caption.key_entry(point), color: point_ink(index) })
-    if index >= shortest_key and largest_size(entries, frame) < key_size { return entries[..index] }
+    if index >= shortest_key and largest_size(entries, frame) < key_size { _ = entries.pop() }
   }
 
   entries
 }
 
-// The most that a letter takes up in Helvetica or Arial, for type of size 1. Japanese letters are
-// square, and the widest accented and Cyrillic ones are much the same.
+// The most that a letter takes up in Helvetica or Arial, for type of size 1. Those that the key
+// uses are rounded up to the next hundredth, and no further. Japanese letters are square, and the
+// widest accented and Cyrillic ones are much the same.
 table widest(letter: Char) -> F64 {
-  ' ' or ',' or '.' or 'f' or 'i' or 'j' or 'l' or 'r' or 't' => 0.34
-  'm' or 'w' or 'M' or 'W' or '%' or '@' => 1.02
-  'a'..='z' or '0'..='9'                 => 0.56
+  'i' or 'j' or 'l'                      => 0.23
+  ' ' or ',' or '.' or ':' or 'f' or 't' => 0.28
+  'r' or '·'                             => 0.34
+  '°'                                    => 0.40
+  'c' or 'k' or 's' or 'v' or 'x' or 'y' or 'z' => 0.50
+  'E'                                    => 0.67
+  'w' or 'N' or 'U'                      => 0.73
+  'm'                                    => 0.84
+  'M' or 'W' or '%' or '@'               => 1.02
+  'a'..='z' or '0'..='9' or '–'          => 0.56
   '!'..='~'                              => 0.78
   else                                   => 1.02
 }
@@ -259,7 +267,8 @@ fn largest_size(phrases: [Phrase], frame: Rect) -> F64 {
     width += phrase.spelled(index).char_list().sum(letter => widest(letter))
   }
 
-  frame.size().x / width
+  // The sheet has two decimal places, and rounding up could overrun the line.
+  (frame.size().x / width * 100.0).floor() / 100.0
 }
 
 // Writes a line that's `drop` below the frame, in smaller type if it might not fit the frame's

@@ -189,7 +189,7 @@ test "a vanishing point's cross or ticks, its edges and its entry in the key sha
 
     entries =
       sheet.caption.filter(words => words.text.trim_prefix(" · ") == caption.key_entry(point))
-    expect entries.size == if index < max(5, sheet.key().size) { 1 } else { 0 }
+    expect entries.size == 1 or (entries.is_empty() and index >= 5)
     expect Set.of(marks + entries.map(words => words.color)).size == 1
     colors[point.direction] = marks[0]
   }
@@ -437,7 +437,7 @@ test "the key never overruns, and leaves out only points that would fill over 95
   }
 }
 
-test "a key names all six points when they take 226 mm of its 267" {
+test "a key names all six points when they take 225 mm of its 267" {
   scene = scene_file.parse("""
     paper a4
     camera at -4 -6 3 turn 35 tilt -10 lens 24
@@ -447,14 +447,15 @@ test "a key names all six points when they take 226 mm of its 267" {
     """)
   named = read_sheet(render(scene, underlay.draw(scene))).key()
   expect (named.size, named[0].size) == (6, 2.5)
-  expect named.sum(words => printed_width(words)).is_near(226.0, 1.0)
+  expect named.sum(words => printed_width(words)).is_near(225.0, 1.0)
 }
 
 test "wider paper has a longer key, and the narrowest names five points in smaller type" {
   (paper, count, size) =
-    each(("a4 portrait", 5, 2.4), ("a4", 6, 2.5), ("a3", 8, 2.5), ("a2", 11, 2.5))
-  ramps = List.filled_by(12, index => "ramp at {index - 6} 30 size 0.5 2 {index + 1}")
-  scene = scene_file.parse("paper {paper}\ncamera at 0 0 1.6\n{ramps.join("\n")}")
+    each(("a4 portrait", 5, 2.44), ("a4", 6, 2.5), ("a3", 9, 2.5), ("a2", 13, 2.5))
+  ramps = List.filled_by(12, index => "ramp at {index + 24} 30 size 0.5 2 {index + 1}")
+  scene =
+    scene_file.parse("paper {paper}\ncamera at 0 0 1.6 turn 45 tilt -5 lens 50\n{ramps.join("\n")}")
   named = read_sheet(render(scene, underlay.draw(scene))).key()
   expect (named.size, named[0].size) == (count, size)
 }
