@@ -232,6 +232,21 @@ test "a turned block adds two vanishing points, unless it shares them or is out 
   expect added == [:level(100_100), :level(10_100)]
 }
 
+test "parallel solids share their points when their turns are halfway between thousandths" {
+  (form, one, other, points) = each(
+    ("block", "8.4375", "-171.5625", 5),
+    ("block", "16.0005", "106.0005", 5),
+    ("ramp", "-2.8125", "357.1875", 6),
+  )
+  scene = scene_file.parse("""
+    camera at 0 -20 8 tilt -15
+    {form} at -8 0 size 4 4 4 turn {one}
+    {form} at 6 0 size 4 4 4 turn {other}
+    ticks {if form == "block" { 6 } else { 8 }}
+    """)
+  expect draw(scene).vanishing_points.size == points
+}
+
 test "edges that stay parallel on paper get ticks" {
   ticks = drawn("block at -0.5 10 size 3 5 4").ticks.all
   way = each(Direction.upright, direction.east_west)
