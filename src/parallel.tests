@@ -1,0 +1,61 @@
+// Solids that are parallel have the same directions, wherever the rounding of an angle falls.
+import ./direction { Direction }
+import ./scene_file
+import ./solid { Solid }
+import ./view { View }
+
+// The directions of a solid's edges, from so high above that all of its slopes are seen.
+fn directions_of(line: Str) -> Set<Direction> {
+  scene = scene_file.parse("camera at 700 900 900000\n{line}")
+  solid = Solid(scene.blocks[0], View(scene.camera, scene.paper.frame()))
+  Set.of(solid.edges().filter_map(edge => edge.direction))
+}
+
+// Writes a whole number of tiny units as the decimal that it is, without rounding.
+fn written(units: Int, places: Int) -> Text {
+  sign = if units < 0 { "-" } else { "" }
+  "{sign}{units.abs() / 10.pow(places)}.{(units.abs() % 10.pow(places)).zero_pad(places)}"
+}
+
+fn turned(form: Str, turn: Str) -> Set<Direction> {
+  directions_of("{form} at 0 0 size 4 4 3 turn {turn}")
+}
+
+test "solids that are whole quarter turns apart have the same directions" (pick: u32) {
+  // The search ends on the two turns that are closest to where one thousandth gives way to the
+  // next.
+  places = each(4, 7, 10, 12)
+  (thousandth, quarter) = (10.pow(places - 3), 90 * 10.pow(places))
+  var low = (Int(pick) % 90_000) * thousandth, high = low + thousandth
+  while high - low > 1 {
+    middle = (low + high) / 2
+    is_low = turned("block", written(middle, places)) == turned("block", written(low, places))
+    if is_low { low = middle } else { high = middle }
+  }
+
+  for turn in [low, high] {
+    for (form, step) in [("block", 1), ("roof", 2), ("ramp", 4)] {
+      for quarters in -4..4 by step {
+        expect turned(form, written(turn + quarters * quarter, places))
+          == turned(form, written(turn, places))
+      }
+    }
+  }
+}
+
+test "equal slopes have the same way up, whatever their size and form" (pick: u32, scale: u8) {
+  // Half of these pitches are halfway between thousandths.
+  rise = (5.0 + F64(pick % 160_000) / 2000.0).to_radians().tan()
+  run = 1.0 + F64(scale) / 10.0
+  way_up = directions_of("ramp at 0 0 size 1 1 {rise}")
+      .keys()
+      .first_where(way => way is :uphill(_, _))
+    else panic("its slope is seen")
+  for line in [
+    "ramp at 0 0 size 1 {run} {run * rise}",
+    "roof at 0 0 size 1 {2.0 * run} {run * rise} turn 180",
+    "stairs at 0 0 size 1 {run} {run * rise} steps 7",
+  ] {
+    expect directions_of(line).has(way_up)
+  }
+}
