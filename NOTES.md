@@ -22,6 +22,7 @@ None.
 15. Each point off the sheet keeps two pairs of ticks, and a lower limit is refused.
 16. `--out` never replaces anything but a sheet or an empty file.
 17. A thinned point that had a ruler through the middle still has one.
+18. Parallel edges share one vanishing point, however their turns are written.
 
 ## Other rules that a user would notice
 - A vanishing point within 4 mm of the paper's edge counts as off the sheet, since printers leave
@@ -39,7 +40,8 @@ None.
 - A scene whose ticks can't all fit is refused even with `ticks`, which only thins a finished sheet.
 - The key passes over a point that doesn't fit, and still names a later, shorter one that does.
 - The level's three directions always get a cross or ticks. A turned block's get them only if one of
-  its edges or grid lines in that direction is seen. Turns that agree to 0.001° share their points.
+  its edges or grid lines in that direction is seen. Turns that round to the same 0.001° share their
+  points. A bearing or a pitch that's halfway, or within a billionth of a degree of that, rounds up.
 - An uphill direction gets a point only if an edge, a pitch line or a grid line that runs that way is
   seen. Slopes share one if their pitches and their bearings round to the same 0.001°. A slope that
   rounds to level or upright shares that direction's point.

@@ -64,6 +64,8 @@ option or a scene that can't be read, and 3 if the sheet can't be written.
 - Each different turn of a solid adds two points, and each uphill direction adds one, which the key
   names as in "Up 14.036° toward 0°". A sheet has room for twenty turns, and usually many more, but
   slopes take some of that room. If the ticks can't all fit, the scene is refused.
+- Solids whose turns differ by a multiple of 90° share their level points, and equal slopes that climb
+  the same way share their uphill point.
 - `ticks N` leaves pairs out until N remain, and renumbers the rest where they stand. Turned solids
   and slopes lose theirs before the level does, and the point that has most loses first, or of
   equals the latest in the key's order. Each point keeps at least two pairs, and a limit that's too
