@@ -24,7 +24,7 @@ fn turned(form: Str, turn: Str) -> Set<Direction> {
 test "solids that are whole quarter turns apart have the same directions" (pick: u32) {
   // The search ends on the two turns that are closest to where one thousandth gives way to the
   // next.
-  places = each(4, 7, 10, 12)
+  places = each(4, 7, 10, 12, 13, 15)
   (thousandth, quarter) = (10.pow(places - 3), 90 * 10.pow(places))
   var low = (Int(pick) % 90_000) * thousandth, high = low + thousandth
   while high - low > 1 {
@@ -58,4 +58,28 @@ test "equal slopes have the same way up, whatever their size and form" (pick: u3
   ] {
     expect directions_of(line).has(way_up)
   }
+}
+
+test "a turn with very many digits is the same in any notation" {
+  // A float can't tell these from the place where the rounding changes.
+  (digits, plain) =
+    each(("4999989994999999", "16"), ("4999989995000001", "16"), ("4999990000000001", "16.001"))
+  turn = each(
+    "106.000{digits}",
+    "+0.106000{digits}E3",
+    "0106000{digits}e-19",
+    "-3.43999{10.pow(16) - (digits.to_int() else panic("they're digits"))}e+2",
+  )
+  expect turned("block", turn) == turned("block", plain)
+}
+
+test "a turn with an extreme exponent is read" {
+  turn = each(
+    "1e-400",
+    "-1e-400",
+    "0e9223372036854775807",
+    "1e-99999999999999999999",
+    "-360.00000000000000001",
+  )
+  expect turned("block", turn) == turned("block", "0")
 }
