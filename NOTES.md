@@ -42,6 +42,7 @@ None.
 - The level's three directions always get a cross or ticks. A turned block's get them only if one of
   its edges or grid lines in that direction is seen. Turns that round to the same 0.001° share their
   points. A bearing or a pitch that's halfway, or within a billionth of a degree of that, rounds up.
+  A solid's turn is rounded down to twelve decimal places as it's read.
 - An uphill direction gets a point only if an edge, a pitch line or a grid line that runs that way is
   seen. Slopes share one if their pitches and their bearings round to the same 0.001°. A slope that
   rounds to level or upright shares that direction's point.

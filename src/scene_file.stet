@@ -135,7 +135,7 @@ fn read_block(fields: Fields, form: Form, line: Int) -> Block {
     width: length("size", width),
     depth: length("size", depth),
     height: length("size", height),
-    turn: fields.angle("turn"),
+    turn: fields.solid_turn(),
     form,
     line,
   }
@@ -185,7 +185,7 @@ fn Person.standing_among(self, blocks: [Block]) -> Figure {
 const bad_elevation = "Z has to be from 0, the ground, to 1000000"
 
 // The named numbers on a line, such as `at 0 0 1.6 lens 28`, in any order.
-type Fields { numbers: Map<Text, List<F64>> }
+type Fields { words: [Str], numbers: Map<Text, List<F64>> }
 
 fn Fields.new(words: [Str], names: [Str]) -> Fields {
   var numbers = Map<Text, List<F64>>(), current: Str? = none
@@ -202,7 +202,7 @@ fn Fields.new(words: [Str], names: [Str]) -> Fields {
     }
   }
 
-  Fields { numbers }
+  Fields { words, numbers }
 }
 
 fn Fields.number(self, name: Str) -> F64? {
@@ -212,6 +212,27 @@ fn Fields.number(self, name: Str) -> F64? {
 
 fn Fields.angle(self, name: Str) -> Angle {
   Angle.of(@number(name) else 0.0) else fail complaint("`{name}` has to be from -360 to 360")
+}
+
+// A float blurs a turn's digits past the twelfth decimal place, and not alike for parallel turns.
+// So those digits are dropped from the text, before they can decide its direction.
+fn Fields.solid_turn(self) -> Angle {
+  turn = @angle("turn")
+  at = @words.find("turn") else return turn
+  down_to_twelve_places(@words[at + 1]) else turn
+}
+
+// Rounds a number down as it's written. Returns none if there's nothing to round.
+fn down_to_twelve_places(number: Str) -> Angle? {
+  unsigned = number.trim_chars(ascii_set("+-")).lower_ascii()
+  (mantissa, power) = unsigned.cut('e')
+  (integer, fraction) = mantissa.cut('.')
+  digits = "0{integer}{fraction else ""}"
+  exponent = try i32.of(try (power else "0").to_int())
+  kept = digits.first_bytes(max(1, 1 + integer.size + exponent + 12))
+  if digits[kept.size..].bytes.all(digit => digit == '0') { return none }
+  units = try kept.to_int()
+  Angle.of(F64(if number.starts_with("-") { -units - 1 } else { units }) / 1e12)
 }
 
 // A place with no z is on the ground.
