@@ -4,9 +4,10 @@ import ./scene_file
 import ./solid { Solid }
 import ./view { View }
 
-// The directions of a solid's edges, from so high above that all of its slopes are seen.
+// The directions of a solid's edges. From high above its corner, the same ones are seen at any
+// turn.
 fn directions_of(line: Str) -> Set<Direction> {
-  scene = scene_file.parse("camera at 700 900 900000\n{line}")
+  scene = scene_file.parse("camera at 0 0 900000\n{line}")
   solid = Solid(scene.blocks[0], View(scene.camera, scene.paper.frame()))
   Set.of(solid.edges().filter_map(edge => edge.direction))
 }
