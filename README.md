@@ -100,7 +100,10 @@ Proved, for every input:
   same vanishing points and paper, each tick that stays is just where it would be with no limit. The
   count of how many pairs each point should keep follows the order under "Reading the sheet", and
   drops no more than it has to. That the sheet's ticks match that count is only tested. So is
-  reading the limit, which pairs stay, that each tick keeps its twin, and that nothing else changes.
+  reading the limit, that each tick keeps its twin, and that nothing else changes.
+- **Thinning leaves a ruler in the middle and on each side,** for each point that had one there. That
+  takes it as given how far each ruler passes from the centre. Working that out, that the rulers which
+  are chosen are the ones printed, and that they're evenly spread, is only tested.
 - **Colours don't repeat without a note.** The first fifteen points have fifteen different inks, and
   a note is printed before any sheet with more is written. That edges, crosses and ticks are printed
   in their point's ink, and that the inks are easy to tell apart, is only tested.
@@ -121,7 +124,8 @@ Tested, on examples and on generated streets with every kind of solid, against a
 camera that casts rays:
 - Each grid line, edge, face and figure that's drawn is traced back to its place in the level, and
   isn't behind a solid. At sample points, all that's in plain sight is drawn, and crowded grid lines
-  aren't. Where people overlap, the nearest is on top.
+  aren't. Where people overlap, the nearest is on top, and a pitch line is over a figure just where
+  it's the nearer.
 - Where faces are flush, only the first solid's grid is drawn. Wherever one face gives way to
   another in the picture, an edge or a crease parts them.
 - Each line that runs straight up a slope aims at that slope's point. A figure on top is on a face
@@ -129,7 +133,10 @@ camera that casts rays:
 - The SVG is read back. Every line, shape and tick is printed whole and in its place, rulers aim at
   their points, crosses are on theirs, and the horizon is at eye level from side to side. Colours
   match, lines are heavier where the caption says, and layers are in order.
-- Numbers don't overlap, titles and the key fit, and mistakes in a scene are reported.
+- Parallel solids and equal slopes have the same directions, even right where an angle's rounding
+  changes.
+- Numbers don't overlap, titles and the key fit, and mistakes in a scene are reported. A point is left
+  out of the key only if naming it would fill over 95% of the line.
 - A wall behind a long fence, or beside 200 steps, makes a sheet of under 1 MB.
 - A save is all or nothing under simulated failures, and a scene that's piped or redirected in is
   never replaced by `--out`.
