@@ -4,6 +4,7 @@ import ./printed { read_sheet }
 
 const example: [u8] = embed "../examples/street.scene"
 const hill_example: [u8] = embed "../examples/hill.scene"
+const porch_sheet: [u8] = embed "../test/porch.svg"
 const street = "title Fish & <chips>\ncamera at 0 0 1.6\n"
 const old_sheet = "<svg>old</svg>"
 const not_a_sheet = "underlay: --out isn't a sheet, and may be a scene\n"
@@ -21,6 +22,46 @@ test "a sheet is the same whether it's printed or saved, from a file or a pipe" 
     expect run_command("-", input: street) == CommandResult { stdout: sheet }
     expect run_command("street -o new.svg") == CommandResult {}
     expect read_file("new.svg") == sheet
+  })
+}
+
+// This pins the order of the strokes and the spelling of the markup, which other tests leave free.
+test "a house with steps is drawn just as in test/porch.svg" with scenarios {
+  porch = """
+    title Porch & steps
+    paper a4
+    camera at -6 -9 4 turn 35 tilt -12 lens 28
+    grid 8
+    block at 0 0 size 5 4 3
+    roof at 0 0 3 size 5 4 2
+    stairs at 1 -2 size 2 2 1 steps 2
+    ticks 12
+    """
+  with_tool(() => {
+    expect run_command("-", input: porch) == CommandResult { stdout: porch_sheet.utf8_lossy() }
+  })
+}
+
+test "a run that's refused says why, and leaves every file as it was" with scenarios {
+  (scene, out, exit_code, reason) = each(
+    ("paper a4\nblock at 0 5 size 2 2 2\n", "s.svg", 1, "there's no camera"),
+    ("camera at 0 0 1.7\nlamp at 0 5\n", "s.svg", 1, "line 2: expected title, paper, camera, grid"),
+    ("paper a4\ncamera at 0 0 1.7\nticks 3\n", "s.svg", 1, "line 3: `ticks` has to be at least 4"),
+    (
+      "camera at 1 2.5 1.2\nstairs at 0 0 size 2 3 1.5 steps 3\n",
+      "s.svg",
+      1,
+      "line 2: the camera is inside these stairs",
+    ),
+    ("camera at 0 0 1.7\n", "./s.scene", 2, "--out is a scene file"),
+    ("camera at 0 0 1.7\n", "nowhere/s.svg", 3, "nowhere"),
+  )
+  with_tool(() => {
+    write_file("s.scene", scene)
+    run = run_command("s.scene --out {out}")
+    expect run.exit_code == exit_code and run.stdout == "" and run.stderr.contains(reason)
+    expect read_file("s.scene") == scene
+    expect read_file("s.svg") is none and read_file("nowhere/s.svg") is none
   })
 }
 
@@ -177,6 +218,11 @@ test "a figure that can't be seen gets a note, and the sheet is still made" with
       stdout: run_command("street").stdout,
       stderr: "underlay: line 3: note: this figure is out of sight\n",
     }
+
+    write_file("s.scene", "paper a4\ncamera at 0 0 1.7\nfigure at 0 -5\nfigure at 0 8\n")
+    expect run_command("s.scene --out s.svg")
+      == CommandResult { stderr: "underlay: line 3: note: this figure is out of sight\n" }
+    expect read_file("s.svg") is some(sheet) and read_sheet(sheet).figures.size == 1
   })
 }
 
