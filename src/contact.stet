@@ -1,9 +1,9 @@
-// What's drawn where the faces of two blocks meet.
+// What's drawn where the faces of two solids meet.
 import ./convex { Line, Region, overlap }
 import ./direction { Direction }
 import ./face { Edge, Face, skin }
 import ./grid { Axis, Surface }
-import ./solid { Bounds, Solid }
+import ./placed_solid { Bounds, PlacedSolid }
 import ./span { Span }
 import ./view { Vector }
 
@@ -17,17 +17,17 @@ const same_way = 0.9999
 // The sine of 0.001°. A crease that's this close to one of a face's directions runs that way.
 const parallel = 1.745e-5
 
-// Each block's bounds and the faces that it shows, in the scene's order.
+// Each solid's bounds and the faces that it shows, in the scene's order.
 pub type Layout { bounds: List<Bounds>, faces: List<List<Face>> }
 
-pub fn Layout.new(solids: [Solid]) -> Layout {
+pub fn Layout.new(solids: [PlacedSolid]) -> Layout {
   Layout { bounds: solids.map(solid => solid.bounds()), faces: solids.map(solid => solid.faces()) }
 }
 
-// A face of another block, which may come before or after this one in the scene.
+// A face of another solid, which may come before or after this one in the scene.
 pub data Neighbour { face: read Face, is_earlier: Bool }
 
-// Returns every face that touches the block at `index`, and some that are only near it.
+// Returns every face that touches the solid at `index`, and some that are only near it.
 pub fn Layout.neighbours(self, index: Int) -> List<Neighbour> {
   own = @bounds[index]
   var found = List<Neighbour>()
@@ -40,7 +40,7 @@ pub fn Layout.neighbours(self, index: Int) -> List<Neighbour> {
 }
 
 // Returns the space in which the neighbour's grid takes the place of a face's own. Where they're
-// flush the earlier block's grid wins, and elsewhere that of the one in front.
+// flush the earlier solid's grid wins, and elsewhere that of the one in front.
 pub fn Neighbour.takes_from(self, face: Face) -> List<Region> {
   if @face.behind.normal.dot(face.behind.normal) < same_way { return [] }
 

@@ -1,4 +1,4 @@
-// Cuts lines and polygons by convex regions of space, such as all that a block hides.
+// Cuts lines and polygons by convex regions of space, such as all that a solid hides.
 import ./span { Span }
 import ./view { Vector }
 
@@ -6,7 +6,7 @@ import ./view { Vector }
 // touch.
 pub const overlap = 1e-7
 
-// A part of a polygon that's no wider than this, in metres, is only left by rounding. Blocks in a
+// A part of a polygon that's no wider than this, in metres, is only left by rounding. Solids in a
 // row cut a wall along the same plane over and over, and such slivers would multiply.
 const sliver = 1e-8
 

@@ -2,7 +2,7 @@
 import ./view { Vector }
 
 // A bearing is in thousandths of a degree from north, and under 180°, since an edge runs both ways.
-// It's a whole number so that blocks turned by 10.1° and 100.1° share their directions.
+// It's a whole number so that solids turned by 10.1° and 100.1° share their directions.
 // The way up a slope has a pitch in the same unit, and its bearing is under 360°.
 pub type Direction = upright | level(bearing: Int) | uphill(pitch: Int, bearing: Int)
 

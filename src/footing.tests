@@ -1,5 +1,5 @@
 import vectors { vec3 }
-import ./model { entry_into, in_block, parts_of, sides_holding, turned_with }
+import ./model { entry_into, in_solid, parts_of, sides_holding, turned_with }
 import ./scene { Mistake, Scene }
 import ./scene_file
 import ./streets
@@ -40,18 +40,18 @@ test "a top that's higher than any Z may be is a mistake" {
 
 // The model drops a ray from the sky, and knows nothing of tops.
 test "a figure on top is on a face or the ground, with nothing above it" (seed: Int) {
-  blocks = each(streets.hillside(seed), streets.rooftops(seed)).blocks
-  for block in blocks {
+  solids = each(streets.hillside(seed), streets.rooftops(seed)).solids
+  for solid in solids {
     for index in 0..49 {
       // Some of these are on a rim, a ridge or a riser, and some are just outside.
       shares = [-0.001, 0.0, 0.23, 1.0 / 3.0, 0.5, 0.81, 1.0]
-      own = vec3(block.width * shares[index % 7], block.depth * shares[index / 7], 0.0)
-      spot = block.at.vector() + turned_with(block, own)
-      feet_at = vec3(spot.x, spot.y, highest(blocks, spot.x, spot.y))
+      own = vec3(solid.width * shares[index % 7], solid.depth * shares[index / 7], 0.0)
+      spot = solid.at.vector() + turned_with(solid, own)
+      feet_at = vec3(spot.x, spot.y, highest(solids, spot.x, spot.y))
       expect feet_at.z == 0.0
-        or blocks.any(other => not sides_holding(other, [feet_at], 1e-6).is_empty())
+        or solids.any(other => not sides_holding(other, [feet_at], 1e-6).is_empty())
       above = feet_at + vec3(0.0, 0.0, 1e-6)
-      expect blocks.all(other => entry_into(other, 1e-9, above, vec3(0.0, 0.0, 1.0)) is none)
+      expect solids.all(other => entry_into(other, 1e-9, above, vec3(0.0, 0.0, 1.0)) is none)
     }
   }
 }

@@ -1,14 +1,14 @@
 // Solids that are parallel have the same directions, wherever the rounding of an angle falls.
 import ./direction { Direction }
 import ./scene_file
-import ./solid { Solid }
+import ./placed_solid { PlacedSolid }
 import ./view { View }
 
 // The directions of a solid's edges. From high above its corner, the same ones are seen at any
 // turn.
 fn directions_of(line: Str) -> Set<Direction> {
   scene = scene_file.parse("camera at 0 0 900000\n{line}")
-  solid = Solid(scene.blocks[0], View(scene.camera, scene.paper.frame()))
+  solid = PlacedSolid(scene.solids[0], View(scene.camera, scene.paper.frame()))
   Set.of(solid.edges().filter_map(edge => edge.direction))
 }
 

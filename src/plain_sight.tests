@@ -1,7 +1,7 @@
 // Whatever the second camera finds in plain sight has to be on the sheet.
 import vectors { vec2, vec3 }
 import ./model {
-  Entry, Side, Triple, edges_of, entry_into, entry_into_part, in_block, in_picture,
+  Entry, Side, Triple, edges_of, entry_into, entry_into_part, in_solid, in_picture,
   is_on_earlier_face, is_parallel, normals_holding, parts_of, pitch_lines_of, ray, runs_toward,
   turned_with,
 }
@@ -22,12 +22,12 @@ fn probes(scene: Scene) -> List<Point> {
   })
 }
 
-// The first block that a ray from the eye meets, by its place in the scene. Of those that it meets
+// The first solid that a ray from the eye meets, by its place in the scene. Of those that it meets
 // at once, that's the earliest.
 fn first_hit(scene: Scene, way: Triple) -> (Int, Entry)? {
   var hits = List<(Int, Entry)>()
-  for index, block in scene.blocks {
-    if entry_into(block, 0.0, scene.camera.at.vector(), way) is some(entry) {
+  for index, solid in scene.solids {
+    if entry_into(solid, 0.0, scene.camera.at.vector(), way) is some(entry) {
       hits.push((index, entry))
     }
   }
@@ -36,14 +36,14 @@ fn first_hit(scene: Scene, way: Triple) -> (Int, Entry)? {
   hits.first_where(((_, entry)) => entry.steps < nearest + 1e-9)
 }
 
-// Whether the way to a point stays `clearance` metres from each convex part of a block. That
+// Whether the way to a point stays `clearance` metres from each convex part of a solid. That
 // leaves out a part if a side of it has both the eye and all of `piece` in front, or on it.
 fn is_unblocked(scene: Scene, point: Triple, clearance: F64, piece: [Triple] = []) -> Bool {
-  scene.blocks.all(block => {
-    eye = in_block(block, scene.camera.at.vector())
-    ends = piece.map(end => in_block(block, end))
-    parts_of(block).all(part => {
-      entry = entry_into_part(part, clearance, eye, in_block(block, point) - eye) else return true
+  scene.solids.all(solid => {
+    eye = in_solid(solid, scene.camera.at.vector())
+    ends = piece.map(end => in_solid(solid, end))
+    parts_of(solid).all(part => {
+      entry = entry_into_part(part, clearance, eye, in_solid(solid, point) - eye) else return true
       entry.steps >= 1.0
         or not ends.is_empty() and part.any(side => {
           side.height(eye) > 1e-5 and ends.all(end => side.height(end) > -1e-8)
@@ -98,7 +98,7 @@ test "each part of the picture shows the face that its ray meets first, or none"
 
     if entry.steps < 0.001 { continue }  // It's too near the lens to be drawn.
     expect not painted.is_empty()
-    normal = turned_with(scene.blocks[index], entry.side.normal)
+    normal = turned_with(scene.solids[index], entry.side.normal)
     expect painted.all(face => runs_toward(normal, face.facing))
   }
 }
@@ -113,8 +113,8 @@ test "each edge and pitch line is drawn wherever it's in plain sight" (street: S
     streets.edge_on(seed),
   )
   underlay = try_to_draw(scene) else return
-  for block in scene.blocks {
-    for (from, to) in edges_of(block) + pitch_lines_of(block) {
+  for solid in scene.solids {
+    for (from, to) in edges_of(solid) + pitch_lines_of(solid) {
       for share in [0.01, 0.2, 0.4, 0.6, 0.8, 0.99] {
         piece = seen_piece(scene, from.mix(to, share), (to - from) * 0.01) else continue
         expect underlay.edges.any(drawn => runs_through(drawn.stroke, piece))
@@ -123,7 +123,7 @@ test "each edge and pitch line is drawn wherever it's in plain sight" (street: S
   }
 }
 
-// The block that's seen at a point on the paper, and which face of it.
+// The solid that's seen at a point on the paper, and which face of it.
 fn face_seen(scene: Scene, at: Point) -> (Int, Side)? {
   (index, entry) = try first_hit(scene, ray(scene, at))
   (index, entry.side)
@@ -173,7 +173,7 @@ test "wherever one face gives way to another, a line parts them" (street: Street
   }
 }
 
-// Lines that run `along` the floor or a block's face, and are counted `across` it from `origin`. A
+// Lines that run `along` the floor or a solid's face, and are counted `across` it from `origin`. A
 // step across it goes a metre along `counted`, which on a slope is level.
 data Ruling {
   origin: Triple,
@@ -181,21 +181,21 @@ data Ruling {
   along: Triple,
   across: Triple,
   counted: Triple,
-  block: Int?,
+  solid: Int?,
 }
 
 // Returns the point where a ray ends, and the two sets of lines on the surface there.
 fn rulings_at(scene: Scene, way: Triple) -> (Triple, [Ruling; 2])? {
   eye = scene.camera.at.vector()
   if first_hit(scene, way) is some((index, entry)) {
-    block = scene.blocks[index]
-    normal = turned_with(block, entry.side.normal)
+    solid = scene.solids[index]
+    normal = turned_with(solid, entry.side.normal)
     [one, other] = entry.side.counted_axes().map(axis => {
-      counted = turned_with(block, axis)
+      counted = turned_with(solid, axis)
       along = normal.cross(counted).normalize_or_zero()
       aside = along.cross(normal)
       across = aside / aside.dot(counted)
-      Ruling { origin: block.at.vector(), normal, along, across, counted, block: index }
+      Ruling { origin: solid.at.vector(), normal, along, across, counted, solid: index }
     }) else panic("a face has two")
 
     return (eye + way * entry.steps, [one, other])
@@ -209,24 +209,24 @@ fn rulings_at(scene: Scene, way: Triple) -> (Triple, [Ruling; 2])? {
     along: east,
     across: north,
     counted: north,
-    block: none,
+    solid: none,
   }
 
   (eye - way * (eye.z / way.z), [one, Ruling { ..one, along: north, across: east, counted: east }])
 }
 
-// A wall's lines stop at its edges and at an earlier block's face, and there's none along an edge.
+// A face's lines stop at its edges and at an earlier solid's face, and there's none along an edge.
 fn Ruling.reaches(self, scene: Scene, point: Triple) -> Bool {
-  index = @block else return true
+  index = @solid else return true
   if is_on_earlier_face(scene, index, @normal, point) { return false }
-  normals_holding(scene.blocks[index], [point]) == [@normal]
+  normals_holding(scene.solids[index], [point]) == [@normal]
 }
 
-// How many faces of other blocks pass through a piece of a line. Each may have its own line there.
+// How many faces of other solids pass through a piece of a line. Each may have its own line there.
 fn Ruling.crossing_faces(self, scene: Scene, ends: [Triple]) -> Int {
-  if @block is none { return 0 }
-  scene.blocks.count(block => {
-    normals_holding(block, ends, 1e-8).any(normal => not is_parallel(normal, @normal))
+  if @solid is none { return 0 }
+  scene.solids.count(solid => {
+    normals_holding(solid, ends, 1e-8).any(normal => not is_parallel(normal, @normal))
   })
 }
 
@@ -268,7 +268,7 @@ test "each grid line is drawn where it's in plain sight and has room, and not wh
       if not ends.all(end => ruling.reaches(scene, end)) { continue }
       piece = seen_piece(scene, middle, half) else continue
       gaps = ends.filter_map(end => ruling.gap(scene, end, index))
-      lines = if ruling.block is none { underlay.floor } else { underlay.walls }
+      lines = if ruling.solid is none { underlay.floor } else { underlay.face_grids }
       times_drawn = lines.count(line => runs_through(line.stroke, piece))
       (least, most) = (
         if gaps.count(gap => gap > 1.601) == 2 { 1 } else { 0 },
@@ -330,7 +330,7 @@ fn depth_at(shape: Shape, point: Point) -> F64? {
 }
 
 test "wherever people overlap, the one that's painted last is the nearest" (seed: Int) {
-  figures = (try_to_draw(streets.crowd(seed)) else panic("there are no blocks")).figures
+  figures = (try_to_draw(streets.crowd(seed)) else panic("there are no solids")).figures
   for index, top in figures {
     under = figures[..index].flat_map(figure => figure.shapes)
     for spot in top.shapes.map(shape => shape.corners[0]) {
@@ -355,7 +355,7 @@ fn pitch_lines_at(figure: Str) -> Text {
   )
   underlay = try_to_draw(scene) else panic("the camera is outside")
   sheet = read_sheet(svg.render(scene, underlay))
-  pitch_lines_of(scene.blocks[0])
+  pitch_lines_of(scene.solids[0])
     .map(((from, to)) => {
       places = List
         .filled_by(200, index => from.mix(to, F64(index) / 200.0))

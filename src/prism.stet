@@ -1,18 +1,18 @@
-// A solid that fills part of a block, and has the same profile all the way across its width.
+// A solid that fills part of a cuboid, and has the same profile all the way across its width.
 import vectors { vec2 }
 import ./convex { HalfSpace, Line, Region }
 import ./direction { Direction }
 import ./face { Edge, Face, Strip, is_shown }
 import ./grid { Axis, Surface }
 import ./paper { Point }
-import ./scene { Block, Steps }
+import ./scene { Solid, Steps }
 import ./span { Span }
 import ./view { Vector }
 
-// Where a block is in camera space. Its axes run along its width, its depth and its height.
+// Where a cuboid is in camera space. Its axes run along its width, its depth and its height.
 pub data Frame { corner: Vector, axes: [Axis; 3], turn: F64 }
 
-// A point of a profile is `x` along the block's depth, and `y` up from its corner.
+// A point of a profile is `x` along the cuboid's depth, and `y` up from its corner.
 fn Frame.direction(self, way: Point) -> Vector {
   @axes[1].direction * way.x + @axes[2].direction * way.y
 }
@@ -26,7 +26,7 @@ fn Frame.beyond(self, at: Point, way: Point) -> HalfSpace {
 }
 
 // A face that spans the width, from one corner of the profile to the next. `along` runs between
-// them, and is counted from `origin`, which is level with the block's corner or right above it.
+// them, and is counted from `origin`, which is level with the cuboid's corner or right above it.
 data Panel {
   from: Point,
   to: Point,
@@ -62,16 +62,17 @@ fn Panel.new(frame: Frame, from: Point, to: Point) -> Panel {
   Panel { from, to, origin: frame.point(origin), along, facing, behind }
 }
 
-// A shadow has to be convex. So stairs cast theirs by `steps`, which are boxes that each reach from
-// a nose to the back and the bottom. They overlap, and leave no seam for anything to show through.
-// Their `pitch` is the slope from the first nose to the last, of which only the sides are drawn.
+// A shadow has to be convex. So stairs cast theirs by `steps`, which are cuboids that each reach
+// from a nose to the back and the bottom. They overlap, and leave no seam for anything to show
+// through. Their `pitch` is the slope from the first nose to the last, of which only the sides are
+// drawn.
 pub type Prism { frame: Frame, panels: List<Panel>, steps: List<Prism> = [], pitch: Panel? = none }
 
-// Returns none for a block that's full.
-pub fn of(block: Block, frame: Frame) -> Prism? {
-  (depth, height) = (block.depth, block.height)
-  skyline: List<Point> = match block.form {
-    :box => return none
+// Returns none for a block.
+pub fn of(solid: Solid, frame: Frame) -> Prism? {
+  (depth, height) = (solid.depth, solid.height)
+  skyline: List<Point> = match solid.form {
+    :block => return none
     :ramp => [vec2(depth, height)]
     :roof => [vec2(depth / 2.0, height)]
     :stairs(count) => return stairs(frame, vec2(depth, height), count)
@@ -102,7 +103,7 @@ fn Prism.new(frame: Frame, corners: [Point]) -> Prism {
   Prism { frame, panels }
 }
 
-// One of the two faces that have the profile's shape, and the step to it from the block's corner.
+// One of the two faces that have the profile's shape, and the step to it from the cuboid's corner.
 data Flank { step: Vector, behind: HalfSpace }
 
 fn Prism.flanks(self) -> [Flank; 2] {

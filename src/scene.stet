@@ -29,19 +29,19 @@ pub data Camera {
   lens: Lens = 35.0,
 }
 
-// How much of its block a solid fills. Before it's turned, ramps and stairs rise northward, and a
-// roof's ridge runs east.
-pub type Form = box | ramp | roof | stairs(Steps)
+// A block fills the whole cuboid of its width, depth and height, and the other forms fill part of
+// it. Before they're turned, ramps and stairs rise northward, and a roof's ridge runs east.
+pub type Form = block | ramp | roof | stairs(Steps)
 
-// A box, or a solid that fills part of one. Before it's turned about `at`, that's its bottom
-// south-west corner, its width runs east and its depth north. `line` is its line in the scene file.
-pub data Block {
+// Before a solid is turned about `at`, that's its bottom south-west corner, its width runs east and
+// its depth north. `line` is its line in the scene file.
+pub data Solid {
   at: Place,
   width: Length,
   depth: Length,
   height: Length,
   turn: Angle = 0.0,
-  form: Form = :box,
+  form: Form = :block,
   line: Int = 0,
 }
 
@@ -57,7 +57,7 @@ pub data Scene {
   camera: Camera,
   spacing: Length = 1.0,
   tick_limit: TickLimit? = none,
-  blocks: List<Block> = [],
+  solids: List<Solid> = [],
   figures: List<Figure> = [],
 }
 

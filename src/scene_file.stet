@@ -2,7 +2,7 @@
 import ./footing
 import ./paper { Format, Orientation, Paper }
 import ./scene {
-  Angle, Block, Camera, Coordinate, Elevation, Figure, Form, Length, Lens, Mistake, Pairs, Place,
+  Angle, Solid, Camera, Coordinate, Elevation, Figure, Form, Length, Lens, Mistake, Pairs, Place,
   Scene, Steps, TickLimit, Tilt,
 }
 
@@ -21,7 +21,7 @@ data Draft {
   camera: Camera? = none,
   spacing: Length = 1.0,
   tick_limit: TickLimit? = none,
-  blocks: List<Block> = [],
+  solids: List<Solid> = [],
   people: List<Person> = [],
   keywords: Set<Text> = Set(),
 }
@@ -37,9 +37,9 @@ pub fn parse(text: Str) -> Scene {
   }
 
   no_camera = Mistake { line: none, message: "there's no camera. Add `camera at 0 0 1.6`, say" }
-  Draft { title, paper, camera, spacing, tick_limit, blocks, people, .. } = take draft
-  figures = people.map(person => person.standing_among(blocks))
-  Scene { title, paper, camera: camera else fail no_camera, spacing, tick_limit, blocks, figures }
+  Draft { title, paper, camera, spacing, tick_limit, solids, people, .. } = take draft
+  figures = people.map(person => person.standing_among(solids))
+  Scene { title, paper, camera: camera else fail no_camera, spacing, tick_limit, solids, figures }
 }
 
 const keywords: List<Text> = [
@@ -56,10 +56,10 @@ fn Draft.add(edit self, keyword: Str, words: [Str], line: Int) {
     "camera" => @camera = read_camera(words)
     "grid" => @spacing = read_spacing(words)
     "ticks" => @tick_limit = TickLimit { pairs: read_pairs(words), line }
-    "block" => @blocks.push(read_block(Fields(words, block_fields), :box, line))
-    "ramp" => @blocks.push(read_block(Fields(words, block_fields), :ramp, line))
-    "roof" => @blocks.push(read_block(Fields(words, block_fields), :roof, line))
-    "stairs" => @blocks.push(read_stairs(words, line))
+    "block" => @solids.push(read_solid(Fields(words, solid_fields), :block, line))
+    "ramp" => @solids.push(read_solid(Fields(words, solid_fields), :ramp, line))
+    "roof" => @solids.push(read_solid(Fields(words, solid_fields), :roof, line))
+    "stairs" => @solids.push(read_stairs(words, line))
     "figure" => @people.push(read_person(words, line))
     else => {
       others = keywords[..keywords.size - 1].join(", ")
@@ -125,12 +125,12 @@ fn read_camera(words: [Str]) -> Camera {
   }
 }
 
-const block_fields = ["at", "size", "turn"]
+const solid_fields = ["at", "size", "turn"]
 
-fn read_block(fields: Fields, form: Form, line: Int) -> Block {
+fn read_solid(fields: Fields, form: Form, line: Int) -> Solid {
   some([width, depth, height]) =
     fields.numbers.get("size") else fail complaint("expected `size WIDTH DEPTH HEIGHT`")
-  Block {
+  Solid {
     at: fields.place(),
     width: length("size", width),
     depth: length("size", depth),
@@ -141,12 +141,12 @@ fn read_block(fields: Fields, form: Form, line: Int) -> Block {
   }
 }
 
-fn read_stairs(words: [Str], line: Int) -> Block {
+fn read_stairs(words: [Str], line: Int) -> Solid {
   fields = Fields(words, ["at", "size", "steps", "turn"])
   number = fields.number("steps") else fail complaint("expected `steps N`")
   bad_count = complaint("`steps` has to be a whole number from 2 to 200")
   steps = Steps.of(whole(number) else fail bad_count) else fail bad_count
-  stairs = read_block(fields, :stairs(steps), line)
+  stairs = read_solid(fields, :stairs(steps), line)
 
   // Dividing the size instead could round a step of just 1 mm to less.
   if min(stairs.depth, stairs.height) < number / 1000.0 {
@@ -168,16 +168,16 @@ fn read_person(words: [Str], line: Int) -> Person {
   Person { figure: Figure { ..plain, height }, is_on_top: top is not none }
 }
 
-fn Person.standing_among(self, blocks: [Block]) -> Figure {
+fn Person.standing_among(self, solids: [Solid]) -> Figure {
   // A figure that's put on top keeps its spot, and stands on the highest surface there.
   claim if succeeds and @is_on_top {
     result.at.x == @figure.at.x
       and result.at.y == @figure.at.y
-      and result.at.z == footing.highest(blocks, @figure.at.x, @figure.at.y)
+      and result.at.z == footing.highest(solids, @figure.at.x, @figure.at.y)
   }
 
   if not @is_on_top { return @figure }
-  z = Elevation.of(footing.highest(blocks, @figure.at.x, @figure.at.y))
+  z = Elevation.of(footing.highest(solids, @figure.at.x, @figure.at.y))
     else fail Mistake { line: @figure.line, message: bad_elevation }
   Figure { ..@figure, at: Place { ..@figure.at, z } }
 }

@@ -29,7 +29,10 @@ fn Drawing.ends(self, stroke: Stroke) -> Text {
 }
 
 fn Drawing.grid_lines(self, way: Direction) -> List<Text> {
-  @underlay.walls.filter(line => line.direction == way).map(line => @ends(line.stroke)).sorted()
+  @underlay.face_grids
+    .filter(line => line.direction == way)
+    .map(line => @ends(line.stroke))
+    .sorted()
 }
 
 fn Drawing.edges(self, way: Direction?) -> List<Text> {
@@ -65,7 +68,7 @@ test "looking downhill from over a ramp, its cross is below the level's" {
   expect drawn("3 20 6.7 turn 180", hill).rise_of_cross() == "-44.50"
 }
 
-test "a camera is refused within a ramp or a roof, or on it, and nowhere else in its block" {
+test "a camera is refused within a ramp or a roof, or on it, and nowhere else in its cuboid" {
   expect drawn(each("3 30 6.7", "3 20 5", "0 20 4"), hill) fails Mistake {
     line: 3,
     message: "the camera is inside this ramp",
@@ -126,8 +129,8 @@ test "slopes have a pale tint of their own" {
 
 test "a slope that two ramps share has the first one's grid" {
   other = "ramp at 0.5 2.4 0.6 size 3 4 1"
-  expect drawn("2 -6 5 tilt -20", "{ramp}\n{other}").underlay.walls
-    == drawn("2 -6 5 tilt -20", ramp).underlay.walls
+  expect drawn("2 -6 5 tilt -20", "{ramp}\n{other}").underlay.face_grids
+    == drawn("2 -6 5 tilt -20", ramp).underlay.face_grids
   expect drawn("2 -6 5 tilt -20", "{other}\n{ramp}")
       .grid_lines(direction.east_west)
       .filter(line => line.contains(",3,") or line.contains(",3.4,"))

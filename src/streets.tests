@@ -1,7 +1,7 @@
 // Generated scenes, for the tests that measure whole sheets.
 import random { Rng }
 import ./paper { Format, Orientation, Paper }
-import ./scene { Block, Camera, Figure, Form, Place, Scene }
+import ./scene { Solid, Camera, Figure, Form, Place, Scene }
 import ./underlay { Underlay }
 
 // Generated floats are mostly tiny or huge, so scenes of a street's size are made from bytes.
@@ -23,7 +23,7 @@ pub fn Street.scene(self) -> Scene {
     lens: 12.0 + F64(@aim.3) / 4.0,
   }
 
-  blocks = @blocks.first_items(5).map(((x, y, size, turn)) => Block {
+  blocks = @blocks.first_items(5).map(((x, y, size, turn)) => Solid {
     at: Place { x: F64(x % 30) + 0.3, y: F64(y % 30) + 9.3, z: F64(size % 2) },
     width: 2.5 + F64(size % 9),
     depth: 2.5 + F64(size % 7),
@@ -38,7 +38,7 @@ pub fn Street.scene(self) -> Scene {
     figures.push(Figure { at, height: 1.2 + 0.3 * F64(index), line: index + 1 })
   }
 
-  Scene { paper: @paper, camera, spacing: 0.3 + F64(@spacing) / 100.0, blocks, figures }
+  Scene { paper: @paper, camera, spacing: 0.3 + F64(@spacing) / 100.0, solids: blocks, figures }
 }
 
 fn draw_between(edit rng: Rng, low: F64, high: F64) -> F64 { low + (high - low) * rng.float() }
@@ -58,9 +58,9 @@ pub fn busy(seed: Int) -> Scene {
   (turn, tilt) = (draw_between(edit rng, -360.0, 360.0), draw_between(edit rng, -35.0, 10.0))
   eye = Place { ..place_near(edit rng, 0.0, 0.0, 500.0), z: 1.0 + max(-tilt, 0.0) / 3.0 }
   (x, y) = (eye.x + 18.0 * turn.to_radians().sin(), eye.y + 18.0 * turn.to_radians().cos())
-  var blocks = List<Block>()
+  var blocks = List<Solid>()
   for index in 0..5 {
-    blocks.push(Block {
+    blocks.push(Solid {
       at: if index == 0 {
         place_near(edit rng, eye.x, eye.y, 6.0)
       } else {
@@ -92,7 +92,7 @@ pub fn busy(seed: Int) -> Scene {
       lens: draw_between(edit rng, 14.0, 45.0),
     },
     spacing: draw_between(edit rng, 0.3, 2.0),
-    blocks,
+    solids: blocks,
     figures,
   }
 }
@@ -100,14 +100,14 @@ pub fn busy(seed: Int) -> Scene {
 // Blocks that run into each other, seen from above or below. They're set out on a coarse lattice,
 // so that many walls, roofs and undersides are flush, and their grids don't match.
 pub fn huddle(seed: Int) -> Scene {
-  var rng = random.new(seed), blocks = List<Block>()
+  var rng = random.new(seed), blocks = List<Solid>()
   center = Place { ..place_near(edit rng, 0.0, 0.0, 500.0), z: 15.0 }
   lattice_turn = F64(rng.between(-360_000, 0)) / 1000.0
   (sin, cos) = (lattice_turn.to_radians().sin(), lattice_turn.to_radians().cos())
   for _ in 0..5 {
     (x, y, z) = (1.7 * F64(rng.below(3)), 1.7 * F64(rng.below(3)), 1.3 * F64(rng.below(2)))
     turn = if rng.chance(0.25) { rng.below(360) } else { 90 * rng.below(4) }
-    blocks.push(Block {
+    blocks.push(Solid {
       at: Place { x: center.x + x * cos + y * sin, y: center.y + y * cos - x * sin, z: 13.0 + z },
       width: 1.7 * F64(rng.between(1, 3)),
       depth: 1.7 * F64(rng.between(1, 3)),
@@ -118,17 +118,17 @@ pub fn huddle(seed: Int) -> Scene {
 
   (turn, tilt) = (draw_between(edit rng, 0.0, 360.0), draw_between(edit rng, -70.0, 70.0))
   camera = looking_at(center, turn, tilt, draw_between(edit rng, 7.0, 15.0))
-  Scene { camera, spacing: draw_between(edit rng, 0.3, 1.2), blocks }
+  Scene { camera, spacing: draw_between(edit rng, 0.3, 1.2), solids: blocks }
 }
 
 fn with_any_forms(scene: Scene, seed: Int) -> Scene {
   var rng = random.new(~seed)
-  blocks = scene.blocks.map(block => {
-    forms: List<Form> = [:box, :ramp, :roof, :stairs(rng.between(2, 6))]
-    Block { ..block, form: forms[rng.below(forms.size)] }
+  solids = scene.solids.map(solid => {
+    forms: List<Form> = [:block, :ramp, :roof, :stairs(rng.between(2, 6))]
+    Solid { ..solid, form: forms[rng.below(forms.size)] }
   })
 
-  Scene { ..scene, blocks }
+  Scene { ..scene, solids }
 }
 
 // A busy street and a huddle, with solids of every form.
@@ -137,9 +137,9 @@ pub fn rooftops(seed: Int) -> Scene { with_any_forms(huddle(seed), seed) }
 
 // Solids and a camera on one lattice, so that sides, treads and slopes are often seen just edge on.
 pub fn edge_on(seed: Int) -> Scene {
-  var rng = random.new(seed), blocks = List<Block>()
+  var rng = random.new(seed), solids = List<Solid>()
   for _ in 0..3 {
-    blocks.push(Block {
+    solids.push(Solid {
       at: Place { x: F64(rng.below(4)), y: F64(rng.below(4)), z: F64(rng.below(2)) },
       width: F64(rng.between(1, 3)),
       depth: F64(rng.between(2, 4)),
@@ -154,7 +154,7 @@ pub fn edge_on(seed: Int) -> Scene {
     z: F64(rng.between(1, 8)) / 2.0,
   }
 
-  with_any_forms(Scene { camera: Camera { at, lens: 20.0 }, spacing: 0.5, blocks }, seed)
+  with_any_forms(Scene { camera: Camera { at, lens: 20.0 }, spacing: 0.5, solids }, seed)
 }
 
 fn looking_at(target: Place, turn: F64, tilt: F64, distance: F64) -> Camera {
@@ -195,12 +195,12 @@ pub fn crowd(seed: Int) -> Scene {
 
 // A crowd with two narrow flights of stairs and a block among them.
 pub fn stairway(seed: Int) -> Scene {
-  var rng = random.new(~seed), blocks = List<Block>()
-  forms: List<Form> = [:stairs(3), :stairs(5), :box]
+  var rng = random.new(~seed), solids = List<Solid>()
+  forms: List<Form> = [:stairs(3), :stairs(5), :block]
   for form in forms {
     turn = draw_between(edit rng, 0.0, 360.0)
     (x, y) = (-1.5 * turn.to_radians().sin(), -1.5 * turn.to_radians().cos())
-    blocks.push(Block {
+    solids.push(Solid {
       at: Place { ..place_near(edit rng, x, y, 1.0), z: draw_between(edit rng, 30.0, 32.0) },
       width: draw_between(edit rng, 0.2, 1.0),
       depth: 4.0,
@@ -210,10 +210,10 @@ pub fn stairway(seed: Int) -> Scene {
     })
   }
 
-  Scene { ..crowd(seed), blocks }
+  Scene { ..crowd(seed), solids }
 }
 
-// Returns none if the camera is inside a block. Any other mistake fails the test.
+// Returns none if the camera is inside a solid. Any other mistake fails the test.
 pub fn try_to_draw(scene: Scene) -> Underlay? {
   underlay.draw(scene) catch e {
     if not e.message.starts_with("the camera is inside ") { panic("{e.message}") }

@@ -20,7 +20,7 @@ const horizon_ink = "#e08a1e"
 // north-south and upright.
 const level_inks: List<Text> = ["#c4553f", "#3c8c5a", "#3e68ad"]
 
-// The points of turned blocks and of slopes take these in turn.
+// The points of turned solids and of slopes take these in turn.
 const turned_inks: List<Text> = [
   "#8e5bb5", "#1f9a9a", "#a0742c", "#c75a9e", "#7f8f24", "#5a5f6b",
   "#0032f0", "#e6005a", "#780096", "#6e3c28", "#3c460a", "#820a3c",
@@ -69,7 +69,7 @@ pub fn render(scene: Scene, underlay: Underlay) -> Text {
   layers = [
     face_layer(underlay.faces),
     grid_layer("floor", underlay.floor),
-    grid_layer("walls", underlay.walls),
+    grid_layer("walls", underlay.face_grids),
     edge_layer(underlay),
     figure_layer(underlay),
     horizon(underlay.horizon),

@@ -7,7 +7,7 @@ import ./model {
 }
 import ./paper { Format, Orientation, Paper }
 import ./printed { Fill, Printed, read_sheet }
-import ./scene { Block, Camera, Figure, Length }
+import ./scene { Solid, Camera, Figure, Length }
 import ./scene_file
 import ./streets { Street, try_to_draw }
 
@@ -23,15 +23,15 @@ test "each grid line, traced back into the level, is on a whole multiple and in 
     expect is_on_grid(from.x, to.x, scene.spacing) or is_on_grid(from.y, to.y, scene.spacing)
   }
 
-  for line in underlay.walls {
+  for line in underlay.face_grids {
     (from, to) = (in_level(scene, line.stroke.from), in_level(scene, line.stroke.to))
-    expect scene.blocks.any(block => is_ruled_on(block, from, to, scene.spacing))
+    expect scene.solids.any(solid => is_ruled_on(solid, from, to, scene.spacing))
   }
 
-  for line in underlay.floor + underlay.walls {
+  for line in underlay.floor + underlay.face_grids {
     for spot in [line.stroke.from, line.stroke.to] {
       point = in_level(scene, spot)
-      expect not scene.blocks.any(block => is_behind(block, scene.camera.at.vector(), point))
+      expect not scene.solids.any(solid => is_behind(solid, scene.camera.at.vector(), point))
     }
   }
 }
@@ -70,7 +70,7 @@ test "every line and shape is printed whole, where it was worked out, and nothin
     and is_printed_at(frame.low, scene.paper.frame().low)
     and is_printed_at(frame.high, scene.paper.frame().high)
   expect are_lines_of(sheet.floor, underlay.floor.map(line => line.stroke))
-  expect are_lines_of(sheet.walls, underlay.walls.map(line => line.stroke))
+  expect are_lines_of(sheet.walls, underlay.face_grids.map(line => line.stroke))
   expect are_lines_of(sheet.edges, underlay.edges.map(edge => edge.stroke))
   expect are_lines_of(
     (sheet.floor + sheet.walls + sheet.edges).filter(line => line.is_dashed),
@@ -194,7 +194,7 @@ test "a vanishing point's cross or ticks, its edges and its entry in the key sha
     colors[point.direction] = marks[0]
   }
 
-  // The level's three directions have their own colours, and turned blocks share twelve more.
+  // The level's three directions have their own colours, and turned solids share twelve more.
   expect Set.of(colors.values()).size == min(colors.size, 15)
   expect colors.values()[3..].all(color => not colors.values()[..3].has(color))
   for color in colors.values() {
@@ -213,10 +213,11 @@ test "each line that runs straight up a slope aims at that slope's point, and ha
   scene = each(streets.hillside(seed), streets.rooftops(seed))
   underlay = try_to_draw(scene) else return
   edges = read_sheet(render(scene, underlay)).edges
-  for stroke in underlay.walls.map(line => line.stroke) + underlay.edges.map(edge => edge.stroke) {
+  for stroke in underlay.face_grids.map(line => line.stroke)
+      + underlay.edges.map(edge => edge.stroke) {
     (from, to) = (in_level(scene, stroke.from), in_level(scene, stroke.to))
     course = (to - from).normalize_or_zero()
-    is_up_slope = scene.blocks.flat_map(block => normals_holding(block, [from, to])).any(normal => {
+    is_up_slope = scene.solids.flat_map(solid => normals_holding(solid, [from, to])).any(normal => {
       0.0 < normal.z < 1.0
         and normal.cross(course).z.abs() < 1e-7
         and normal.dot(course).abs() < 1e-7
@@ -313,10 +314,10 @@ test "grid lines are heavier just where the caption says that they are" (
     expect has_pen(lines, line.stroke, grids)
   }
 
-  for line in underlay.walls {
+  for line in underlay.face_grids {
     (from, to) = (in_level(scene, line.stroke.from), in_level(scene, line.stroke.to))
-    expect scene.blocks.any(block => {
-      has_pen(lines, line.stroke, steps.count(step => is_ruled_on(block, from, to, step)))
+    expect scene.solids.any(solid => {
+      has_pen(lines, line.stroke, steps.count(step => is_ruled_on(solid, from, to, step)))
     })
   }
 }
@@ -392,7 +393,7 @@ fn printed_width(words: printed.Words) -> F64 {
 // Returns how far a title reaches past the picture's right side, in millimetres.
 fn overhang(title: Str, paper: Paper) -> F64 {
   scene = Scene { ..scene_file.parse("title {title}\ncamera at 0 0 2"), paper }
-  words = read_sheet(render(scene, try_to_draw(scene) else panic("there are no blocks"))).caption[0]
+  words = read_sheet(render(scene, try_to_draw(scene) else panic("there are no solids"))).caption[0]
   words.at.x + printed_width(words) - paper.frame().high.x
 }
 
@@ -464,10 +465,10 @@ test "a scene with any allowed numbers is drawn within its frame" (
   camera: Camera,
   paper: Paper,
   spacing: Length,
-  blocks: List<Block>,
+  solids: List<Solid>,
   figure: Figure,
 ) {
-  extreme = Scene { camera, paper, spacing, blocks: blocks.first_items(3), figures: [figure] }
+  extreme = Scene { camera, paper, spacing, solids: solids.first_items(3), figures: [figure] }
   sheet = render(extreme, try_to_draw(extreme) else return)
   expect not sheet.contains("NaN") and not sheet.contains("inf")
   marks = read_sheet(sheet)

@@ -10,7 +10,7 @@ import ./paper { Point }
 import ./projection { Shape, Stroke }
 import ./scene { Figure, Form, Length, Mistake, Place, Scene }
 import ./sight { Sight }
-import ./solid { Solid }
+import ./placed_solid { PlacedSolid }
 import ./ticks { Crowded, LimitTooLow, Ticks }
 import ./vanishing { VanishingPoint }
 import ./view { Vector, View }
@@ -29,7 +29,7 @@ pub data Underlay {
   horizon: (Point, Point)?,
   floor: List<GridStroke>,
   faces: List<Patch> = [],
-  walls: List<GridStroke> = [],
+  face_grids: List<GridStroke> = [],
   edges: List<EdgeStroke> = [],
   figures: List<Silhouette> = [],  // in the order to paint them
   unseen_figures: List<Figure> = [],
@@ -70,8 +70,8 @@ spec fn Underlay.has_point_for(self, way: Direction) -> Bool {
 }
 
 pub fn draw(scene: Scene) -> Underlay {
-  // The level's three directions have a vanishing point, and so has every edge and wall line
-  // that's drawn, except for a crease that has no direction.
+  // The level's three directions have a vanishing point, and so has every edge and every line of
+  // a face's grid that's drawn, except for a crease that has no direction.
   claim if succeeds {
     result.has_point_for(direction.east_west)
       and result.has_point_for(direction.north_south)
@@ -79,7 +79,7 @@ pub fn draw(scene: Scene) -> Underlay {
       and every edge in result.edges {
         if edge.direction is some(way) { result.has_point_for(way) }
       }
-      and every line in result.walls { result.has_point_for(line.direction) }
+      and every line in result.face_grids { result.has_point_for(line.direction) }
   }
 
   // No direction has two, which would print its ticks twice over.
@@ -122,9 +122,9 @@ pub fn draw(scene: Scene) -> Underlay {
   }
 
   claim if succeeds {
-    every line in result.walls {
-      any block in scene.blocks {
-        any face in Solid(block, camera).faces() {
+    every line in result.face_grids {
+      any solid in scene.solids {
+        any face in PlacedSolid(solid, camera).faces() {
           line.is_ruled_on(face.surface, camera, scene.spacing)
         }
       }
@@ -132,10 +132,10 @@ pub fn draw(scene: Scene) -> Underlay {
   }
 
   view = View(scene.camera, scene.paper.frame())
-  solids = scene.blocks.map(block => Solid(block, view))
+  solids = scene.solids.map(solid => PlacedSolid(solid, view))
   if solids.find_where(solid => solid.holds_camera()) is some(index) {
-    block = scene.blocks[index]
-    fail Mistake { line: block.line, message: "the camera is inside {named(block.form)}" }
+    around = scene.solids[index]
+    fail Mistake { line: around.line, message: "the camera is inside {named(around.form)}" }
   }
 
   nearest_first = solids.sorted_by(solid => solid.center().length())
@@ -147,10 +147,10 @@ pub fn draw(scene: Scene) -> Underlay {
 
   layout = Layout(solids)
   for index, solid in solids {
-    underlay.add_block(sight, solid, layout, index, scene.spacing)
+    underlay.add_solid(sight, solid, layout, index, scene.spacing)
   }
 
-  // A figure isn't drawn on a block's face, so it's hidden even where it's flush with one.
+  // A figure isn't drawn on a solid's face, so it's hidden even where it's flush with one.
   figure_sight = Sight(view, nearest_first.flat_map(solid => solid.shadows(hides_surface: true)))
   figures = crowd.back_to_front(scene.figures, scene.camera.at)
 
@@ -160,8 +160,8 @@ pub fn draw(scene: Scene) -> Underlay {
     underlay.add_figure(figure_sight, figure, figures[..index], scene.camera.at, pitch_lines)
   }
 
-  drawn =
-    underlay.edges.filter_map(edge => edge.direction) + underlay.walls.map(line => line.direction)
+  drawn = underlay.edges.filter_map(edge => edge.direction)
+    + underlay.face_grids.map(line => line.direction)
   underlay.vanishing_points =
     with_level_directions(drawn).map(way => vanishing.locate(way, view, scene.paper.sheet()))
   limit = scene.tick_limit
@@ -186,13 +186,13 @@ fn too_few(least: Int) -> Text {
 }
 
 table named(form: Form) -> Str {
-  :box       => "this block"
+  :block     => "this block"
   :ramp      => "this ramp"
   :roof      => "this roof"
   :stairs(_) => "these stairs"
 }
 
-// The level's own three directions come first, and then those of any turned blocks and slopes that
+// The level's own three directions come first, and then those of any turned solids and slopes that
 // are seen.
 fn with_level_directions(drawn: [Direction]) -> List<Direction> {
   claim result.has(direction.east_west)
@@ -210,20 +210,19 @@ fn with_level_directions(drawn: [Direction]) -> List<Direction> {
   found.keys()
 }
 
-// `place` is the block's index in the layout.
-fn Underlay.add_block(
+fn Underlay.add_solid(
   edit self,
   whole_sight: Sight,
-  solid: Solid,
+  solid: PlacedSolid,
   layout: Layout,
-  place: Int,
+  index: Int,
   spacing: Length,
 ) {
   claim identical(@floor, old @floor)
-  claim @walls.size >= (old @walls).size
-  claim every index, line in @walls {
-    if index < (old @walls).size {
-      identical(line, (old @walls)[index])
+  claim @face_grids.size >= (old @face_grids).size
+  claim every at, line in @face_grids {
+    if at < (old @face_grids).size {
+      identical(line, (old @face_grids)[at])
     } else {
       any face in solid.faces() { line.is_ruled_on(face.surface, whole_sight.view, spacing) }
     }
@@ -240,15 +239,15 @@ fn Underlay.add_block(
     sight.with_shadows(face.gaps(overlap)).shapes(face.outline)
   })
 
-  // The search is slow in a large level, where most blocks are out of sight.
-  neighbours = if seen.all(shapes => shapes.is_empty()) { [] } else { layout.neighbours(place) }
-  for index, face in faces {
-    if seen[index].is_empty() { continue }
-    @faces.append(seen[index].map(shape => Patch { shape, facing: face.facing }))
+  // The search is slow in a large level, where most solids are out of sight.
+  neighbours = if seen.all(shapes => shapes.is_empty()) { [] } else { layout.neighbours(index) }
+  for at, face in faces {
+    if seen[at].is_empty() { continue }
+    @faces.append(seen[at].map(shape => Patch { shape, facing: face.facing }))
     unruled = face.gaps(overlap) + neighbours.flat_map(neighbour => neighbour.takes_from(face))
-    @walls.append(rule(sight.with_shadows(unruled), face.surface, spacing))
+    @face_grids.append(rule(sight.with_shadows(unruled), face.surface, spacing))
     for neighbour in neighbours {
-      // The later of two blocks draws their crease.
+      // The later of two solids draws their crease.
       if neighbour.is_earlier { edges.append(contact.creases(face, neighbour.face)) }
     }
   }

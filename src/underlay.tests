@@ -4,7 +4,7 @@ import ./model {
   is_ruled_on, normals_holding, pitch_lines_of, runs_toward, sides_holding,
 }
 import ./paper { Rect }
-import ./scene { Block, Camera }
+import ./scene { Solid, Camera }
 import ./scene_file
 import ./streets { Street, try_to_draw }
 
@@ -19,7 +19,7 @@ test "a wall is drawn at its true size, and ruled from its own corner" {
   underlay = drawn("block at -0.5 10 size 3 5 4")
   expect underlay.edges.map(edge => ends(edge.stroke)).sorted()
     == ["191,220 191,64", "191,220 308,220", "191,64 308,64", "308,220 308,64"]
-  expect underlay.walls.map(wall => ends(wall.stroke)).sorted()
+  expect underlay.face_grids.map(wall => ends(wall.stroke)).sorted()
     == ["191,103 308,103", "191,142 308,142", "191,181 308,181", "230,220 230,64", "269,220 269,64"]
 }
 
@@ -41,11 +41,11 @@ test "a wall behind a long, level fence is cut into a few parts for each post" {
   expect draw(scene_file.parse("{wall}\n{posts.join("\n")}")).faces.size < 6 * 120
 }
 
-// The wall lines that cross a rectangle of the plane Y = 0, as the X of each upright one and the Z
+// The grid lines that cross a rectangle of the plane Y = 0, as the X of each upright one and the Z
 // of each level one.
 fn lines_across(scene: Scene, low: Point, high: Point) -> (Text, Text) {
   var upright = List<F64>(), level = List<F64>()
-  for line in (try_to_draw(scene) else panic("the camera is outside")).walls {
+  for line in (try_to_draw(scene) else panic("the camera is outside")).face_grids {
     (from, to) = (in_level(scene, line.stroke.from), in_level(scene, line.stroke.to))
     if from.y.abs() > 0.002 or to.y.abs() > 0.002 { continue }
     reach = Rect { low: from.min(to).xz(), high: from.max(to).xz() }
@@ -92,13 +92,13 @@ test "walls that cross at a thousandth of a degree have one grid where they're f
   expect lines_across(scene, vec2(7.25, 0.4), vec2(8.0, 5.0)) == ("7.3", "1.4 2.4 3.4 4.4")
 }
 
-// The edges that are on no one block's own edge, each as its ends in the level and its direction.
+// The edges that are on no one solid's own edge, each as its ends in the level and its direction.
 fn creases(lines: Str) -> List<(Text, Direction?)> {
   scene = scene_file.parse(lines)
   var found = List<(Text, Direction?)>()
   for edge in (try_to_draw(scene) else panic("the camera is outside")).edges {
     points = [edge.stroke.from, edge.stroke.to].map(spot => in_level(scene, spot))
-    if scene.blocks.any(block => sides_holding(block, points).size == 2) { continue }
+    if scene.solids.any(solid => sides_holding(solid, points).size == 2) { continue }
     places = points.map(point => {
       [point.x, point.y, point.z].map(at => "{(at * 1000.0).round() / 1000.0 + 0.0}").join(",")
     })
@@ -219,8 +219,8 @@ test "nothing is drawn of a figure that's within a block, even flush with its to
   for figure in scene.figures {
     below = min(lower, figure.at.z)
     at = Place { x: figure.at.x - 0.5, y: figure.at.y - 0.5, z: figure.at.z - below }
-    around = Block { at, width: 1.0, depth: 1.0, height: below + figure.height + above }
-    underlay = try_to_draw(Scene { ..scene, blocks: [around], figures: [figure] }) else continue
+    around = Solid { at, width: 1.0, depth: 1.0, height: below + figure.height + above }
+    underlay = try_to_draw(Scene { ..scene, solids: [around], figures: [figure] }) else continue
     expect underlay.figures.is_empty() and underlay.unseen_figures == [figure]
   }
 }
@@ -256,7 +256,7 @@ test "edges that stay parallel on paper get ticks" {
 test "a turned wall that fills the picture has ticks for its level lines" {
   underlay =
     draw(scene_file.parse("camera at 0 0 1.6 tilt 30\nblock at -20 2 size 60 5 60 turn -20"))
-  expect underlay.edges.is_empty() and not underlay.walls.is_empty()
+  expect underlay.edges.is_empty() and not underlay.face_grids.is_empty()
   expect underlay.ticks.all.count(tick => tick.direction == :level(70_000)) >= 4
 }
 
@@ -290,7 +290,7 @@ test "each edge, traced back, is a pitch line or where faces meet, runs its way 
     points = [edge.stroke.from, edge.stroke.to].map(spot => in_level(scene, spot))
     expect not is_any_hidden(scene, points)
     if edge.is_dashed {
-      expect scene.blocks.flat_map(block => pitch_lines_of(block)).any(((from, to)) => {
+      expect scene.solids.flat_map(solid => pitch_lines_of(solid)).any(((from, to)) => {
         points.all(point => is_between(point, from, to))
           and edge.direction is some(way)
           and runs_toward((to - from).normalize_or_zero(), way)
@@ -299,8 +299,8 @@ test "each edge, traced back, is a pitch line or where faces meet, runs its way 
       continue
     }
 
-    // The two faces may be one block's or two blocks', but they aren't flush.
-    normals = scene.blocks.flat_map(block => normals_holding(block, points))
+    // The two faces may be one solid's or two solids', but they aren't flush.
+    normals = scene.solids.flat_map(solid => normals_holding(solid, points))
     expect normals.any(one => normals.any(other => {
       course = one.cross(other).normalize_or_zero()
       not is_parallel(one, other) and match edge.direction {
@@ -313,18 +313,18 @@ test "each edge, traced back, is a pitch line or where faces meet, runs its way 
   }
 }
 
-test "each wall line, traced back into the level, is ruled by the first block with a face there" (
+test "each line on a face, traced back into the level, is ruled by the first solid with a face there" (
   street: Street,
   seed: Int,
 ) {
   scene = each(street.scene(), streets.huddle(seed), streets.rooftops(seed), streets.edge_on(seed))
   underlay = try_to_draw(scene) else return
-  for line in underlay.walls {
+  for line in underlay.face_grids {
     (from, to) = (in_level(scene, line.stroke.from), in_level(scene, line.stroke.to))
     points = [0.01, 0.2, 0.4, 0.6, 0.8, 0.99].map(share => from.mix(to, share))
-    expect scene.blocks.any(block => {
-      index = scene.blocks.find(block) else panic("it's one of them")
-      is_ruled_on(block, from, to, scene.spacing) and normals_holding(block, points).any(normal => {
+    expect scene.solids.any(solid => {
+      index = scene.solids.find(solid) else panic("it's one of them")
+      is_ruled_on(solid, from, to, scene.spacing) and normals_holding(solid, points).any(normal => {
         not points.any(point => is_on_earlier_face(scene, index, normal, point))
       })
     })
@@ -335,12 +335,12 @@ test "each line but a valley, traced back into the level, runs to one of the van
   street: Street,
   seed: Int,
 ) {
-  // A long lens leaves a block's edges out of the picture.
+  // A long lens leaves a solid's edges out of the picture.
   busy = streets.busy(seed)
   close_up = Scene { ..busy, camera: Camera { ..busy.camera, lens: 300.0 } }
   scene = each(street.scene(), busy, close_up, streets.huddle(seed), streets.hillside(seed))
   underlay = try_to_draw(scene) else return
-  grids = (underlay.floor + underlay.walls).map(line => line.stroke)
+  grids = (underlay.floor + underlay.face_grids).map(line => line.stroke)
   colored = underlay.edges.filter(edge => edge.direction is not none)
   for stroke in grids + colored.map(edge => edge.stroke) {
     along = (in_level(scene, stroke.to) - in_level(scene, stroke.from)).normalize_or_zero()
@@ -350,7 +350,7 @@ test "each line but a valley, traced back into the level, runs to one of the van
   }
 }
 
-test "each face, traced back into the level, is a block's, faces its own way and isn't hidden" (
+test "each face, traced back into the level, is a solid's, faces its own way and isn't hidden" (
   street: Street,
   seed: Int,
 ) {
@@ -359,8 +359,8 @@ test "each face, traced back into the level, is a block's, faces its own way and
   for face in underlay.faces {
     points = traced(scene, face.shape)
     expect not is_any_hidden(scene, points)
-    expect scene.blocks.any(block => {
-      normals_holding(block, points).any(normal => runs_toward(normal, face.facing))
+    expect scene.solids.any(solid => {
+      normals_holding(solid, points).any(normal => runs_toward(normal, face.facing))
     })
   }
 }

@@ -2,14 +2,14 @@ import vectors { vec3 }
 import ./paper { Paper }
 import ./scene { Camera, Place }
 
-const tower = Block { at: Place { x: 0.0, y: 10.0, z: 0.0 }, width: 4.0, depth: 6.0, height: 8.0 }
+const tower = Solid { at: Place { x: 0.0, y: 10.0, z: 0.0 }, width: 4.0, depth: 6.0, height: 8.0 }
 
 fn view_from(x: F64, y: F64, z: F64) -> View {
   View(Camera { at: Place { x, y, z } }, Paper {}.frame())
 }
 
 fn faces_and_edges(x: F64, y: F64, z: F64) -> (Int, Int) {
-  solid = Solid(tower, view_from(x, y, z))
+  solid = PlacedSolid(tower, view_from(x, y, z))
   (solid.faces().size, solid.edges().size)
 }
 
@@ -23,7 +23,7 @@ test faces_and_edges {
 
 test "a block turns clockwise about its corner" {
   camera = view_from(0.0, 0.0, 1.0)
-  center = Solid(Block { ..tower, turn: 90.0 }, camera).center()
+  center = PlacedSolid(Solid { ..tower, turn: 90.0 }, camera).center()
   expect (center - camera.point(vec3(3.0, 8.0, 4.0))).length() < 1e-9
 }
 
@@ -39,7 +39,8 @@ test "a block hides just what's behind it or in it" (from: (i8, i8, u8), to: (i8
   }
 
   camera = view_from(eye.x, eye.y, eye.z)
-  is_hidden =
-    Solid(tower, camera).shadows().any(shadow => not shadow.is_clear_of([camera.point(target)]))
+  is_hidden = PlacedSolid(tower, camera)
+    .shadows()
+    .any(shadow => not shadow.is_clear_of([camera.point(target)]))
   expect if is_hidden { deepest > -0.01 } else { deepest < 0.001 }
 }

@@ -4,27 +4,27 @@ import ./direction { Direction }
 import ./face { Edge, Face, is_shown, skin }
 import ./grid { Axis, Surface }
 import ./prism { Frame, Prism }
-import ./scene { Block }
+import ./scene { Solid }
 import ./span { Span }
 import ./view { Vector, View }
 
-// A solid is its whole block, unless it has a prism that fills part of that.
-pub type Solid { corner: Vector, axes: [Axis; 3], prism: Prism? }
+// A solid is its whole cuboid, unless it has a prism that fills part of that.
+pub type PlacedSolid { corner: Vector, axes: [Axis; 3], prism: Prism? }
   claim every axis in @axes { axis.stretch == 1.0 }
 
 // One of the six sides: the start or the end of an axis.
 data Side { axis: Int, is_end: Bool }
 
-pub fn Solid.new(block: Block, camera: View) -> Solid {
-  claim (result.prism is none) == (block.form == :box)
+pub fn PlacedSolid.new(solid: Solid, camera: View) -> PlacedSolid {
+  claim (result.prism is none) == (solid.form == :block)
 
-  corner = camera.point(block.at.vector())
+  corner = camera.point(solid.at.vector())
   axes = [
-    level_axis(camera, block.turn + 90.0, block.width),
-    level_axis(camera, block.turn, block.depth),
-    axis_of(camera.direction(view.up), :upright, block.height),
+    level_axis(camera, solid.turn + 90.0, solid.width),
+    level_axis(camera, solid.turn, solid.depth),
+    axis_of(camera.direction(view.up), :upright, solid.height),
   ]
-  Solid { corner, axes, prism: prism.of(block, Frame { corner, axes, turn: block.turn }) }
+  PlacedSolid { corner, axes, prism: prism.of(solid, Frame { corner, axes, turn: solid.turn }) }
 }
 
 fn level_axis(camera: View, degrees: F64, length: F64) -> Axis {
@@ -35,21 +35,21 @@ fn axis_of(along: Vector, way: Direction, length: F64) -> Axis {
   Axis { direction: along, way, extent: Span { from: 0.0, to: length } }
 }
 
-// The step from the block's own corner to a side.
-fn Solid.step_to(self, side: Side) -> Vector {
+// The step from the cuboid's own corner to a side.
+fn PlacedSolid.step_to(self, side: Side) -> Vector {
   @axes[side.axis].direction * (if side.is_end { @axes[side.axis].extent.to } else { 0.0 })
 }
 
-fn Solid.length_of(self, axis: Int) -> Vector { @step_to(Side { axis, is_end: true }) }
+fn PlacedSolid.length_of(self, axis: Int) -> Vector { @step_to(Side { axis, is_end: true }) }
 
-pub fn Solid.center(self) -> Vector {
+pub fn PlacedSolid.center(self) -> Vector {
   @corner + (@length_of(0) + @length_of(1) + @length_of(2)) / 2.0
 }
 
-// A box along the camera's axes, which holds a block and its skin.
+// A box along the camera's axes, which holds a cuboid and its skin.
 pub data Bounds { low: Vector, high: Vector }
 
-pub fn Solid.bounds(self) -> Bounds {
+pub fn PlacedSolid.bounds(self) -> Bounds {
   half = (@length_of(0).abs() + @length_of(1).abs() + @length_of(2).abs()) / 2.0 + skin
   Bounds { low: @center() - half, high: @center() + half }
 }
@@ -63,26 +63,26 @@ pub fn Bounds.overlaps(self, other: Bounds) -> Bool {
     and other.low.z <= @high.z
 }
 
-// The half of space that's on the block's own side of a face.
-fn Solid.behind(self, side: Side) -> HalfSpace {
+// The half of space that's on the cuboid's own side of a face.
+fn PlacedSolid.behind(self, side: Side) -> HalfSpace {
   normal = @axes[side.axis].direction * (if side.is_end { -1.0 } else { 1.0 })
   HalfSpace { normal, offset: -normal.dot(@corner + @step_to(side)) }
 }
 
-fn Solid.shows(self, side: Side) -> Bool { is_shown(@behind(side)) }
+fn PlacedSolid.shows(self, side: Side) -> Bool { is_shown(@behind(side)) }
 
 fn sides_of(axis: Int) -> [Side; 2] { [Side { axis, is_end: false }, Side { axis, is_end: true }] }
 
-fn Solid.shown_sides(self) -> List<Side> {
+fn PlacedSolid.shown_sides(self) -> List<Side> {
   [0, 1, 2].filter_map(axis => sides_of(axis).first_where(side => @shows(side)))
 }
 
-pub fn Solid.holds_camera(self) -> Bool {
+pub fn PlacedSolid.holds_camera(self) -> Bool {
   @shown_sides().is_empty() and (@prism?.holds_camera() else true)
 }
 
-pub fn Solid.faces(self) -> List<Face> {
-  // A box's grid steps are never stretched, as a slope's are.
+pub fn PlacedSolid.faces(self) -> List<Face> {
+  // A block's grid steps are never stretched, as a slope's are.
   claim if @prism is none {
     every side in result {
       side.surface.first.stretch == 1.0 and side.surface.second.stretch == 1.0
@@ -98,7 +98,7 @@ pub fn Solid.faces(self) -> List<Face> {
 }
 
 // Returns each edge of the faces that the camera sees, once.
-pub fn Solid.edges(self) -> List<Edge> {
+pub fn PlacedSolid.edges(self) -> List<Edge> {
   if @prism is some(shape) { return shape.edges() }
   var edges = List<Edge>()
   for index, axis in @axes {
@@ -119,7 +119,7 @@ pub fn Solid.edges(self) -> List<Edge> {
 }
 
 // Returns all that the solid hides. Unless `hides_surface` is true, that leaves out its own faces.
-pub fn Solid.shadows(self, hides_surface: Bool = false) -> List<Region> {
+pub fn PlacedSolid.shadows(self, hides_surface: Bool = false) -> List<Region> {
   if @prism is some(shape) { return shape.shadows(hides_surface) }
   [face.shadow(@shown_sides().map(side => @behind(side)), @edges(), @center(), hides_surface)]
 }
