@@ -1,9 +1,10 @@
 // What's drawn where the faces of two solids meet.
 import ./convex { Line, Region, overlap }
+import ./cuboid { Bounds }
 import ./direction { Direction }
 import ./face { Edge, Face, skin }
 import ./grid { Axis, Surface }
-import ./placed_solid { Bounds, PlacedSolid }
+import ./placed_solid { PlacedSolid }
 import ./span { Span }
 import ./view { Vector }
 
@@ -17,11 +18,11 @@ const same_way = 0.9999
 // The sine of 0.001°. A crease that's this close to one of a face's directions runs that way.
 const parallel = 1.745e-5
 
-// Each solid's bounds and the faces that it shows, in the scene's order.
-pub type Layout { bounds: List<Bounds>, faces: List<List<Face>> }
+// The solids in the scene's order. Their bounds are kept together, which makes a search quick.
+pub type Layout { solids: [PlacedSolid], bounds: List<Bounds> }
 
 pub fn Layout.new(solids: [PlacedSolid]) -> Layout {
-  Layout { bounds: solids.map(solid => solid.bounds()), faces: solids.map(solid => solid.faces()) }
+  Layout { solids, bounds: solids.map(solid => solid.cuboid.bounds()) }
 }
 
 // A face of another solid, which may come before or after this one in the scene.
@@ -33,7 +34,7 @@ pub fn Layout.neighbours(self, index: Int) -> List<Neighbour> {
   var found = List<Neighbour>()
   for other, bounds in @bounds {
     if not bounds.overlaps(own) or other == index { continue }
-    for face in @faces[other] { found.push(Neighbour { face, is_earlier: other < index }) }
+    for face in @solids[other].faces { found.push(Neighbour { face, is_earlier: other < index }) }
   }
 
   found
@@ -79,7 +80,7 @@ pub fn creases(one: Face, other: Face) -> List<Edge> {
   }
 
   way = way_among([along, cutter.surface.first, cutter.surface.second], whole.along)
-  parts.map(line => Edge { line, direction: way, is_outline: false })
+  parts.map(line => Edge { line, direction: way })
 }
 
 // A valley between roofs follows none of their axes.

@@ -1,11 +1,8 @@
-// What any solid shows the camera: its faces and its edges. They also say what it hides.
+// A solid's faces and edges, in camera space.
 import ./convex { HalfSpace, Line, Polygon, Region, overlap }
 import ./direction { Direction }
 import ./grid { Surface }
 import ./view { Vector }
-
-// A face's plane has to pass this many metres from the eye, or the face is seen edge on.
-const edge_on = 1e-6
 
 // A shadow starts this far behind a face, so that it doesn't hide what's drawn on that face.
 pub const skin = 1e-5
@@ -24,10 +21,7 @@ pub data Face {
 pub data Strip { front: HalfSpace, back: HalfSpace, top: HalfSpace }
 
 // An edge has no direction if it runs to no vanishing point.
-pub data Edge { line: Line, direction: Direction?, is_outline: Bool, is_dashed: Bool = false }
-
-// Whether a face is turned to the camera.
-pub fn is_shown(behind: HalfSpace) -> Bool { behind.offset < -edge_on }
+pub data Edge { line: Line, direction: Direction?, is_dashed: Bool = false }
 
 // Seen from outside, the corners of every face go around the same way.
 pub fn Face.new(surface: Surface, facing: Direction, behind: HalfSpace) -> Face {
@@ -63,27 +57,6 @@ pub fn Face.layer(self, from: F64, to: F64) -> Region {
   for axis in [@surface.first, @surface.second] {
     start = HalfSpace { normal: axis.direction, offset: -axis.direction.dot(@surface.origin) }
     sides.append(start.slab(axis.extent.from - overlap, axis.extent.to + overlap))
-  }
-
-  Region { sides }
-}
-
-// Returns all that's within a convex solid's outline, and behind the faces that it has `shown`.
-// Unless `hides_surface` is true, that leaves out the faces themselves.
-pub fn shadow(shown: [HalfSpace], edges: [Edge], center: Vector, hides_surface: Bool) -> Region {
-  var sides = List<HalfSpace>()
-  for edge in edges {
-    if not edge.is_outline { continue }
-    normal = edge.line.through.cross(edge.line.along).normalize()
-      else panic("the eye isn't in line with an edge of a face that it sees")
-    sides.push(HalfSpace { normal: normal * normal.dot(center).sign(), offset: overlap })
-  }
-
-  for behind in shown {
-    sides.push(HalfSpace {
-      ..behind,
-      offset: behind.offset + if hides_surface { overlap } else { -skin },
-    })
   }
 
   Region { sides }

@@ -10,7 +10,7 @@ fn view_from(x: F64, y: F64, z: F64) -> View {
 
 fn faces_and_edges(x: F64, y: F64, z: F64) -> (Int, Int) {
   solid = PlacedSolid(tower, view_from(x, y, z))
-  (solid.faces().size, solid.edges().size)
+  (solid.faces.size, solid.edges.size)
 }
 
 test faces_and_edges {
@@ -23,7 +23,7 @@ test faces_and_edges {
 
 test "a block turns clockwise about its corner" {
   camera = view_from(0.0, 0.0, 1.0)
-  center = PlacedSolid(Solid { ..tower, turn: 90.0 }, camera).center()
+  center = PlacedSolid(Solid { ..tower, turn: 90.0 }, camera).cuboid.center()
   expect (center - camera.point(vec3(3.0, 8.0, 4.0))).length() < 1e-9
 }
 

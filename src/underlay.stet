@@ -3,6 +3,7 @@ import ./contact { Layout }
 import ./convex { overlap }
 import ./crowd
 import ./direction { Direction }
+import ./face { Edge }
 import ./grid { Axis, Surface, Weight }
 import ./mannequin
 import ./overlay { Foreground }
@@ -124,7 +125,7 @@ pub fn draw(scene: Scene) -> Underlay {
   claim if succeeds {
     every line in result.face_grids {
       any solid in scene.solids {
-        any face in PlacedSolid(solid, camera).faces() {
+        any face in PlacedSolid(solid, camera).faces {
           line.is_ruled_on(face.surface, camera, scene.spacing)
         }
       }
@@ -138,8 +139,10 @@ pub fn draw(scene: Scene) -> Underlay {
     fail Mistake { line: around.line, message: "the camera is inside {named(around.form)}" }
   }
 
-  nearest_first = solids.sorted_by(solid => solid.center().length())
-  sight = Sight(view, nearest_first.flat_map(solid => solid.shadows()))
+  nearest_first = List
+    .filled_by(solids.size, index => index)
+    .sorted_by(index => solids[index].cuboid.center().length())
+  sight = Sight(view, nearest_first.flat_map(index => solids[index].shadows()))
   var underlay = Underlay {
     horizon: view.horizon(),
     floor: rule(sight, grid.floor(view), scene.spacing),
@@ -151,7 +154,8 @@ pub fn draw(scene: Scene) -> Underlay {
   }
 
   // A figure isn't drawn on a solid's face, so it's hidden even where it's flush with one.
-  figure_sight = Sight(view, nearest_first.flat_map(solid => solid.shadows(hides_surface: true)))
+  figure_sight =
+    Sight(view, nearest_first.flat_map(index => solids[index].shadows(hides_surface: true)))
   figures = crowd.back_to_front(scene.figures, scene.camera.at)
 
   // Any other edge is on a solid, which hides the figures that are behind it.
@@ -224,15 +228,15 @@ fn Underlay.add_solid(
     if at < (old @face_grids).size {
       identical(line, (old @face_grids)[at])
     } else {
-      any face in solid.faces() { line.is_ruled_on(face.surface, whole_sight.view, spacing) }
+      any face in solid.faces { line.is_ruled_on(face.surface, whole_sight.view, spacing) }
     }
   }
 
-  faces = solid.faces()
-  var edges = solid.edges()
+  faces = solid.faces
+  var creases = List<Edge>()
 
   // A pitch line is the only edge that can lie beyond the faces that are shown.
-  pitch_ends = edges.filter(edge => edge.is_dashed).flat_map(edge => edge.line.ends())
+  pitch_ends = solid.edges.filter(edge => edge.is_dashed).flat_map(edge => edge.line.ends())
   sight = whole_sight.narrowed_to(faces.flat_map(face => face.outline.corners) + pitch_ends)
   seen = faces.map(face => {
     if face.strips.is_empty() { return sight.shapes(face.outline) }
@@ -248,11 +252,11 @@ fn Underlay.add_solid(
     @face_grids.append(rule(sight.with_shadows(unruled), face.surface, spacing))
     for neighbour in neighbours {
       // The later of two solids draws their crease.
-      if neighbour.is_earlier { edges.append(contact.creases(face, neighbour.face)) }
+      if neighbour.is_earlier { creases.append(contact.creases(face, neighbour.face)) }
     }
   }
 
-  for edge in edges {
+  for edge in solid.edges + creases {
     for stroke in sight.strokes(edge.line) {
       @edges.push(EdgeStroke { stroke, direction: edge.direction, is_dashed: edge.is_dashed })
     }
