@@ -1,8 +1,7 @@
 // What's drawn where the faces of two solids meet.
 import ./convex { Line, Region, overlap }
 import ./cuboid { Bounds }
-import ./direction { Direction }
-import ./face { Edge, Face, skin }
+import ./face { Edge, EdgeKind, Face, skin }
 import ./grid { Axis, Surface }
 import ./placed_solid { PlacedSolid }
 import ./span { Span }
@@ -79,14 +78,15 @@ pub fn creases(one: Face, other: Face) -> List<Edge> {
     parts = rest
   }
 
-  way = way_among([along, cutter.surface.first, cutter.surface.second], whole.along)
-  parts.map(line => Edge { line, direction: way })
+  kind = kind_among([along, cutter.surface.first, cutter.surface.second], whole.along)
+  parts.map(line => Edge { line, kind })
 }
 
 // A valley between roofs follows none of their axes.
-fn way_among(axes: [Axis], course: Vector) -> Direction? {
-  nearest = try axes.min_by(axis => axis.direction.cross(course).length())
-  if nearest.direction.cross(course).length() < parallel { nearest.way } else { none }
+fn kind_among(axes: [Axis], course: Vector) -> EdgeKind {
+  nearest =
+    axes.min_by(axis => axis.direction.cross(course).length()) else panic("each face has axes")
+  if nearest.direction.cross(course).length() < parallel { :plain(nearest.way) } else { :valley }
 }
 
 // Whether a face has corners on both sides of another's plane.

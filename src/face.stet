@@ -20,8 +20,18 @@ pub data Face {
 // The upright part of a face that's under one slope or tread.
 pub data Strip { front: HalfSpace, back: HalfSpace, top: HalfSpace }
 
-// An edge has no direction if it runs to no vanishing point.
-pub data Edge { line: Line, direction: Direction?, is_dashed: Bool = false }
+// A pitch line joins the noses of stairs. A valley is a crease that runs to no vanishing point, as
+// one between two roofs does.
+pub type EdgeKind = plain(Direction) | pitch_line(Direction) | valley
+
+pub fn EdgeKind.direction(self) -> Direction? {
+  match self {
+    :plain(way) | :pitch_line(way) => way
+    :valley => none
+  }
+}
+
+pub data Edge { line: Line, kind: EdgeKind }
 
 // Seen from outside, the corners of every face go around the same way.
 pub fn Face.new(surface: Surface, facing: Direction, behind: HalfSpace) -> Face {

@@ -9,7 +9,7 @@ import ./view { View }
 fn directions_of(line: Str) -> Set<Direction> {
   scene = scene_file.parse("camera at 0 0 900000\n{line}")
   solid = PlacedSolid(scene.solids[0], View(scene.camera, scene.paper.frame()))
-  Set.of(solid.edges.filter_map(edge => edge.direction))
+  Set.of(solid.edges.filter_map(edge => edge.kind.direction()))
 }
 
 // Writes a whole number of tiny units as the decimal that it is, without rounding.

@@ -376,7 +376,7 @@ test "a pitch line in plain sight is over a figure just where it's the nearer" (
   underlay = try_to_draw(scene) else return
   sheet = read_sheet(svg.render(scene, underlay))
   people = underlay.figures.flat_map(figure => figure.shapes)
-  strokes = underlay.edges.filter(edge => edge.is_dashed).map(edge => edge.stroke)
+  strokes = underlay.edges.filter(edge => edge.kind is :pitch_line(_)).map(edge => edge.stroke)
   for Stroke { from, to } in strokes {
     length = (to.at - from.at).length()
     for step in 1..40 {

@@ -115,6 +115,6 @@ pub fn pitch_lines(cuboid: Cuboid, from: Point, to: Point) -> List<Edge> {
   Panel { origin, along, .. } = Panel(cuboid, from, to)
   flanks_of(cuboid).map(flank => {
     line = Line { through: origin + flank.step, along: along.direction, span: along.extent }
-    Edge { line, direction: along.way, is_dashed: true }
+    Edge { line, kind: :pitch_line(along.way) }
   })
 }

@@ -37,7 +37,7 @@ pub fn Shell.add_side(
 pub fn Shell.add_edge(edit self, one: HalfSpace, other: HalfSpace, through: Vector, axis: Axis) {
   if not is_shown(one) and not is_shown(other) { return }
   line = Line { through, along: axis.direction, span: axis.extent }
-  @edges.push(Edge { line, direction: axis.way })
+  @edges.push(Edge { line, kind: :plain(axis.way) })
   if is_shown(one) != is_shown(other) { @outline.push(line) }
 }
 

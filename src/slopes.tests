@@ -36,7 +36,10 @@ fn Drawing.grid_lines(self, way: Direction) -> List<Text> {
 }
 
 fn Drawing.edges(self, way: Direction?) -> List<Text> {
-  @underlay.edges.filter(edge => edge.direction == way).map(edge => @ends(edge.stroke)).sorted()
+  @underlay.edges
+    .filter(edge => edge.kind.direction() == way)
+    .map(edge => @ends(edge.stroke))
+    .sorted()
 }
 
 // The names of the points that come after the level's own.
@@ -202,7 +205,10 @@ test "a crease in the side of stairs runs unbroken, and isn't drawn over a step'
 }
 
 fn Drawing.pitch_lines(self) -> List<Text> {
-  @underlay.edges.filter(edge => edge.is_dashed).map(edge => @ends(edge.stroke)).sorted()
+  @underlay.edges
+    .filter(edge => edge.kind is :pitch_line(_))
+    .map(edge => @ends(edge.stroke))
+    .sorted()
 }
 
 const stairs_and_ramp = "stairs at 0 0 size 2 3 1.5 steps 10\nramp at 3 0 size 2 4 2"

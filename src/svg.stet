@@ -2,12 +2,14 @@
 import markup
 import ./caption
 import ./direction { Direction }
+import ./face { EdgeKind }
 import ./grid { Weight }
+import ./overlay { Overlay }
 import ./paper { Point, Rect }
 import ./projection { Shape, Stroke }
 import ./scene { Scene }
 import ./ticks { Tick }
-import ./underlay { EdgeStroke, GridStroke, Overlay, Patch, Underlay }
+import ./underlay { EdgeStroke, GridStroke, Patch, Underlay }
 
 const ink = "#3c4654"
 
@@ -124,19 +126,20 @@ fn face_layer(faces: [Patch]) -> Html {
 fn edge_layer(underlay: Underlay) -> Html {
   var parts = List<Html>()
   for index, point in underlay.vanishing_points {
-    parts.append(edge_paths(underlay.edges, point.direction, point_ink(index)))
+    pen = Pen { color: point_ink(index), width: edge_width }
+    parts.push(edge_path(underlay.edges, :plain(point.direction), pen))
+    parts.push(edge_path(underlay.edges, :pitch_line(point.direction), Pen {
+      ..pen,
+      is_dashed: true,
+    }))
   }
 
-  parts.append(edge_paths(underlay.edges, none, valley_ink))
+  parts.push(edge_path(underlay.edges, :valley, Pen { color: valley_ink, width: edge_width }))
   layer("edges", parts)
 }
 
-fn edge_paths(all: [EdgeStroke], way: Direction?, color: Str) -> List<Html> {
-  edges = all.filter(edge => edge.direction == way)
-  [false, true].map(is_dashed => {
-    strokes = edges.filter(edge => edge.is_dashed == is_dashed).map(edge => edge.stroke)
-    path(strokes, Pen { color, width: edge_width, is_dashed })
-  })
+fn edge_path(edges: [EdgeStroke], kind: EdgeKind, pen: Pen) -> Html {
+  path(edges.filter(edge => edge.kind == kind).map(edge => edge.stroke), pen)
 }
 
 fn vanishing_layer(underlay: Underlay) -> Html {

@@ -74,7 +74,7 @@ test "every line and shape is printed whole, where it was worked out, and nothin
   expect are_lines_of(sheet.edges, underlay.edges.map(edge => edge.stroke))
   expect are_lines_of(
     (sheet.floor + sheet.walls + sheet.edges).filter(line => line.is_dashed),
-    underlay.edges.filter(edge => edge.is_dashed).map(edge => edge.stroke),
+    underlay.edges.filter(edge => edge.kind is :pitch_line(_)).map(edge => edge.stroke),
   )
   expect are_fills_of(sheet.faces, underlay.faces.map(face => face.shape))
 
@@ -198,7 +198,8 @@ test "a vanishing point's cross or ticks, its edges and its entry in the key sha
   expect Set.of(colors.values()).size == min(colors.size, 15)
   expect colors.values()[3..].all(color => not colors.values()[..3].has(color))
   for color in colors.values() {
-    edges = underlay.edges.filter(edge => edge.direction is some(way) and colors[way] == color)
+    edges =
+      underlay.edges.filter(edge => edge.kind.direction() is some(way) and colors[way] == color)
     expect are_lines_of(
       sheet.edges.filter(line => line.color == color),
       edges.map(edge => edge.stroke),

@@ -3,10 +3,10 @@ import ./contact { Layout }
 import ./convex { overlap }
 import ./crowd
 import ./direction { Direction }
-import ./face { Edge }
+import ./face { Edge, EdgeKind }
 import ./grid { Axis, Surface, Weight }
 import ./mannequin
-import ./overlay { Foreground }
+import ./overlay { Overlay, PitchLine }
 import ./paper { Point }
 import ./projection { Shape, Stroke }
 import ./scene { Figure, Form, Length, Mistake, Place, Scene }
@@ -17,12 +17,8 @@ import ./vanishing { VanishingPoint }
 import ./view { Vector, View }
 
 pub data GridStroke { stroke: Stroke, weight: Weight, direction: Direction }
-pub data EdgeStroke { stroke: Stroke, direction: Direction?, is_dashed: Bool }
+pub data EdgeStroke { stroke: Stroke, kind: EdgeKind }
 pub data Patch { shape: Shape, facing: Direction }
-
-// A part of a pitch line that's in front of a figure. It starts `lead` millimetres along the stroke
-// that it repeats.
-pub data Overlay { stroke: Stroke, direction: Direction?, lead: F64 }
 
 pub data Silhouette { shapes: List<Shape>, height: Length, overlays: List<Overlay> }
 
@@ -72,13 +68,13 @@ spec fn Underlay.has_point_for(self, way: Direction) -> Bool {
 
 pub fn draw(scene: Scene) -> Underlay {
   // The level's three directions have a vanishing point, and so has every edge and every line of
-  // a face's grid that's drawn, except for a crease that has no direction.
+  // a face's grid that's drawn, except for a valley.
   claim if succeeds {
     result.has_point_for(direction.east_west)
       and result.has_point_for(direction.north_south)
       and result.has_point_for(:upright)
       and every edge in result.edges {
-        if edge.direction is some(way) { result.has_point_for(way) }
+        if edge.kind is :plain(way) | :pitch_line(way) { result.has_point_for(way) }
       }
       and every line in result.face_grids { result.has_point_for(line.direction) }
   }
@@ -158,13 +154,16 @@ pub fn draw(scene: Scene) -> Underlay {
     Sight(view, nearest_first.flat_map(index => solids[index].shadows(hides_surface: true)))
   figures = crowd.back_to_front(scene.figures, scene.camera.at)
 
-  // Any other edge is on a solid, which hides the figures that are behind it.
-  pitch_lines = underlay.edges.filter(edge => edge.is_dashed)
+  pitch_lines = underlay.edges.filter_map(edge => {
+    :pitch_line(way) = edge.kind else return none
+    PitchLine { stroke: edge.stroke, direction: way }
+  })
+
   for index, figure in figures {
     underlay.add_figure(figure_sight, figure, figures[..index], scene.camera.at, pitch_lines)
   }
 
-  drawn = underlay.edges.filter_map(edge => edge.direction)
+  drawn = underlay.edges.filter_map(edge => edge.kind.direction())
     + underlay.face_grids.map(line => line.direction)
   underlay.vanishing_points =
     with_level_directions(drawn).map(way => vanishing.locate(way, view, scene.paper.sheet()))
@@ -236,7 +235,8 @@ fn Underlay.add_solid(
   var creases = List<Edge>()
 
   // A pitch line is the only edge that can lie beyond the faces that are shown.
-  pitch_ends = solid.edges.filter(edge => edge.is_dashed).flat_map(edge => edge.line.ends())
+  pitch_ends =
+    solid.edges.filter(edge => edge.kind is :pitch_line(_)).flat_map(edge => edge.line.ends())
   sight = whole_sight.narrowed_to(faces.flat_map(face => face.outline.corners) + pitch_ends)
   seen = faces.map(face => {
     if face.strips.is_empty() { return sight.shapes(face.outline) }
@@ -257,9 +257,7 @@ fn Underlay.add_solid(
   }
 
   for edge in solid.edges + creases {
-    for stroke in sight.strokes(edge.line) {
-      @edges.push(EdgeStroke { stroke, direction: edge.direction, is_dashed: edge.is_dashed })
-    }
+    for stroke in sight.strokes(edge.line) { @edges.push(EdgeStroke { stroke, kind: edge.kind }) }
   }
 }
 
@@ -270,7 +268,7 @@ fn Underlay.add_figure(
   figure: Figure,
   earlier: [Figure],
   eye: Place,
-  pitch_lines: [EdgeStroke],
+  pitch_lines: [PitchLine],
 ) {
   facets = mannequin.facets(figure, eye, whole_sight.view)
   in_front = earlier
@@ -282,23 +280,8 @@ fn Underlay.add_figure(
     .narrowed_to(corners)
   shapes = facets.flat_map(facet => sight.shapes(facet))
   if shapes.is_empty() { return @unseen_figures.push(figure) }
-  bounds = overlay.bounds(shapes)
-  near = pitch_lines.filter(line => bounds.meets(line.stroke.from.at, line.stroke.to.at))
-  overlays = if near.is_empty() {
-    []
-  } else {
-    overlays_of(near, Foreground(sight.view, facets, in_front))
-  }
-
+  overlays = overlay.over_figure(sight.view, pitch_lines, shapes, facets, in_front)
   @figures.push(Silhouette { shapes, height: figure.height, overlays })
-}
-
-fn overlays_of(lines: [EdgeStroke], foreground: Foreground) -> List<Overlay> {
-  lines.flat_map(line => foreground.parts_of(line.stroke).map(part => Overlay {
-    stroke: part,
-    direction: line.direction,
-    lead: (part.from.at - line.stroke.from.at).length(),
-  }))
 }
 
 fn rule(sight: Sight, surface: Surface, spacing: Length) -> List<GridStroke> {

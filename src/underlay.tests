@@ -103,7 +103,7 @@ fn creases(lines: Str) -> List<(Text, Direction?)> {
       [point.x, point.y, point.z].map(at => "{(at * 1000.0).round() / 1000.0 + 0.0}").join(",")
     })
 
-    found.push((places.sorted().join(" "), edge.direction))
+    found.push((places.sorted().join(" "), edge.kind.direction()))
   }
 
   found.sorted_by(((places, _)) => places)
@@ -289,10 +289,9 @@ test "each edge, traced back, is a pitch line or where faces meet, runs its way 
   for edge in underlay.edges {
     points = [edge.stroke.from, edge.stroke.to].map(spot => in_level(scene, spot))
     expect not is_any_hidden(scene, points)
-    if edge.is_dashed {
+    if edge.kind is :pitch_line(way) {
       expect scene.solids.flat_map(solid => pitch_lines_of(solid)).any(((from, to)) => {
         points.all(point => is_between(point, from, to))
-          and edge.direction is some(way)
           and runs_toward((to - from).normalize_or_zero(), way)
       })
 
@@ -303,7 +302,7 @@ test "each edge, traced back, is a pitch line or where faces meet, runs its way 
     normals = scene.solids.flat_map(solid => normals_holding(solid, points))
     expect normals.any(one => normals.any(other => {
       course = one.cross(other).normalize_or_zero()
-      not is_parallel(one, other) and match edge.direction {
+      not is_parallel(one, other) and match edge.kind.direction() {
         some(way) => runs_toward(course, way)
         none => course.z.abs() > 1e-9
           and not is_straight_up(course, one)
@@ -341,7 +340,7 @@ test "each line but a valley, traced back into the level, runs to one of the van
   scene = each(street.scene(), busy, close_up, streets.huddle(seed), streets.hillside(seed))
   underlay = try_to_draw(scene) else return
   grids = (underlay.floor + underlay.face_grids).map(line => line.stroke)
-  colored = underlay.edges.filter(edge => edge.direction is not none)
+  colored = underlay.edges.filter(edge => edge.kind != :valley)
   for stroke in grids + colored.map(edge => edge.stroke) {
     along = (in_level(scene, stroke.to) - in_level(scene, stroke.from)).normalize_or_zero()
     expect underlay.vanishing_points.any(
