@@ -4,12 +4,14 @@ import ./caption
 import ./direction { Direction }
 import ./face { EdgeKind }
 import ./grid { Weight }
+import ./grid_stroke { GridStroke }
 import ./overlay { Overlay }
 import ./paper { Point, Rect }
 import ./projection { Shape, Stroke }
 import ./scene { Scene }
+import ./solid_drawing { EdgeStroke, Patch }
 import ./ticks { Tick }
-import ./underlay { EdgeStroke, GridStroke, Patch, Underlay }
+import ./underlay { Underlay }
 
 const ink = "#3c4654"
 

@@ -1,26 +1,19 @@
 // Works out everything that goes on the sheet.
 import ./contact { Layout }
-import ./convex { overlap }
 import ./crowd
 import ./direction { Direction }
-import ./face { Edge, EdgeKind }
-import ./grid { Axis, Surface, Weight }
-import ./mannequin
-import ./overlay { Overlay, PitchLine }
+import ./grid
+import ./grid_stroke { GridStroke }
+import ./overlay { PitchLine }
 import ./paper { Point }
-import ./projection { Shape, Stroke }
-import ./scene { Figure, Form, Length, Mistake, Place, Scene }
-import ./sight { Sight }
 import ./placed_solid { PlacedSolid }
+import ./scene { Figure, Form, Mistake, Scene }
+import ./sight { Sight }
+import ./silhouette { Silhouette }
+import ./solid_drawing { EdgeStroke, Patch }
 import ./ticks { Crowded, LimitTooLow, Ticks }
 import ./vanishing { VanishingPoint }
-import ./view { Vector, View }
-
-pub data GridStroke { stroke: Stroke, weight: Weight, direction: Direction }
-pub data EdgeStroke { stroke: Stroke, kind: EdgeKind }
-pub data Patch { shape: Shape, facing: Direction }
-
-pub data Silhouette { shapes: List<Shape>, height: Length, overlays: List<Overlay> }
+import ./view { View }
 
 pub data Underlay {
   horizon: (Point, Point)?,
@@ -32,34 +25,6 @@ pub data Underlay {
   unseen_figures: List<Figure> = [],
   vanishing_points: List<VanishingPoint> = [],
   ticks: Ticks = Ticks.empty(),
-}
-
-// Whether a stroke shows part of a line that's a whole number of steps from `origin`, and is as
-// heavy as that number says.
-spec fn GridStroke.is_at_multiple(
-  self,
-  view: View,
-  origin: Vector,
-  along: Axis,
-  across: Axis,
-  spacing: F64,
-) -> Bool {
-  any steps: Int {
-    sight.lies_on(
-      @stroke,
-      view,
-      origin + across.direction * (F64(steps) * (spacing * across.stretch)),
-      along.direction,
-    )
-      and (@weight == :heavy) == (steps % 16 == 0)
-      and (@weight == :fine) == (steps % 4 != 0)
-  }
-}
-
-spec fn GridStroke.is_ruled_on(self, surface: Surface, view: View, spacing: F64) -> Bool {
-  (first, second) = (surface.first, surface.second)
-  @is_at_multiple(view, surface.origin, first, second, spacing)
-    or @is_at_multiple(view, surface.origin, second, first, spacing)
 }
 
 spec fn Underlay.has_point_for(self, way: Direction) -> Bool {
@@ -141,27 +106,21 @@ pub fn draw(scene: Scene) -> Underlay {
   sight = Sight(view, nearest_first.flat_map(index => solids[index].shadows()))
   var underlay = Underlay {
     horizon: view.horizon(),
-    floor: rule(sight, grid.floor(view), scene.spacing),
+    floor: grid_stroke.rule(sight, grid.floor(view), scene.spacing),
   }
 
   layout = Layout(solids)
   for index, solid in solids {
-    underlay.add_solid(sight, solid, layout, index, scene.spacing)
+    drawing = solid_drawing.draw(sight, solid, layout, index, scene.spacing)
+    underlay.faces.append(drawing.patches)
+    underlay.face_grids.append(drawing.grids)
+    underlay.edges.append(drawing.edges)
   }
 
   // A figure isn't drawn on a solid's face, so it's hidden even where it's flush with one.
   figure_sight =
     Sight(view, nearest_first.flat_map(index => solids[index].shadows(hides_surface: true)))
-  figures = crowd.back_to_front(scene.figures, scene.camera.at)
-
-  pitch_lines = underlay.edges.filter_map(edge => {
-    :pitch_line(way) = edge.kind else return none
-    PitchLine { stroke: edge.stroke, direction: way }
-  })
-
-  for index, figure in figures {
-    underlay.add_figure(figure_sight, figure, figures[..index], scene.camera.at, pitch_lines)
-  }
+  underlay.add_figures(figure_sight, scene)
 
   drawn = underlay.edges.filter_map(edge => edge.kind.direction())
     + underlay.face_grids.map(line => line.direction)
@@ -176,6 +135,23 @@ pub fn draw(scene: Scene) -> Underlay {
   }
 
   underlay
+}
+
+// The edges have to be drawn first, since their pitch lines may cross the figures.
+fn Underlay.add_figures(edit self, sight: Sight, scene: Scene) {
+  pitch_lines = @edges.filter_map(edge => {
+    :pitch_line(way) = edge.kind else return none
+    PitchLine { stroke: edge.stroke, direction: way }
+  })
+
+  eye = scene.camera.at
+  figures = crowd.back_to_front(scene.figures, eye)
+  for index, figure in figures {
+    match take silhouette.draw(sight, figure, figures[..index], eye, pitch_lines) {
+      some(drawn) => @figures.push(drawn)
+      none => @unseen_figures.push(figure)
+    }
+  }
 }
 
 fn no_room(points: [VanishingPoint]) -> Text {
@@ -211,84 +187,4 @@ fn with_level_directions(drawn: [Direction]) -> List<Direction> {
   var found = Set.of([direction.east_west, direction.north_south, Direction.upright])
   for way in drawn { found.add(way) }
   found.keys()
-}
-
-fn Underlay.add_solid(
-  edit self,
-  whole_sight: Sight,
-  solid: PlacedSolid,
-  layout: Layout,
-  index: Int,
-  spacing: Length,
-) {
-  claim identical(@floor, old @floor)
-  claim @face_grids.size >= (old @face_grids).size
-  claim every at, line in @face_grids {
-    if at < (old @face_grids).size {
-      identical(line, (old @face_grids)[at])
-    } else {
-      any face in solid.faces { line.is_ruled_on(face.surface, whole_sight.view, spacing) }
-    }
-  }
-
-  faces = solid.faces
-  var creases = List<Edge>()
-
-  // A pitch line is the only edge that can lie beyond the faces that are shown.
-  pitch_ends =
-    solid.edges.filter(edge => edge.kind is :pitch_line(_)).flat_map(edge => edge.line.ends())
-  sight = whole_sight.narrowed_to(faces.flat_map(face => face.outline.corners) + pitch_ends)
-  seen = faces.map(face => {
-    if face.strips.is_empty() { return sight.shapes(face.outline) }
-    sight.with_shadows(face.gaps(overlap)).shapes(face.outline)
-  })
-
-  // The search is slow in a large level, where most solids are out of sight.
-  neighbours = if seen.all(shapes => shapes.is_empty()) { [] } else { layout.neighbours(index) }
-  for at, face in faces {
-    if seen[at].is_empty() { continue }
-    @faces.append(seen[at].map(shape => Patch { shape, facing: face.facing }))
-    unruled = face.gaps(overlap) + neighbours.flat_map(neighbour => neighbour.takes_from(face))
-    @face_grids.append(rule(sight.with_shadows(unruled), face.surface, spacing))
-    for neighbour in neighbours {
-      // The later of two solids draws their crease.
-      if neighbour.is_earlier { creases.append(contact.creases(face, neighbour.face)) }
-    }
-  }
-
-  for edge in solid.edges + creases {
-    for stroke in sight.strokes(edge.line) { @edges.push(EdgeStroke { stroke, kind: edge.kind }) }
-  }
-}
-
-// A figure is painted over the `earlier` ones, so it leaves out whatever they hide of it.
-fn Underlay.add_figure(
-  edit self,
-  whole_sight: Sight,
-  figure: Figure,
-  earlier: [Figure],
-  eye: Place,
-  pitch_lines: [PitchLine],
-) {
-  facets = mannequin.facets(figure, eye, whole_sight.view)
-  in_front = earlier
-    .filter(other => crowd.may_hide(other, figure, eye))
-    .flat_map(other => mannequin.facets(other, eye, whole_sight.view))
-  corners = facets.flat_map(facet => facet.corners)
-  sight = whole_sight.narrowed_to(corners)
-    .with_shadows(in_front.flat_map(facet => facet.shadows()))
-    .narrowed_to(corners)
-  shapes = facets.flat_map(facet => sight.shapes(facet))
-  if shapes.is_empty() { return @unseen_figures.push(figure) }
-  overlays = overlay.over_figure(sight.view, pitch_lines, shapes, facets, in_front)
-  @figures.push(Silhouette { shapes, height: figure.height, overlays })
-}
-
-fn rule(sight: Sight, surface: Surface, spacing: Length) -> List<GridStroke> {
-  claim every line in result { line.is_ruled_on(surface, sight.view, spacing) }
-
-  grid.lines(sight.view, surface, spacing).flat_map(ruled => {
-    sight.strokes(ruled.line)
-      .map(stroke => GridStroke { stroke, weight: ruled.weight(), direction: ruled.way })
-  })
 }

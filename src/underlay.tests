@@ -4,7 +4,8 @@ import ./model {
   is_ruled_on, normals_holding, pitch_lines_of, runs_toward, sides_holding,
 }
 import ./paper { Rect }
-import ./scene { Solid, Camera }
+import ./projection { Shape, Stroke }
+import ./scene { Camera, Place, Solid }
 import ./scene_file
 import ./streets { Street, try_to_draw }
 
