@@ -56,10 +56,19 @@ pub fn Shell.shadow(self) -> Shadow? {
   Shadow { within, behind: @faces.map(face => face.behind) }
 }
 
+// A cuboid's shadow has up to six sides of outline and three faces. Every region is given that much
+// room, because a large level's are searched twice as fast if they're evenly spaced in memory.
+const most_sides = 9
+
 // Unless `hides_surface` is true, this leaves out the faces themselves.
 pub fn Shadow.region(self, hides_surface: Bool) -> Region {
   margin = if hides_surface { overlap } else { -skin }
-  Region {
-    sides: @within + @behind.map(side => HalfSpace { ..side, offset: side.offset + margin }),
+  var sides = List<HalfSpace>()
+  sides.reserve(most_sides)
+  sides.extend(@within)
+  for side in @behind {
+    sides.push(HalfSpace { ..side, offset: side.offset + margin })
   }
+
+  Region { sides }
 }

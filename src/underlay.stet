@@ -100,9 +100,8 @@ pub fn draw(scene: Scene) -> Underlay {
     fail Mistake { line: around.line, message: "the camera is inside {named(around.form)}" }
   }
 
-  nearest_first = List
-    .filled_by(solids.size, index => index)
-    .sorted_by(index => solids[index].cuboid.center().length())
+  distances = solids.map(solid => solid.cuboid.center().length())
+  nearest_first = List.filled_by(solids.size, index => index).sorted_by(index => distances[index])
   sight = Sight(view, nearest_first.flat_map(index => solids[index].shadows()))
   var underlay = Underlay {
     horizon: view.horizon(),
