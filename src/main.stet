@@ -2,6 +2,7 @@
 import cli
 import io
 import system
+import ./palette
 import ./scene_file
 import ./svg
 import ./underlay
@@ -58,7 +59,7 @@ Options is cli.Cli { scene as "SCENE", out as "-o --out FILE" }
 type Failure = bad_scene(Text) | cannot_start(Text) | write_failed(Text)
 
 const colors_repeat =
-  "underlay: note: with more than {svg.ink_count} vanishing points, colours repeat"
+  "underlay: note: with more than {palette.ink_count} vanishing points, colours repeat"
 
 fn read_scene(options: Options) -> List<u8> {
   input = options.scene.path() else return io.read_stdin()
@@ -104,7 +105,7 @@ fn sheet_for(text: Str) -> Text {
     io.print_error("underlay: line {line}: note: this figure is out of sight")
   }
 
-  if drawing.vanishing_points.size > svg.ink_count { io.print_error(colors_repeat) }
+  if drawing.vanishing_points.size > palette.ink_count { io.print_error(colors_repeat) }
   svg.render(scene, drawing)
 }
 

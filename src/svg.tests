@@ -1,6 +1,7 @@
 // Whole sheets for generated scenes, measured against a camera that's worked out another way.
 import colors { Color }
 import vectors { vec2, vec3 }
+import ./direction { Direction }
 import ./model {
   Triple, focal_length, heading, in_level, is_behind, is_on_grid, is_ruled_on, normals_holding, ray,
   runs_toward, vanishing_place,
@@ -214,6 +215,7 @@ test "each line that runs straight up a slope aims at that slope's point, and ha
   scene = each(streets.hillside(seed), streets.rooftops(seed))
   underlay = try_to_draw(scene) else return
   edges = read_sheet(render(scene, underlay)).edges
+  inks = palette.point_inks(underlay.vanishing_points)
   for stroke in underlay.face_grids.map(line => line.stroke)
       + underlay.edges.map(edge => edge.stroke) {
     (from, to) = (in_level(scene, stroke.from), in_level(scene, stroke.to))
@@ -225,11 +227,11 @@ test "each line that runs straight up a slope aims at that slope's point, and ha
     })
 
     if not is_up_slope { continue }
-    index = underlay.vanishing_points.find_where(point => runs_toward(course, point.direction))
+    point = underlay.vanishing_points.first_where(one => runs_toward(course, one.direction))
       else panic("no point for {course}")
     if underlay.edges.any(edge => edge.stroke == stroke) {
       expect edges.any(line => {
-        is_line_of(line, stroke.from.at, stroke.to.at) and line.color == point_ink(index)
+        is_line_of(line, stroke.from.at, stroke.to.at) and line.color == inks[point.direction]
       })
     }
   }
