@@ -1,11 +1,32 @@
 // The words under the picture.
 import ./direction { Direction, degrees }
+import ./palette { PointInks }
 import ./scene { Scene }
+import ./typesetting { Phrase, TextLine }
 import ./underlay { Underlay }
 import ./vanishing { VanishingPoint }
 
+const small_type = 2.5
+
+// The key names this many vanishing points even if that takes smaller type.
+const shortest_key = 5
+
+pub fn lines(scene: Scene, underlay: Underlay, inks: PointInks) -> List<TextLine> {
+  room = scene.paper.frame().size().x
+  [
+    TextLine { phrases: [Phrase { words: scene.title }], drop: 12.5, size: 3.8 },
+    TextLine {
+      phrases: [Phrase { words: details(scene, underlay) }],
+      drop: 16.5,
+      size: small_type,
+    },
+    TextLine { phrases: key(underlay.vanishing_points, inks, room), drop: 20.0, size: small_type },
+    TextLine { phrases: [Phrase { words: ruler_hint }], drop: 23.5, size: small_type },
+  ].map(line => line.fitted(room))
+}
+
 // What an artist needs to measure by the sheet, or to make it again.
-pub fn details(scene: Scene, underlay: Underlay) -> Text {
+fn details(scene: Scene, underlay: Underlay) -> Text {
   camera = scene.camera
   var facts: List<Text> = [
     "Camera {camera.at.z} m up at ({camera.at.x}, {camera.at.y})",
@@ -20,6 +41,19 @@ pub fn details(scene: Scene, underlay: Underlay) -> Text {
 
   if underlay.horizon is none { facts.push("horizon out of view") }
   facts.join(" · ")
+}
+
+// Names as many points as fit on a line. Any others are known by their colors alone.
+fn key(points: [VanishingPoint], inks: PointInks, room: F64) -> List<Phrase> {
+  var entries = List<Phrase>()
+  for index, point in points {
+    entries.push(Phrase { words: key_entry(point), color: inks[point.direction] })
+    if index >= shortest_key and typesetting.largest_size(entries, room) < small_type {
+      _ = entries.pop()
+    }
+  }
+
+  entries
 }
 
 // Says where a direction's edges converge. It names no tick, so that each number stays one of a
@@ -42,4 +76,4 @@ table name(way: Direction) -> Text {
   :uphill(pitch, bearing) => "Up {degrees(pitch)}° toward {degrees(bearing)}°"
 }
 
-pub const ruler_hint = "Edges share the colour of their vanishing point. To aim at one that's off the sheet, lay a ruler between two ticks with the same number."
+const ruler_hint = "Edges share the colour of their vanishing point. To aim at one that's off the sheet, lay a ruler between two ticks with the same number."

@@ -11,11 +11,13 @@ import ./scene { Scene }
 import ./silhouette { Silhouette }
 import ./solid_drawing { EdgeStroke, Patch }
 import ./ticks { Tick }
+import ./typesetting { TextLine }
 import ./underlay { Underlay }
 
 pub fn render(scene: Scene, underlay: Underlay) -> Text {
   size = scene.paper.sheet().size()
   (width, height) = (mm(size.x), mm(size.y))
+  frame = scene.paper.frame()
   inks = palette.point_inks(underlay.vanishing_points)
   layers = [
     face_layer(underlay.faces),
@@ -24,9 +26,9 @@ pub fn render(scene: Scene, underlay: Underlay) -> Text {
     edge_layer(underlay.edges, inks),
     figure_layer(underlay.figures, inks),
     horizon(underlay.horizon),
-    border(scene.paper.frame()),
+    border(frame),
     vanishing_layer(underlay, inks),
-    caption_layer(scene, underlay, inks),
+    layer("caption", caption.lines(scene, underlay, inks).map(line => text_line(line, frame))),
   ]
   page: Html = """
     <svg xmlns="http://www.w3.org/2000/svg" width="{width}mm" height="{height}mm" viewBox="0 0 {width} {height}" font-family="Helvetica, Arial, sans-serif" stroke-linecap="round">
@@ -145,78 +147,12 @@ fn border(frame: Rect) -> Html {
     """
 }
 
-// A run of words in one color.
-data Phrase { words: Text, color: Text = palette.plain_ink }
-
-// The key names this many vanishing points even if that takes smaller type.
-const shortest_key = 5
-const key_size = 2.5
-
-fn caption_layer(scene: Scene, underlay: Underlay, inks: PointInks) -> Html {
-  frame = scene.paper.frame()
-  layer("caption", [
-    text_line([Phrase { words: scene.title }], frame, 12.5, 3.8),
-    text_line([Phrase { words: caption.details(scene, underlay) }], frame, 16.5, 2.5),
-    text_line(key(underlay, inks, frame), frame, 20.0, key_size),
-    text_line([Phrase { words: caption.ruler_hint }], frame, 23.5, 2.5),
-  ])
-}
-
-// Names as many points as fit on a line. Any others are known by their colors alone.
-fn key(underlay: Underlay, inks: PointInks, frame: Rect) -> List<Phrase> {
-  var entries = List<Phrase>()
-  for index, point in underlay.vanishing_points {
-    entries.push(Phrase { words: caption.key_entry(point), color: inks[point.direction] })
-    if index >= shortest_key and largest_size(entries, frame) < key_size { _ = entries.pop() }
-  }
-
-  entries
-}
-
-// The most that a letter takes up in Helvetica or Arial, for type of size 1. Those that the key
-// uses are rounded up to the next hundredth, and no further. Japanese letters are square, and the
-// widest accented and Cyrillic ones are much the same.
-table widest(letter: Char) -> F64 {
-  'i' or 'j' or 'l'                      => 0.23
-  ' ' or ',' or '.' or ':' or 'f' or 't' => 0.28
-  'r' or '·'                             => 0.34
-  '°'                                    => 0.40
-  'c' or 'k' or 's' or 'v' or 'x' or 'y' or 'z' => 0.50
-  'E'                                    => 0.67
-  'w' or 'N' or 'U'                      => 0.73
-  'm'                                    => 0.84
-  'M' or 'W' or '%' or '@'               => 1.02
-  'a'..='z' or '0'..='9' or '–'          => 0.56
-  '!'..='~'                              => 0.78
-  else                                   => 1.02
-}
-
-// A phrase's words, with the dot that parts it from the one before. `index` is its place on the
-// line.
-fn Phrase.spelled(self, index: Int) -> Text {
-  if index == 0 { @words } else { " · {@words}" }
-}
-
-// The largest type in which a line is sure to fit the frame's width.
-fn largest_size(phrases: [Phrase], frame: Rect) -> F64 {
-  var width = 0.0
-  for index, phrase in phrases {
-    width += phrase.spelled(index).char_list().sum(letter => widest(letter))
-  }
-
-  // The sheet has two decimal places, and rounding up could overrun the line.
-  (frame.size().x / width * 100.0).floor() / 100.0
-}
-
-// Writes a line that's `drop` below the frame, in smaller type if it might not fit the frame's
-// width.
-fn text_line(phrases: [Phrase], frame: Rect, drop: F64, size: F64) -> Html {
+fn text_line(line: TextLine, frame: Rect) -> Html {
   var spans = List<Html>()
-  for index, phrase in phrases {
+  for index, phrase in line.phrases {
     spans.push("<tspan fill=\"{phrase.color}\">{phrase.spelled(index)}</tspan>")
   }
 
-  fitted = min(size, largest_size(phrases, frame))
-  (x, y) = (mm(frame.low.x), mm(frame.high.y + drop))
-  "<text x=\"{x}\" y=\"{y}\" font-size=\"{mm(fitted)}\">{spans}</text>\n"
+  (x, y) = (mm(frame.low.x), mm(frame.high.y + line.drop))
+  "<text x=\"{x}\" y=\"{y}\" font-size=\"{mm(line.size)}\">{spans}</text>\n"
 }
