@@ -23,15 +23,15 @@ data Draft {
   tick_limit: TickLimit? = none,
   solids: List<Solid> = [],
   people: List<Person> = [],
-  keywords: Set<Text> = Set(),
+  settings_given: Set<Keyword> = Set(),
 }
 
 pub fn parse(text: Str) -> Scene {
   var draft = Draft {}
   for index, line in text.lines() {
     words = without_comment(line.words().list())
-    keyword = words.first() else continue
-    draft.add(keyword, words[1..], index + 1) catch e {
+    first = words.first() else continue
+    draft.add(read_keyword(first), words[1..], index + 1) catch e {
       fail Mistake { line: index + 1, message: e.message }
     }
   }
@@ -42,29 +42,44 @@ pub fn parse(text: Str) -> Scene {
   Scene { title, paper, camera: camera else fail no_camera, spacing, tick_limit, solids, figures }
 }
 
-const keywords: List<Text> = [
-  "title", "paper", "camera", "grid", "ticks", "block", "ramp", "roof", "stairs", "figure",
-]
+// The word that begins a line. A setting may be given only once.
+table Keyword | is_setting: Bool {
+  title       | true
+  paper       | true
+  camera      | true
+  grid        | true
+  ticks       | true
+  block       | false
+  ramp        | false
+  roof        | false
+  stairs      | false
+  figure      | false
+}
 
-fn Draft.add(edit self, keyword: Str, words: [Str], line: Int) {
-  is_setting = keyword is "title" | "paper" | "camera" | "grid" | "ticks"
-  if is_setting and @keywords.has(keyword) { fail complaint("`{keyword}` is given twice") }
-  @keywords.add(keyword)
+fn read_keyword(word: Str) -> Keyword {
+  if Keyword.from_name(word) is some(keyword) { return keyword }
+  names = Keyword.all.map(keyword => keyword.name)
+  last = names.size - 1
+  fail complaint("expected {names[..last].join(", ")} or {names[last]}, but found `{word}`")
+}
+
+fn Draft.add(edit self, keyword: Keyword, words: [Str], line: Int) {
+  if keyword.is_setting {
+    if @settings_given.has(keyword) { fail complaint("`{keyword.name}` is given twice") }
+    @settings_given.add(keyword)
+  }
+
   match keyword {
-    "title" => @title = words.join(" ")
-    "paper" => @paper = read_paper(words)
-    "camera" => @camera = read_camera(words)
-    "grid" => @spacing = read_spacing(words)
-    "ticks" => @tick_limit = TickLimit { pairs: read_pairs(words), line }
-    "block" => @solids.push(read_solid(Fields(words, solid_fields), :block, line))
-    "ramp" => @solids.push(read_solid(Fields(words, solid_fields), :ramp, line))
-    "roof" => @solids.push(read_solid(Fields(words, solid_fields), :roof, line))
-    "stairs" => @solids.push(read_stairs(words, line))
-    "figure" => @people.push(read_person(words, line))
-    else => {
-      others = keywords[..keywords.size - 1].join(", ")
-      fail complaint("expected {others} or {keywords[keywords.size - 1]}, but found `{keyword}`")
-    }
+    :title => @title = words.join(" ")
+    :paper => @paper = read_paper(words)
+    :camera => @camera = read_camera(words)
+    :grid => @spacing = read_spacing(words)
+    :ticks => @tick_limit = TickLimit { pairs: read_pairs(words), line }
+    :block => @solids.push(read_solid(Fields(words, solid_fields), :block, line))
+    :ramp => @solids.push(read_solid(Fields(words, solid_fields), :ramp, line))
+    :roof => @solids.push(read_solid(Fields(words, solid_fields), :roof, line))
+    :stairs => @solids.push(read_stairs(words, line))
+    :figure => @people.push(read_person(words, line))
   }
 }
 
