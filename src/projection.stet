@@ -69,7 +69,6 @@ proof fn axis_leads_back(center: F64, focal_length: F64, aside: F64, depth: F64)
 
 fn project(view: View, point: Vector) -> Spot {
   proved require point.z >= nearest
-  claim result.depth == point.z
   claim result.is_image_of(view, point)
 
   Spot { at: view.frame.center() + point.xy() * (view.focal_length / point.z), depth: point.z }

@@ -20,19 +20,12 @@ pub type Location = on_sheet(Point) | off_sheet(Beyond)
 pub data VanishingPoint { direction: Direction, location: Location }
 
 pub spec fn is_printable(at: Point, sheet: Rect) -> Bool {
-  sheet.low.x <= at.x <= sheet.high.x
-    and sheet.low.y <= at.y <= sheet.high.y
-    and sheet.low.x + 4.0 <= at.x <= sheet.high.x - 4.0
+  sheet.low.x + 4.0 <= at.x <= sheet.high.x - 4.0
     and sheet.low.y + 4.0 <= at.y <= sheet.high.y - 4.0
 }
 
 pub fn locate(direction: Direction, view: View, sheet: Rect) -> VanishingPoint {
   claim result.direction == direction
-
-  // A point that's to be marked is never off the paper.
-  claim if result.location is :on_sheet(at) {
-    sheet.low.x <= at.x <= sheet.high.x and sheet.low.y <= at.y <= sheet.high.y
-  }
 
   // It's marked just if it's clear of the strip that printers leave blank.
   claim match result.location {
@@ -47,7 +40,7 @@ pub fn locate(direction: Direction, view: View, sheet: Rect) -> VanishingPoint {
   toward = ahead.xy().normalize_or_zero()
   distance = min(view.focal_length * ahead.xy().length() / ahead.z.abs(), infinitely_far)
   at = view.frame.center() + toward * distance
-  is_printed = sheet.has(at) and sheet.shrunk(unprintable).has(at)
+  is_printed = sheet.shrunk(unprintable).has(at)
   VanishingPoint {
     direction,
     location: if is_printed { :on_sheet(at) } else { :off_sheet(Beyond { toward, distance }) },
