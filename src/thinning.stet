@@ -128,13 +128,15 @@ spec fn is_from(row: [Ruler], choice: [Ruler]) -> Bool {
   }
 }
 
-// Whether any of the rulers crosses the middle, passes before the centre, and passes after it.
-fn parts_reached(row: [Ruler]) -> (Bool, Bool, Bool) {
-  (
-    row.any(ruler => ruler.offset.abs() < 0.5),
-    row.any(ruler => ruler.offset < 0.0),
-    row.any(ruler => ruler.offset >= 0.0),
-  )
+// The parts of the picture that at least one ruler passes through.
+data Parts { middle: Bool, before_center: Bool, after_center: Bool }
+
+fn parts_reached(row: [Ruler]) -> Parts {
+  Parts {
+    middle: row.any(ruler => ruler.offset.abs() < 0.5),
+    before_center: row.any(ruler => ruler.offset < 0.0),
+    after_center: row.any(ruler => ruler.offset >= 0.0),
+  }
 }
 
 // It's least when the gaps are equal, from one rim of the picture to the other.
