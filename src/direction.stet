@@ -1,4 +1,5 @@
 // The directions that edges run in. Edges in one direction share a vanishing point.
+import ./rounding { thousandths }
 import ./view { Vector }
 
 // A bearing is in thousandths of a degree from north, and under 180°, since an edge runs both ways.
@@ -12,15 +13,6 @@ pub const east_west: Direction = :level(90_000)
 // Whether it's one of the level's own three directions, and not a turned solid's or a slope's.
 pub fn Direction.is_main(self) -> Bool {
   self == east_west or self == north_south or self == :upright
-}
-
-// Floats for the same direction differ by up to 3e-13°, so rounding mustn't change at an angle that
-// anyone would write, such as 8.4375. This has it change just below, and midway between two angles
-// that have twelve decimal places.
-const over_half = 0.500_001_000_5
-
-fn thousandths(degrees: F64) -> Int {
-  (degrees * 1000.0 + over_half).floor().to_int() else panic("an angle is a turn or two at most")
 }
 
 pub fn degrees(angle: Int) -> F64 { F64(angle) / 1000.0 }

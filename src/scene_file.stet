@@ -1,6 +1,7 @@
 // Reads a scene file. README.md describes the format.
 import ./footing
 import ./paper { Format, Orientation, Paper }
+import ./rounding
 import ./scene {
   Angle, Solid, Camera, Coordinate, Elevation, Figure, Form, Length, Lens, Mistake, Pairs, Place,
   Scene, Steps, TickLimit, Tilt,
@@ -234,20 +235,7 @@ fn Fields.angle(self, name: Str) -> Angle {
 fn Fields.solid_turn(self) -> Angle {
   turn = @angle("turn")
   at = @words.find("turn") else return turn
-  down_to_twelve_places(@words[at + 1]) else turn
-}
-
-// Rounds a number down as it's written. Returns none if there's nothing to round.
-fn down_to_twelve_places(number: Str) -> Angle? {
-  unsigned = number.trim_chars(ascii_set("+-")).lower_ascii()
-  (mantissa, power) = unsigned.cut('e')
-  (integer, fraction) = mantissa.cut('.')
-  digits = "0{integer}{fraction else ""}"
-  exponent = try i32.of(try (power else "0").to_int())
-  kept = digits.first_bytes(max(1, 1 + integer.size + exponent + 12))
-  if digits[kept.size..].bytes.all(digit => digit == '0') { return none }
-  units = try kept.to_int()
-  Angle.of(F64(if number.starts_with("-") { -units - 1 } else { units }) / 1e12)
+  rounding.down_to_twelve_places(@words[at + 1]) else turn
 }
 
 // A place with no z is on the ground.
