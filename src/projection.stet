@@ -22,16 +22,6 @@ pub data Stroke { from: Spot, to: Spot }
 // A convex patch of paper.
 pub data Shape { corners: List<Spot> }
 
-// Returns the area in square millimetres.
-pub fn Shape.area(self) -> F64 {
-  var twice = 0.0
-  for i, corner in @corners {
-    twice += corner.at.cross(@corners[(i + 1) % @corners.size].at)
-  }
-
-  twice.abs() / 2.0
-}
-
 // Whether a spot is where a pinhole camera puts a point that's in front of it.
 pub spec fn Spot.is_image_of(self, view: View, point: Vector) -> Bool {
   @depth == point.z

@@ -1,12 +1,5 @@
 import vectors { vec2 }
-import ./paper { Rect }
-import ./scene { Place }
-
-// Its focal length is 200 mm, and its centre is at (100, 50).
-fn test_view() -> View {
-  frame = Rect { low: vec2(0.0, 0.0), high: vec2(200.0, 100.0) }
-  View(Camera { at: Place { x: 0.0, y: 0.0, z: 1.0 }, lens: 36.0 }, frame)
-}
+import ./helpers { test_view }
 
 fn is_at(spot: Spot, x: F64, y: F64) -> Bool { (spot.at - vec2(x, y)).length() < 1e-6 }
 

@@ -1,12 +1,4 @@
-import vectors { vec2 }
-import ./paper { Rect }
-import ./scene { Camera, Place }
-
-// Its focal length is 200 mm, and its centre is at (100, 50).
-fn test_view() -> View {
-  frame = Rect { low: vec2(0.0, 0.0), high: vec2(200.0, 100.0) }
-  View(Camera { at: Place { x: 0.0, y: 0.0, z: 1.0 }, lens: 36.0 }, frame)
-}
+import ./helpers { area_of, test_view }
 
 // A long line from left to right, at eye level.
 fn across(depth: F64) -> Line {
@@ -44,5 +36,5 @@ test "a shadow hides the middle of a wall that fills the frame" {
   })
 
   shapes = hiding_sight().narrowed_to(corners).shapes(Polygon { corners })
-  expect shapes.map(shape => shape.area().round()) == [8000.0, 8000.0]
+  expect shapes.map(shape => area_of(shape).round()) == [8000.0, 8000.0]
 }

@@ -1,4 +1,5 @@
 import vectors { vec2 }
+import ./helpers { area_of, ends_in_level }
 import ./model {
   Triple, heading, in_level, is_any_hidden, is_on_earlier_face, is_on_figure, is_parallel,
   is_ruled_on, normals_holding, pitch_lines_of, runs_toward, sides_holding,
@@ -10,28 +11,30 @@ import ./scene_file
 import ./streets { Street, try_to_draw }
 
 // With this lens, a metre that's 10 m away is 39 mm on the paper, whose centre is at (210, 142).
-fn drawn(lines: Str) -> Underlay { draw(scene_file.parse("camera at 0 0 2 lens 36\n{lines}")) }
+fn facing_north(lines: Str) -> Underlay {
+  draw(scene_file.parse("camera at 0 0 2 lens 36\n{lines}"))
+}
 
-fn ends(stroke: Stroke) -> Text {
+fn ends_on_paper(stroke: Stroke) -> Text {
   [stroke.from, stroke.to].map(spot => "{spot.at.x.round()},{spot.at.y.round()}").join(" ")
 }
 
 test "a wall is drawn at its true size, and ruled from its own corner" {
-  underlay = drawn("block at -0.5 10 size 3 5 4")
-  expect underlay.edges.map(edge => ends(edge.stroke)).sorted()
+  underlay = facing_north("block at -0.5 10 size 3 5 4")
+  expect underlay.edges.map(edge => ends_on_paper(edge.stroke)).sorted()
     == ["191,220 191,64", "191,220 308,220", "191,64 308,64", "308,220 308,64"]
-  expect underlay.face_grids.map(wall => ends(wall.stroke)).sorted()
+  expect underlay.face_grids.map(wall => ends_on_paper(wall.stroke)).sorted()
     == ["191,103 308,103", "191,142 308,142", "191,181 308,181", "230,220 230,64", "269,220 269,64"]
 }
 
 test "a block that's behind another, inside it or behind the camera leaves no mark" {
   wall = "block at -3 10 size 6 5 4\n"
   other = each("at -1 20 size 2 2 2", "at -1 11 size 1 1 1", "at -1 -9 size 2 2 5")
-  expect drawn("{wall}block {other}") == drawn(wall)
+  expect facing_north("{wall}block {other}") == facing_north(wall)
 }
 
 test "nothing shows through the seam between two blocks" {
-  underlay = drawn("block at -99 10 size 99 5 9\nblock at 0 10 size 99 5 9")
+  underlay = facing_north("block at -99 10 size 99 5 9\nblock at 0 10 size 99 5 9")
   expect not underlay.floor.is_empty()
   expect underlay.floor.all(line => max(line.stroke.from.depth, line.stroke.to.depth) < 10.001)
 }
@@ -100,11 +103,7 @@ fn creases(lines: Str) -> List<(Text, Direction?)> {
   for edge in (try_to_draw(scene) else panic("the camera is outside")).edges {
     points = [edge.stroke.from, edge.stroke.to].map(spot => in_level(scene, spot))
     if scene.solids.any(solid => sides_holding(solid, points).size == 2) { continue }
-    places = points.map(point => {
-      [point.x, point.y, point.z].map(at => "{(at * 1000.0).round() / 1000.0 + 0.0}").join(",")
-    })
-
-    found.push((places.sorted().join(" "), edge.kind.direction()))
+    found.push((ends_in_level(scene, edge.stroke), edge.kind.direction()))
   }
 
   found.sorted_by(((places, _)) => places)
@@ -132,7 +131,7 @@ test "blocks that are flush, or only stand against or on each other, get no seco
     "block at 2 0 size 2 2 3 turn 90",
   )
   lines = "camera at -3 -9 12 turn 30 tilt -35 lens 18\n{hall}\n{other}"
-  edges = draw(scene_file.parse(lines)).edges.map(edge => ends(edge.stroke))
+  edges = draw(scene_file.parse(lines)).edges.map(edge => ends_on_paper(edge.stroke))
   expect Set.of(edges).size == edges.size and creases(lines).is_empty()
 }
 
@@ -145,7 +144,7 @@ test "a crease is cut off where it leaves the picture, and hidden behind a block
 }
 
 test "a camera can't be inside a block, or on its wall" {
-  expect drawn("\nblock at -1 {each(-1, 0)} size 5 5 5") fails Mistake {
+  expect facing_north("\nblock at -1 {each(-1, 0)} size 5 5 5") fails Mistake {
     line: 3,
     message: "the camera is inside this block",
   }
@@ -160,7 +159,7 @@ fn top_and_bottom(underlay: Underlay) -> (F64, F64) {
 
 test "a figure as tall as the camera touches the horizon, however far off it stands" {
   distance = each(10.0, 25.0, 300.0)
-  (top, bottom) = top_and_bottom(drawn("figure at 0 {distance} height 2"))
+  (top, bottom) = top_and_bottom(facing_north("figure at 0 {distance} height 2"))
   expect top.is_near(142.0, 1e-6)
 
   // Its toes are 9 cm nearer than the spot where it stands.
@@ -168,7 +167,7 @@ test "a figure as tall as the camera touches the horizon, however far off it sta
 }
 
 test "a figure stands 1.8 m tall, and a low wall hides its legs" {
-  (top, bottom) = top_and_bottom(drawn("figure at 0 12\nblock at -5 9.9 size 10 0.1 1"))
+  (top, bottom) = top_and_bottom(facing_north("figure at 0 12\nblock at -5 9.9 size 10 0.1 1"))
   expect top.is_near(142.0 + 390.0 * 0.2 / 12.0, 0.01) and bottom.is_near(142.0 + 39.0, 0.01)
 }
 
@@ -188,11 +187,11 @@ test "from straight above, someone who stands over another isn't painted over by
   [upper, lower] = draw(scene).figures else panic("both are in sight")
   alone = draw(Scene { ..scene, figures: scene.figures[..1] }).figures[0]
   expect upper.height == 1.7
-  expect lower.shapes.sum(shape => shape.area()) < 0.8 * alone.shapes.sum(shape => shape.area())
+  expect lower.shapes.sum(shape => area_of(shape)) < 0.8 * alone.shapes.sum(shape => area_of(shape))
 }
 
 fn figure_area(lines: Str) -> F64 {
-  drawn(lines).figures.flat_map(figure => figure.shapes).sum(shape => shape.area())
+  facing_north(lines).figures.flat_map(figure => figure.shapes).sum(shape => area_of(shape))
 }
 
 // The wire is 1 mm thick and a tenth of the way there, so it hides about 0.01 m by 0.5 m.
@@ -203,12 +202,12 @@ test "a wire in front of a figure hides a thin strip of it, and no more" {
 }
 
 test "a figure that's hidden, out of the frame or behind the camera is listed, and not drawn" {
-  underlay = drawn("block at -3 10 size 6 5 4\nfigure at {each("0 20", "50 10", "0 -10")}")
+  underlay = facing_north("block at -3 10 size 6 5 4\nfigure at {each("0 20", "50 10", "0 -10")}")
   expect underlay.figures.is_empty() and underlay.unseen_figures.map(figure => figure.line) == [3]
 }
 
 test "a figure inside a block of its own height is listed, and not drawn" {
-  underlay = drawn("block at -1 7 size 2 2 1.8\nfigure at 0 8")
+  underlay = facing_north("block at -1 7 size 2 2 1.8\nfigure at 0 8")
   expect underlay.figures.is_empty() and underlay.unseen_figures.size == 1
 }
 
@@ -229,7 +228,7 @@ test "nothing is drawn of a figure that's within a block, even flush with its to
 test "a turned block adds two vanishing points, unless it shares them or is out of sight" {
   blocks = [(-5, 20, 10.1), (4, 20, 100.1), (0, 30, 270.0), (0, -20, 45.0)]
   lines = blocks.map(((x, y, turn)) => "block at {x} {y} size 1 1 1 turn {turn}")
-  added = drawn(lines.join("\n")).vanishing_points[3..].map(point => point.direction)
+  added = facing_north(lines.join("\n")).vanishing_points[3..].map(point => point.direction)
   expect added == [:level(100_100), :level(10_100)]
 }
 
@@ -249,7 +248,7 @@ test "parallel solids share their points when their turns are halfway between th
 }
 
 test "edges that stay parallel on paper get ticks" {
-  ticks = drawn("block at -0.5 10 size 3 5 4").ticks.all
+  ticks = facing_north("block at -0.5 10 size 3 5 4").ticks.all
   way = each(Direction.upright, direction.east_west)
   expect ticks.count(tick => tick.direction == way) >= 4
 }

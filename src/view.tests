@@ -1,7 +1,5 @@
+import ./helpers { test_frame }
 import ./scene { Place }
-
-// With a 36 mm lens, the focal length is the frame's width, 200 mm.
-const test_frame = Rect { low: vec2(0.0, 0.0), high: vec2(200.0, 100.0) }
 
 fn view_of(turn: F64 = 0.0, tilt: F64 = 0.0, roll: F64 = 0.0) -> View {
   View(Camera { at: Place { x: 1.0, y: 2.0, z: 3.0 }, turn, tilt, roll, lens: 36.0 }, test_frame)
