@@ -104,14 +104,7 @@ test "each part of the picture shows the face that its ray meets first, or none"
 }
 
 test "each edge and pitch line is drawn wherever it's in plain sight" (street: Street, seed: Int) {
-  scene = each(
-    street.scene(),
-    streets.busy(seed),
-    streets.huddle(seed),
-    streets.hillside(seed),
-    streets.rooftops(seed),
-    streets.edge_on(seed),
-  )
+  scene = each(streets.six_kinds(street, seed))
   underlay = try_to_draw(scene) else return
   for solid in scene.solids {
     for (from, to) in edges_of(solid) + pitch_lines_of(solid) {
@@ -144,14 +137,7 @@ fn border_between(scene: Scene, from: Point, to: Point) -> Point? {
 
 // This knows nothing of edges or creases. It only follows what's seen across the picture.
 test "wherever one face gives way to another, a line parts them" (street: Street, seed: Int) {
-  scene = each(
-    street.scene(),
-    streets.busy(seed),
-    streets.huddle(seed),
-    streets.hillside(seed),
-    streets.rooftops(seed),
-    streets.edge_on(seed),
-  )
+  scene = each(streets.six_kinds(street, seed))
   underlay = try_to_draw(scene) else return
   for probe in probes(scene) {
     for way in [vec2(0.5, 0.0), vec2(0.0, 0.4)] {
@@ -246,14 +232,7 @@ test "each grid line is drawn where it's in plain sight and has room, and not wh
   street: Street,
   seed: Int,
 ) {
-  scene = each(
-    street.scene(),
-    streets.busy(seed),
-    streets.huddle(seed),
-    streets.hillside(seed),
-    streets.rooftops(seed),
-    streets.edge_on(seed),
-  )
+  scene = each(streets.six_kinds(street, seed))
   underlay = try_to_draw(scene) else return
   for number, probe in probes(scene) {
     (hit, rulings) = rulings_at(scene, ray(scene, probe)) else continue

@@ -157,6 +157,11 @@ pub fn edge_on(seed: Int) -> Scene {
   with_any_forms(Scene { camera: Camera { at, lens: 20.0 }, spacing: 0.5, solids }, seed)
 }
 
+// A scene from each of the generators above.
+pub fn six_kinds(street: Street, seed: Int) -> List<Scene> {
+  [street.scene(), busy(seed), huddle(seed), hillside(seed), rooftops(seed), edge_on(seed)]
+}
+
 fn looking_at(target: Place, turn: F64, tilt: F64, distance: F64) -> Camera {
   back = -distance * tilt.to_radians().cos()
   at = Place {

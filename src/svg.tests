@@ -3,7 +3,7 @@ import colors { Color }
 import vectors { vec2, vec3 }
 import ./direction { Direction }
 import ./model {
-  Triple, focal_length, heading, in_level, is_behind, is_on_grid, is_ruled_on, normals_holding, ray,
+  Triple, focal_length, heading, in_level, is_on_grid, is_ruled_on, normals_holding, ray,
   runs_toward, vanishing_place,
 }
 import ./paper { Format, Orientation, Paper }
@@ -11,31 +11,6 @@ import ./printed { Fill, Printed, read_sheet }
 import ./scene { Solid, Camera, Figure, Length }
 import ./scene_file
 import ./streets { Street, try_to_draw }
-
-test "each grid line, traced back into the level, is on a whole multiple and in plain sight" (
-  street: Street,
-  seed: Int,
-) {
-  scene = each(street.scene(), streets.busy(seed), streets.hillside(seed))
-  underlay = try_to_draw(scene) else return
-  for line in underlay.floor {
-    (from, to) = (in_level(scene, line.stroke.from), in_level(scene, line.stroke.to))
-    expect from.z.abs() < 1e-4 and to.z.abs() < 1e-4
-    expect is_on_grid(from.x, to.x, scene.spacing) or is_on_grid(from.y, to.y, scene.spacing)
-  }
-
-  for line in underlay.face_grids {
-    (from, to) = (in_level(scene, line.stroke.from), in_level(scene, line.stroke.to))
-    expect scene.solids.any(solid => is_ruled_on(solid, from, to, scene.spacing))
-  }
-
-  for line in underlay.floor + underlay.face_grids {
-    for spot in [line.stroke.from, line.stroke.to] {
-      point = in_level(scene, spot)
-      expect not scene.solids.any(solid => is_behind(solid, scene.camera.at.vector(), point))
-    }
-  }
-}
 
 // The sheet has two decimal places.
 fn is_printed_at(mark: Point, place: Point) -> Bool { (mark - place).max_abs_component() < 0.00501 }

@@ -1,8 +1,8 @@
 import vectors { vec2 }
 import ./helpers { area_of, ends_in_level }
 import ./model {
-  Triple, heading, in_level, is_any_hidden, is_on_earlier_face, is_on_figure, is_parallel,
-  is_ruled_on, normals_holding, pitch_lines_of, runs_toward, sides_holding,
+  Triple, heading, in_level, is_any_hidden, is_behind, is_on_grid, is_on_earlier_face, is_on_figure,
+  is_parallel, is_ruled_on, normals_holding, pitch_lines_of, runs_toward, sides_holding,
 }
 import ./paper { Rect }
 import ./projection { Shape, Stroke }
@@ -277,14 +277,7 @@ test "each edge, traced back, is a pitch line or where faces meet, runs its way 
   street: Street,
   seed: Int,
 ) {
-  scene = each(
-    street.scene(),
-    streets.busy(seed),
-    streets.huddle(seed),
-    streets.hillside(seed),
-    streets.rooftops(seed),
-    streets.edge_on(seed),
-  )
+  scene = each(streets.six_kinds(street, seed))
   underlay = try_to_draw(scene) else return
   for edge in underlay.edges {
     points = [edge.stroke.from, edge.stroke.to].map(spot => in_level(scene, spot))
@@ -309,6 +302,31 @@ test "each edge, traced back, is a pitch line or where faces meet, runs its way 
           and not is_straight_up(course, other)
       }
     }))
+  }
+}
+
+test "each grid line, traced back into the level, is on a whole multiple and in plain sight" (
+  street: Street,
+  seed: Int,
+) {
+  scene = each(street.scene(), streets.busy(seed), streets.hillside(seed))
+  underlay = try_to_draw(scene) else return
+  for line in underlay.floor {
+    (from, to) = (in_level(scene, line.stroke.from), in_level(scene, line.stroke.to))
+    expect from.z.abs() < 1e-4 and to.z.abs() < 1e-4
+    expect is_on_grid(from.x, to.x, scene.spacing) or is_on_grid(from.y, to.y, scene.spacing)
+  }
+
+  for line in underlay.face_grids {
+    (from, to) = (in_level(scene, line.stroke.from), in_level(scene, line.stroke.to))
+    expect scene.solids.any(solid => is_ruled_on(solid, from, to, scene.spacing))
+  }
+
+  for line in underlay.floor + underlay.face_grids {
+    for spot in [line.stroke.from, line.stroke.to] {
+      point = in_level(scene, spot)
+      expect not scene.solids.any(solid => is_behind(solid, scene.camera.at.vector(), point))
+    }
   }
 }
 
