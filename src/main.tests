@@ -111,8 +111,30 @@ test "a scene that comes through a pipe isn't replaced by its own sheet" with sc
   })
 }
 
-// A scene may be kept in several files, or be filled in by a script on its way to the tool.
-const scene_lines = [
+// Saves a sheet over a file that holds `had`, and checks the one rule about that: a file is
+// replaced just if it's empty or begins as a sheet does. Nothing else that it holds makes a
+// difference.
+fn check_save_over(had: [u8], scene: Str) {
+  with_tool(() => {
+    write_file("target", had)
+    run = run_command("{scene} --out target", input: street)
+    if had.is_empty() or had.starts_with("<svg") {
+      expect run == CommandResult {} and read_file("target") == run_command("street").stdout
+    } else {
+      expect run == CommandResult { exit_code: 2, stderr: not_a_sheet }
+      expect scenarios.read_file_bytes("target") == copy had
+    }
+  })
+}
+
+test "a file is replaced just if it's empty or begins as a sheet does" (rest: List<u8>)
+    with scenarios {
+  start = each("", "<", "<sv", "<svg", "<SVG", " <svg", "\u{feff}<svg", "<?xml?><svg")
+  check_save_over(concat([start, rest]), each("-", "street"))
+}
+
+// Text that an artist might have in a file or a title, which random bytes would never spell.
+const sample_lines = [
   "title Quay",
   "paper a4",
   "camera at 0 0 1.6",
@@ -126,54 +148,34 @@ const scene_lines = [
   "figure at 0 5",
 ]
 
-test "no file that holds part of a scene is replaced, whichever scene is drawn" (
-  first: u8,
-  others: List<u8>,
-) with scenarios {
-  lines = ([first] + others.first_items(3)).map(pick => scene_lines[Int(pick) % scene_lines.size])
-  kept = each("", "\u{feff}", "# Mine\r\n\r\n\t") + lines.join("\n")
-  with_tool(() => {
-    write_file("kept", kept)
-    expect run_command("{each("-", "street")} --out kept", input: street).exit_code == 2
-    expect read_file("kept") == kept
-  })
+fn sample_line(pick: u8) -> Str { sample_lines[Int(pick) % sample_lines.size] }
+
+test "lines of text don't begin as a sheet does, so they're kept" (first: u8, others: List<u8>)
+    with scenarios {
+  lines = ([first] + others.first_items(3)).map(pick => sample_line(pick))
+  start = each("", "\u{feff}", "# Mine\r\n\r\n\t")
+  check_save_over(concat([start, lines.join("\n")]), each("-", "street"))
 }
 
 fn in_utf16(ascii: Str) -> List<u8> {
   concat([[0xff, 0xfe], ascii.bytes.flat_map(byte => [byte, 0])])
 }
 
-test "a scene in capitals, with lone CRs or in UTF-16 isn't replaced" with scenarios {
-  kept = each(
+test "a file that isn't a sheet is kept, even if it can't be read as a scene" with scenarios {
+  had = each(
     copy "Paper a4\nCamera at 0 -10 1.6\nBlock at 0 0 size 4 4 3\n".bytes,
     copy "# The lane\rcamera at 0 -10 1.6\rblock at 0 0 size 4 4 3\r".bytes,
     in_utf16("camera at 0 -10 1.6\r\n"),
+    copy "ramp at 0 0 3 size 8 6 2\n".bytes,
+    copy "roof at 0 0 3 size 8 6 2\n".bytes,
+    copy "stairs at 0 0 3 size 8 6 2\n".bytes,
+    copy "ticks 20\n".bytes,
   )
-  with_tool(() => {
-    write_file("lane.txt", kept)
-    expect run_command("street --out lane.txt")
-      == CommandResult { exit_code: 2, stderr: not_a_sheet }
-    expect scenarios.read_file_bytes("lane.txt") == kept
-  })
-}
-
-test "a file is replaced just if it's empty or begins as a sheet does" (rest: List<u8>)
-    with scenarios {
-  had = concat([each("", "<", "<sv", "<svg", "<SVG", " <svg", "\u{feff}<svg", "<?xml?><svg"), rest])
-  with_tool(() => {
-    write_file("target", had)
-    run = run_command("{each("-", "street")} --out target", input: street)
-    if had.is_empty() or had.starts_with("<svg") {
-      expect run == CommandResult {} and read_file("target") == run_command("street").stdout
-    } else {
-      expect run == CommandResult { exit_code: 2, stderr: not_a_sheet }
-      expect scenarios.read_file_bytes("target") == had
-    }
-  })
+  check_save_over(had, "street")
 }
 
 test "a sheet can always be replaced, whatever its title" (pick: u8) with scenarios {
-  titled = "title {scene_lines[Int(pick) % scene_lines.size]}\ncamera at 0 0 2"
+  titled = "title {sample_line(pick)}\ncamera at 0 0 2"
   with_tool(() => {
     expect run_command("- --out old.svg", input: titled) == CommandResult {}
     expect run_command("street --out old.svg") == CommandResult {}
@@ -304,16 +306,6 @@ test "a camera over a ramp gets a sheet, and one that's within it is refused" wi
   })
 }
 
-test "a file that holds only a ramp, a roof or stairs isn't replaced" with scenarios {
-  kept = "{each("ramp", "roof", "stairs")} at 0 0 3 size 8 6 2\n"
-  with_tool(() => {
-    write_file("roofs.scene", kept)
-    expect run_command("street --out roofs.scene")
-      == CommandResult { exit_code: 2, stderr: not_a_sheet }
-    expect read_file("roofs.scene") == kept
-  })
-}
-
 test "a limit that's wrong, repeated or too low is reported, and costs no sheet" with scenarios {
   (lines, message) = each(
     ("ticks 12.5", "line 3: `ticks` takes one whole number from 2 to 999"),
@@ -328,13 +320,6 @@ test "a limit that's wrong, repeated or too low is reported, and costs no sheet"
     expect run_command("- --out old.svg", input: "paper a4\ncamera at 0 0 1.7\n{lines}\n")
       == CommandResult { exit_code: 1, stderr: "underlay: {message}\n" }
     expect read_file("old.svg") == old_sheet
-  })
-}
-
-test "a file that holds only a limit on ticks isn't replaced" with scenarios {
-  with_tool(() => {
-    write_file("kept", "ticks 20\n")
-    expect run_command("street --out kept").exit_code == 2 and read_file("kept") == "ticks 20\n"
   })
 }
 
