@@ -76,13 +76,8 @@ pub fn Cuboid.holds_camera(self) -> Bool {
 // The shell of a block. That could be a prism with four corners, but has its own code for two
 // reasons. Its faces and edges come an axis at a time, where a prism's go around its profile, and
 // that sets the order of the strokes and of the key. And its faces are ruled along the cuboid's own
-// axes, which is what proves the claim.
+// axes, which is how `PlacedSolid.new` proves that they're never stretched.
 pub fn Cuboid.shell(self) -> Shell {
-  // A block's grid steps are never stretched, as a slope's are.
-  claim every face in result.faces {
-    face.surface.first.stretch == 1.0 and face.surface.second.stretch == 1.0
-  }
-
   var shell = Shell { center: @center() }
   for index, axis in @axes {
     (next, last) = ((index + 1) % 3, (index + 2) % 3)
