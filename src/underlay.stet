@@ -125,6 +125,14 @@ pub fn draw(scene: Scene) -> Underlay {
     + underlay.face_grids.map(line => line.direction)
   underlay.vanishing_points =
     with_level_directions(drawn).map(way => vanishing.locate(way, view, scene.paper.sheet()))
+
+  // Without these steps, the first claim is only proved by a long search.
+  prove every edge in underlay.edges {
+    if edge.kind is :plain(way) | :pitch_line(way) { drawn.has(way) }
+  }
+
+  prove every way in drawn { underlay.has_point_for(way) }
+
   limit = scene.tick_limit
   underlay.ticks = ticks.place(underlay.vanishing_points, view.frame, limit?.pairs) catch e {
     fail match e {
